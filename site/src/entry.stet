@@ -1,0 +1,30 @@
+// What the dealer can type for one tray.
+
+// A weight in hundredths of a gram, up to 9,999.99 g. Whole numbers keep every total exact.
+pub type Catch = Int where 0 <= it <= 999_999
+
+// A tray that's `left_out` has no catch of its own, because of a wheel or a spill. A `blank` one
+// hasn't been typed yet. Neither is the same as a tray that caught nothing.
+pub type Entry = blank | unreadable | left_out | caught(Catch)
+
+type Grams = Decimal(2)
+
+pub fn Entry.parse(typed: Str) -> Entry {
+  claim (result is :blank) == typed.trim().is_empty()
+
+  text = typed.trim()
+  if text.is_empty() { return :blank }
+  if text is "x" | "X" | "-" { return :left_out }
+  :caught(parse_catch(text) else return :unreadable)
+}
+
+// Some phones offer only a comma for the decimal point. A sign or an exponent is a slip.
+fn parse_catch(text: Str) -> Catch? {
+  if not text.bytes.all(byte => byte is '0'..='9' | '.' | ',') { return none }
+  grams = try Grams.read(text.replace(",", "."))
+  Catch.of(grams.units)
+}
+
+pub fn Entry.weight(self) -> Catch? {
+  if self is :caught(weight) { weight } else { none }
+}
