@@ -1,0 +1,143 @@
+// Overlaps a spreader's pattern with its neighbouring passes.
+//
+// The ground is divided into spots, each as wide as the space between two trays, and a width is a
+// number of spots. Pass 0 is the one that was driven past the trays, so it drops tray 0's catch on
+// spot 0, tray 1's on spot 1, and so on. Pass 1 is one width to its right, and pass -1 to its left.
+import json { Json }
+
+pub table Driving | label: Str       | passes_per_repeat: Int {
+  back_and_forth  | "Back and forth" | 2
+  circling        | "Circling"       | 1
+}
+
+pub Driving is Json
+
+// Whether the tractor faces the other way on this pass, which swaps its left and right.
+pub fn Driving.is_mirrored(self, pass: Int) -> Bool { self is :back_and_forth and pass % 2 != 0 }
+
+// Driving back and forth mirrors alternate passes, and circling mirrors none.
+pub proof fn mirrors_alternate_passes(pass: i32) {
+  claim not Driving.back_and_forth.is_mirrored(0)
+  claim Driving.back_and_forth.is_mirrored(Int(pass) + 1)
+    != Driving.back_and_forth.is_mirrored(pass)
+  claim not Driving.circling.is_mirrored(pass)
+}
+
+// The longest row, which is 75 m of trays at the usual half metre apart.
+pub const max_trays = 150
+
+pub type Width = Int where 1 <= it <= max_trays
+
+// How a field is driven.
+pub data Route { driving: Driving, width: Width }
+
+// The field looks the same again after this many spots.
+pub fn Route.repeat_size(self) -> Int { @driving.passes_per_repeat * @width }
+
+// What one pass drops on one spot. It's none if the spot is beyond that pass's trays.
+pub fn Route.dropped(self, pattern: [Int], pass: Int, spot: Int) -> Int? {
+  offset = spot - pass * @width
+  pattern.get(if @driving.is_mirrored(pass) { pattern.size - 1 - offset } else { offset })
+}
+
+// Each pass drops every tray's catch in its own place. Only an odd pass of driving back and forth
+// has them in reverse.
+pub proof fn drops_each_tray(route: Route, pattern: [Int], pass: i32, tray: u16) {
+  require tray < pattern.size
+
+  spec is_reversed = route.driving is :back_and_forth and pass % 2 != 0
+  claim route.dropped(pattern, pass, pass * route.width + tray)
+    == pattern[if is_reversed { pattern.size - 1 - tray } else { tray }]
+}
+
+// One repeat stands for the whole field.
+pub proof fn field_repeats(route: Route, pattern: [Int], pass: i32, spot: i32) {
+  claim route.dropped(pattern, pass + route.driving.passes_per_repeat, spot + route.repeat_size())
+    == route.dropped(pattern, pass, spot)
+}
+
+// The passes from `first` up to, but not including, `end`.
+pub data Passes { first: Int, end: Int }
+
+// The passes that drop something on the spots from `from` up to, but not including, `to`.
+pub fn Route.passes_over(self, tray_count: Size, from: Int, to: Int) -> Passes {
+  claim every pass: Int {
+    (result.first <= pass < result.end)
+      == (from < pass * @width + tray_count and pass * @width < to)
+  }
+
+  Passes { first: (from - tray_count).floor_div(@width) + 1, end: to.ceil_div(@width) }
+}
+
+// What all the passes together drop on each spot of one repeat, from spot 0 on.
+pub fn Route.overlap(self, pattern: [Int]) -> List<Int> {
+  spec reach = @passes_over(pattern.size, 0, @repeat_size())
+  claim result.size == @repeat_size()
+
+  // Each spot has what's dropped on it by every pass that reaches it.
+  claim every spot, total in result { total == @dropped_by(pattern, reach.first, reach.end, spot) }
+
+  // Every tray's catch counts exactly once for each pass in the repeat.
+  claim result.sum() == @driving.passes_per_repeat * pattern.sum()
+
+  passes = @passes_over(pattern.size, 0, @repeat_size())
+  var totals = List.filled(@repeat_size(), 0)
+  for pass in passes.first..passes.end {
+    invariant totals.size == @repeat_size()
+    invariant every spot, total in totals {
+      total == @dropped_by(pattern, passes.first, pass, spot)
+    }
+
+    invariant totals.sum() + @still_to_count(pattern, pass)
+      == @driving.passes_per_repeat * pattern.sum()
+
+    @lay_down(pattern, pass, edit totals)
+  }
+
+  totals
+}
+
+// Adds one pass to the totals.
+fn Route.lay_down(self, pattern: [Int], pass: Int, edit totals: List<Int>) {
+  claim totals.size == old totals.size
+  claim every spot, total in totals {
+    total == (old totals)[spot] + (@dropped(pattern, pass, spot) else 0)
+  }
+
+  claim totals.sum() - old totals.sum()
+    == @left_of(pattern, pass, totals.size) - @left_of(pattern, pass, 0)
+
+  for spot in 0..totals.size {
+    invariant totals.size == old totals.size
+    invariant every at, total in totals {
+      total == (old totals)[at] + if at < spot { @dropped(pattern, pass, at) else 0 } else { 0 }
+    }
+
+    invariant totals.sum() - old totals.sum()
+      == @left_of(pattern, pass, spot) - @left_of(pattern, pass, 0)
+
+    if @dropped(pattern, pass, spot) is some(weight) { totals[spot] += weight }
+  }
+}
+
+// What the passes from `first` up to `end` drop on a spot.
+spec fn Route.dropped_by(self, pattern: [Int], first: Int, end: Int, spot: Int) -> Int {
+  range_list(first, end).sum(pass => @dropped(pattern, pass, spot) else 0)
+}
+
+// All that a pass drops to the left of a spot.
+spec fn Route.left_of(self, pattern: [Int], pass: Int, spot: Int) -> Int {
+  trays = max(0, min(spot - pass * @width, pattern.size))
+  if @driving.is_mirrored(pass) {
+    pattern[pattern.size - trays..].sum()
+  } else {
+    pattern[..trays].sum()
+  }
+}
+
+// What the passes from this one on will add to the repeat. Since the field repeats, that's as much
+// as the one or two passes before it dropped to the left of the repeat.
+spec fn Route.still_to_count(self, pattern: [Int], pass: Int) -> Int {
+  @left_of(pattern, pass - 1, 0)
+    + if @driving is :back_and_forth { @left_of(pattern, pass - 2, 0) } else { 0 }
+}
