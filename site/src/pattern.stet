@@ -1,0 +1,72 @@
+// A machine setting's spread pattern, which is all its complete runs put together.
+import ./estimate { Tray }
+
+// The runs are added and not averaged, so that nothing is rounded. Evenness only depends on the
+// proportions, and `average` is for showing.
+pub type Pattern {
+  pub readonly totals: List<Int>,
+  pub readonly has_estimate: List<Bool>,
+  pub readonly run_count: Int,
+}
+  claim @totals.sum() > 0 and @run_count >= 1 and @has_estimate.size == @totals.size
+
+// It's none if there's no run, or nothing was caught.
+pub fn Pattern.of(runs: [List<Tray>], tray_count: Size) -> Pattern? {
+  require every run in runs { run.size == tray_count }
+  spec caught = runs.sum(run => run.sum(tray => tray.weight))
+  claim (result is none) == (caught <= 0)
+
+  // Each tray has its catch from every run, and no catch is lost or counted twice.
+  claim if result is some(pattern) {
+    pattern.totals.size == tray_count
+      and pattern.totals.sum() == caught
+      and every at, total in pattern.totals { total == runs.sum(run => run[at].weight) }
+  }
+
+  var totals = List.filled(tray_count, 0)
+  for done, run in runs {
+    invariant totals.size == tray_count
+    invariant totals.sum() == runs[..done].sum(earlier => earlier.sum(tray => tray.weight))
+    invariant every at, total in totals { total == runs[..done].sum(earlier => earlier[at].weight) }
+
+    add_run(run, edit totals)
+  }
+
+  if totals.sum() <= 0 { return none }
+  has_estimate = List.filled_by(tray_count, at => runs.any(run => run[at].is_estimated))
+  Pattern { totals, has_estimate, run_count: runs.size }
+}
+
+fn add_run(run: [Tray], edit totals: List<Int>) {
+  require totals.size == run.size
+  claim totals.size == run.size
+  claim totals.sum() == old totals.sum() + run.sum(tray => tray.weight)
+  claim every at, total in totals { total == (old totals)[at] + run[at].weight }
+
+  for done, tray in run {
+    invariant totals.size == run.size
+    invariant totals.sum() == old totals.sum() + run[..done].sum(earlier => earlier.weight)
+    invariant every at, total in totals {
+      total == (old totals)[at] + if at < done { run[at].weight } else { 0 }
+    }
+
+    totals[done] += tray.weight
+  }
+}
+
+// Turns a total of all the runs into grams for one run.
+pub fn Pattern.average(self, total: Int) -> F64 { F64(total) / F64(100 * @run_count) }
+
+pub fn Pattern.peak(self) -> Int { @totals.max() else panic("a pattern has trays") }
+
+// The percent of the catch that fell to the driver's left. A middle tray counts half to each side.
+pub fn Pattern.left_percent(self) -> Int {
+  halves = @totals[..@totals.size / 2].sum() + @totals[..(@totals.size + 1) / 2].sum()
+  (100 * halves + @totals.sum()) / (2 * @totals.sum())
+}
+
+// Whether an end tray caught over a tenth as much as the fullest. Fertilizer must then have landed
+// beyond the row, where nothing measured it.
+pub fn Pattern.is_cut_off(self) -> Bool {
+  10 * max(@totals[0], @totals[@totals.size - 1]) > @peak()
+}
