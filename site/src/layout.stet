@@ -1,0 +1,55 @@
+// Where the trays stand. The row is centred on the tractor's line, and runs from the driver's left
+// to his right.
+import json { Json }
+import ./overlap { Width, max_trays }
+import ./widths { narrowest }
+
+pub const min_trays = 3
+
+pub type Metres = Decimal(2)
+pub type Spacing = Metres where 0.1 <= it <= 5, "Trays can be from 0.1 to 5 m apart."
+pub type TrayCount = Int where min_trays <= it <= max_trays, "A row can have from 3 to 150 trays."
+
+// `wheels` has a mark for each tray, which is true if it's left out to let a wheel through.
+pub data Layout { spacing: Spacing, wheels: List<Bool> } where min_trays <= wheels.size <= max_trays
+pub Layout is Json
+
+pub fn Layout.tray_count(self) -> TrayCount { @wheels.size }
+
+// How far a tray or a spot is to the right of the tractor's line, in half spacings.
+pub fn Layout.offset(self, tray: Int) -> Int { 2 * tray - (@tray_count() - 1) }
+
+// A number of half spacings in metres, with no needless zeros, such as "18" or "0.125".
+pub fn Layout.halves_text(self, halves: Int) -> Text {
+  millimetres = halves.abs() * @spacing.units * 5
+  var text = "{millimetres / 1000}.{(millimetres % 1000).zero_pad(3)}"
+  while text.ends_with("0") { text.truncate(text.size - 1) }
+  text.strip_suffix(".") else text
+}
+
+pub fn Layout.width_text(self, width: Int) -> Text { @halves_text(2 * width) }
+
+// A place in words, such as "4 m left".
+pub fn Layout.place_text(self, offset: Int) -> Text {
+  if offset == 0 { return "centre" }
+  side = if offset < 0 { "left" } else { "right" }
+  "{@halves_text(offset)} m {side}"
+}
+
+// The width that's nearest to a distance, of those that this row can score.
+pub fn Layout.width_near(self, distance: Metres) -> Width {
+  claim narrowest <= result <= @tray_count()
+
+  (distance.units.saturating_add(@spacing.units / 2) / @spacing.units).clamp(
+    narrowest,
+    @tray_count(),
+  )
+}
+
+// Lengthens or shortens a row at both ends, so that its middle stays on the tractor's line.
+pub fn recentred<T: Copy + Owned>(row: [T], size: Size, filler: T) -> List<T> {
+  claim result.size == size
+
+  shift = row.size / 2 - size / 2
+  List.filled_by(size, at => row.get(at + shift) else filler)
+}

@@ -1,0 +1,43 @@
+// The dealer's sheet: one row of trays, and the runs that were made past it at each machine
+// setting.
+import json { Json }
+import ./layout { Layout }
+import ./pattern { Pattern }
+import ./run { Reading, entries_of, read_run }
+
+pub const max_runs = 12
+
+// Each setting has a letter and a colour of its own.
+pub const max_settings = 6
+
+// A run is kept as it was typed, so that a slip stays in its cell to be put right.
+pub data Setting { name: Text, runs: List<List<Text>> }
+pub Setting is Json
+
+pub type Sheet { pub readonly layout: Layout, pub readonly settings: List<Setting> }
+  claim 1 <= @settings.size <= max_settings
+  claim every setting in @settings { fits(setting, @layout.wheels.size) }
+
+pub Sheet is Json
+
+// Whether a setting has runs, and each has exactly one cell for each tray.
+fn fits(setting: Setting, tray_count: Int) -> Bool {
+  1 <= setting.runs.size <= max_runs and setting.runs.all(cells => cells.size == tray_count)
+}
+
+pub fn Sheet.of(layout: Layout, settings: List<Setting>) -> Sheet? {
+  if not 1 <= settings.size <= max_settings { return none }
+  if not settings.all(setting => fits(setting, layout.wheels.size)) { return none }
+  Sheet { layout, settings }
+}
+
+pub fn letter(setting: Int) -> Text { "{Char(u8('A' + setting))}" }
+
+pub fn Sheet.readings(self, setting: Int) -> List<Reading> {
+  @settings[setting].runs.map(cells => read_run(entries_of(cells, @layout.wheels)))
+}
+
+// It's none until the setting has a complete run.
+pub fn Sheet.pattern(self, setting: Int) -> Pattern? {
+  Pattern.of(@readings(setting).filter_map(reading => reading.trays()), @layout.tray_count())
+}
