@@ -36,6 +36,8 @@ pub fn Layout.place_text(self, offset: Int) -> Text {
   "{@halves_text(offset)} m {side}"
 }
 
+pub fn Layout.distance(self, width: Int) -> Metres { Metres.units(@spacing.units * width) }
+
 // The width that's nearest to a distance, of those that this row can score.
 pub fn Layout.width_near(self, distance: Metres) -> Width {
   claim narrowest <= result <= @tray_count()

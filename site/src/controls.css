@@ -1,0 +1,12 @@
+.controls { display: flex; flex-wrap: wrap; align-items: center; gap: 0.75rem 1.75rem; }
+.width { display: flex; flex: 1 1 18rem; align-items: center; gap: 0.75rem; }
+.width label { white-space: nowrap; }
+.width input { flex: 1; min-width: 0; }
+
+output {
+  min-width: 3.6rem;
+  font-size: 1.15rem;
+  font-weight: 700;
+  font-variant-numeric: tabular-nums;
+  white-space: nowrap;
+}

@@ -1,0 +1,41 @@
+// The controls for how the field is driven.
+import icons { Icon }
+import ./overlap { Driving }
+import ./state
+import ./widths { narrowest }
+
+pub view Controls() {
+  <div class="controls">
+    <DrivingChoice/>
+    <WidthSlider/>
+  </div>
+}
+
+view DrivingChoice() {
+  <div class="segmented" role="group" aria-label="Way of driving">
+    for driving in Driving.all {
+      <button aria-pressed={state.plan.driving == driving} on.click={state.set_driving(driving)}>
+        <Icon name={if driving is :circling { icons.rotate_cw } else { icons.arrow_up_down }}/>
+        {driving.label}
+      </button>
+    }
+  </div>
+}
+
+view WidthSlider() {
+  live metres = "{state.layout.width_text(state.route.width)} m"
+
+  <div class="width">
+    <label for="width">"Pass width"</label>
+    <input
+      id="width"
+      type="range"
+      min={narrowest}
+      max={state.layout.tray_count()}
+      aria-valuetext={@metres}
+      value={Int(state.route.width)}
+      on.input={state.set_width(value)}
+    />
+    <output for="width">{@metres}</output>
+  </div>
+}
