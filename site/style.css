@@ -6,9 +6,25 @@
   --paper: light-dark(#f5f3ea, #141611);
   --thin: #f3d35b;
   --heavy: #0f4a3a;
+  --blank: light-dark(#fdf8e4, #2b2817);
+  --estimate: light-dark(#8a5200, #f0b95e);
 }
 
 html, body { background: var(--paper); }
 
 main { display: grid; gap: 1rem; max-width: 84rem; margin-inline: auto; padding: 0.75rem 1.25rem 3rem; }
 main > * { min-width: 0; }
+
+.card > header { display: flex; flex-wrap: wrap; justify-content: space-between; align-items: start; gap: 0.75rem 1.5rem; }
+.key { margin: 0; color: var(--muted-foreground); font-size: 0.82rem; }
+
+/* An estimate is hatched wherever it appears. */
+:is(td, span).estimated {
+  background: repeating-linear-gradient(135deg, #e0a02030 0 3px, #0000 3px 6px);
+  color: var(--estimate);
+  font-style: italic;
+  letter-spacing: -0.03em;
+  print-color-adjust: exact;
+}
+
+span.estimated { padding-inline: 0.5em; }

@@ -1,3 +1,4 @@
+import ./catches { Catches }
 import ./controls { Controls }
 import ./field { Field }
 import ./state
@@ -11,5 +12,6 @@ view Page() {
       <Controls/>
       <Field totals={@totals}/>
     </section>
+    <Catches/>
   </main>
 }

@@ -41,3 +41,13 @@ pub fn Sheet.readings(self, setting: Int) -> List<Reading> {
 pub fn Sheet.pattern(self, setting: Int) -> Pattern? {
   Pattern.of(@readings(setting).filter_map(reading => reading.trays()), @layout.tray_count())
 }
+
+// A cell of one setting's grid.
+pub data Cell { run: Size, tray: Size }
+
+pub fn Sheet.set_cell(edit self, setting: Int, cell: Cell, typed: Str) {
+  @settings[setting].runs[cell.run][cell.tray] = typed.trim()
+}
+
+// What was typed for the tray is kept, so a slip of the mouse loses nothing.
+pub fn Sheet.toggle_wheel(edit self, tray: Int) { @layout.wheels[tray] = not @layout.wheels[tray] }

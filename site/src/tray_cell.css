@@ -1,0 +1,30 @@
+td { position: relative; }
+
+input {
+  display: block;
+  width: 100%;
+  min-width: 0;
+  height: 2rem;
+  min-height: 0;
+  padding: 0;
+  border: 0;
+  border-radius: 0;
+  background: none;
+  box-shadow: none;
+  font: inherit;
+  text-align: center;
+  scroll-margin-inline: 7rem 3rem;
+}
+
+input.blank { background: var(--blank); }
+input:focus { outline: 2px solid var(--primary); outline-offset: -2px; background: var(--card); }
+
+input[aria-invalid="true"] {
+  background: color-mix(in srgb, var(--destructive) 18%, transparent);
+  box-shadow: inset 0 -2px var(--destructive);
+}
+
+/* A spilled tray shows its estimate in place of the x, except while it's being edited. */
+.estimated input:not(:focus) { color: transparent; }
+input:focus + .estimate { display: none; }
+.estimate { position: absolute; inset: 0; display: grid; place-content: center; pointer-events: none; }

@@ -1,0 +1,62 @@
+// One tray's cell in one run.
+import browser
+import ./cursor { Move, moved }
+import ./entry { Entry }
+import ./estimate { Tray }
+import ./sheet { Cell }
+import ./state
+import ./words { catch_text }
+
+// `tray` is none until the run is complete.
+pub view TrayCell(cell: Cell, typed: Str, tray: Tray?) {
+  live entry = Entry.parse(typed)
+  live is_wheel = state.layout.wheels[cell.tray]
+  live place = state.layout.place_text(state.layout.offset(cell.tray))
+
+  <td class.estimated={@is_wheel or @entry is :left_out}>
+    if not @is_wheel {
+      <input
+        id="cell-{cell.run}-{cell.tray}"
+        aria-label="Run {cell.run + 1}, {@place}"
+        aria-invalid={@entry is :unreadable}
+        class.blank={@entry is :blank}
+        inputmode="decimal"
+        enterkeyhint="next"
+        autocomplete="off"
+        value={typed}
+        on.mount={select_on_focus(element)}
+        on.change={state.set_cell(cell, value)}
+        on.keydown={press(cell, event, value)}
+      />
+    }
+    if @is_wheel or @entry is :left_out {
+      <span class="estimate">"≈{tray.map(known => catch_text(known.weight)) else "?"}"</span>
+    }
+  </td>
+}
+
+// Typing then replaces a cell's entry, as it does in a spreadsheet.
+fn select_on_focus(field: HTMLInputElement) { field.on_focus(_ => field.select()) }
+
+pub fn focus(cell: Cell) { Window.focus("cell-{cell.run}-{cell.tray}") }
+
+fn press(cell: Cell, event: KeyEvent, typed: Str) {
+  move = move_for(event, typed) else return
+  target = moved(cell, move, state.layout.wheels, state.setting.runs.size) else return
+  event.prevent_default()
+  focus(target)
+}
+
+// Left and Right move the caret until it gets to that end of the entry.
+fn move_for(event: KeyEvent, typed: Str) -> Move? {
+  if event.shift or event.ctrl or event.alt or event.meta { return none }
+  (start, end) = event.selection else (0, typed.size)
+  match event.key {
+    "Enter" => :next
+    "ArrowUp" => :up
+    "ArrowDown" => :down
+    "ArrowLeft" if start == 0 => :left
+    "ArrowRight" if end == typed.size => :right
+    else => none
+  }
+}

@@ -1,0 +1,68 @@
+.scroller { overflow-x: auto; }
+
+table {
+  --cell: 2.2rem;
+  width: 100%;
+  min-width: calc(5rem + var(--trays) * var(--cell));
+  table-layout: fixed;
+  border-collapse: separate;
+  border-spacing: 0;
+  font-size: 0.78rem;
+  font-variant-numeric: tabular-nums;
+}
+
+table :global(:is(th, td)) { padding: 0; border: 0; text-align: center; vertical-align: middle; white-space: nowrap; }
+
+table tr > th:first-child {
+  position: sticky;
+  left: 0;
+  z-index: 1;
+  width: 5rem;
+  background: var(--card);
+  color: var(--muted-foreground);
+  font-size: inherit;
+  font-weight: 500;
+  text-align: start;
+}
+
+.tube {
+  position: relative;
+  height: 4.5rem;
+  width: min(62%, 2rem);
+  margin-inline: auto;
+  overflow: hidden;
+  border-radius: 2px 2px 0.7rem 0.7rem;
+  background: var(--muted);
+  print-color-adjust: exact;
+}
+
+.level { position: absolute; inset: 0; transition: top 200ms; }
+.level:not(.estimated) { background: var(--setting, var(--primary)); }
+.level.estimated { background: repeating-linear-gradient(135deg, var(--estimate) 0 2px, #0000 2px 5px); }
+
+.positions th { height: 1.6rem; color: var(--foreground); font-size: inherit; font-weight: 600; }
+.positions small { color: var(--muted-foreground); font-size: 0.8em; }
+
+.wheels button { display: grid; place-content: center; width: 100%; height: 1.6rem; min-height: 0; padding: 0; }
+.tyre { width: 0.7rem; height: 1.1rem; border: 1px dashed var(--input); border-radius: 3px; opacity: 0.6; }
+button:hover .tyre { border-style: solid; opacity: 1; }
+
+[aria-pressed="true"] .tyre {
+  border: 0;
+  background: repeating-linear-gradient(var(--foreground) 0 3px, var(--muted-foreground) 3px 4px);
+  opacity: 1;
+  print-color-adjust: exact;
+}
+
+table .run :global(td) { height: 2rem; border: solid var(--border); border-width: 0 1px 1px 0; }
+table .run:first-child :global(td) { border-top-width: 1px; }
+table .run th { border-right: 1px solid var(--border); }
+.averages td { height: 1.9rem; font-weight: 650; }
+
+.flaws { margin: 0; padding: 0; list-style: none; color: var(--estimate); font-size: 0.875rem; }
+.flaws:empty { display: none; }
+
+/* A phone zooms in on a field whose text is under 16 pixels. */
+@media (pointer: coarse) {
+  table { --cell: 3.3rem; font-size: 1rem; }
+}

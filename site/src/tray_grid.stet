@@ -1,0 +1,116 @@
+// The grid of catches, with a column for each tray and a row for each run.
+import ./plot { down }
+import ./run { Reading }
+import ./sheet { Cell }
+import ./state
+import ./tray_cell { TrayCell }
+import ./words { flaw_text, grams }
+
+live tray_count = state.layout.tray_count()
+
+pub view TrayGrid() {
+  <div class="scroller">
+    <table aria-label="Tray catches in grams" style.--trays="{@tray_count}">
+      <thead>
+        <Bars/>
+        <Positions/>
+        <Wheels/>
+      </thead>
+      <tbody>
+        for run, cells in state.setting.runs key run {
+          <Run run={run} cells={cells} reading={state.readings[run]}/>
+        }
+      </tbody>
+      <tfoot><Averages/></tfoot>
+    </table>
+  </div>
+  <ul class="flaws" aria-live="polite">
+    for run, reading in state.readings key run {
+      if reading is :flawed(flaw) {
+        <li><b>"Run {run + 1} isn't counted: "</b>{flaw_text(flaw)}</li>
+      }
+    }
+  </ul>
+}
+
+// The average catches, like the row of test tubes that they'd be poured into.
+view Bars() {
+  <tr class="bars" aria-hidden="true">
+    <th>"Pattern"</th>
+    for tray in 0..@tray_count {
+      <td>
+        <div class="tube">
+          if state.pattern is some(pattern) {
+            <div
+              class="level"
+              class.estimated={pattern.has_estimate[tray]}
+              style.top="{down(F64(pattern.totals[tray]), F64(pattern.peak()))}%"
+            ></div>
+          }
+        </div>
+      </td>
+    }
+  </tr>
+}
+
+view Positions() {
+  <tr class="positions">
+    <th scope="row">"Metres"</th>
+    for tray in 0..@tray_count {
+      offset = state.layout.offset(tray)
+      <th scope="col" aria-label={state.layout.place_text(offset)}>
+        {state.layout.halves_text(offset)}
+        if offset != 0 {
+          <small>
+            if offset < 0 { "L" } else { "R" }
+          </small>
+        }
+      </th>
+    }
+  </tr>
+}
+
+view Wheels() {
+  <tr class="wheels">
+    <th scope="row">"Wheels"</th>
+    for tray, is_wheel in state.layout.wheels key tray {
+      <td>
+        <button
+          class="plain"
+          aria-label="Wheel at {state.layout.place_text(state.layout.offset(tray))}"
+          aria-pressed={is_wheel}
+          on.click={state.toggle_wheel(tray)}
+        >
+          <span class="tyre"></span>
+        </button>
+      </td>
+    }
+  </tr>
+}
+
+view Run(run: Size, cells: List<Text>, reading: Reading) {
+  live trays = reading.trays()
+
+  <tr class="run">
+    <th scope="row">"Run {run + 1}"</th>
+    for tray, typed in cells key tray {
+      <TrayCell cell={Cell { run, tray }} typed={typed} tray={@trays?.get(tray)}/>
+    }
+  </tr>
+}
+
+view Averages() {
+  <tr class="averages">
+    <th scope="row">"Average"</th>
+    for tray in 0..@tray_count {
+      if state.pattern is some(pattern) {
+        <td class.estimated={pattern.has_estimate[tray]}>
+          if pattern.has_estimate[tray] { "≈" }
+          {grams(pattern.average(pattern.totals[tray]))}
+        </td>
+      } else {
+        <td></td>
+      }
+    }
+  </tr>
+}
