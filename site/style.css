@@ -13,7 +13,10 @@
 html, body { background: var(--paper); }
 
 main { display: grid; gap: 1rem; max-width: 84rem; margin-inline: auto; padding: 0.75rem 1.25rem 3rem; }
-main > * { min-width: 0; }
+main > * { min-width: 0; margin-block: 0; }
+
+.cards { display: grid; grid-template-columns: minmax(0, 1fr); gap: 1rem; }
+.card.stack { --gap: 0.85rem; }
 
 .card > header { display: flex; flex-wrap: wrap; justify-content: space-between; align-items: start; gap: 0.75rem 1.5rem; }
 .key { margin: 0; color: var(--muted-foreground); font-size: 0.82rem; }
@@ -28,3 +31,10 @@ main > * { min-width: 0; }
 }
 
 span.estimated { padding-inline: 0.5em; }
+
+.setting-0 { --setting: light-dark(#b9481f, #f4946c); }
+.setting-1 { --setting: light-dark(#2563b0, #7db4f5); }
+.setting-2 { --setting: light-dark(#1d7a4c, #68cf98); }
+.setting-3 { --setting: light-dark(#8544ad, #cb9bea); }
+.setting-4 { --setting: light-dark(#0d7585, #5ccbdc); }
+.setting-5 { --setting: light-dark(#b52d6d, #f58dbb); }

@@ -1,17 +1,30 @@
+import widgets/tabs
+import widgets/toasts
 import ./catches { Catches }
 import ./controls { Controls }
 import ./field { Field }
+import ./setting_tabs { SettingTabs }
 import ./state
 
 view Page() {
-  live totals = state.pattern.map(pattern => state.route.overlap(pattern.totals))
-
   <main>
     <h1>"Tray Test"</h1>
-    <section class="card stack" aria-label="On the field">
-      <Controls/>
-      <Field totals={@totals}/>
-    </section>
-    <Catches/>
+    <SettingTabs/>
+    <tabs.Panel id="settings">
+      <div class="cards setting-{state.selected}">
+        <OnTheField/>
+        <Catches/>
+      </div>
+    </tabs.Panel>
+    <toasts.ToastList/>
   </main>
+}
+
+view OnTheField() {
+  live totals = state.pattern.map(pattern => state.route.overlap(pattern.totals))
+
+  <section class="card stack" aria-label="On the field">
+    <Controls/>
+    <Field totals={@totals}/>
+  </section>
 }

@@ -1,4 +1,9 @@
-// The card in which the dealer types his catches.
+// The card in which the dealer lays out his trays and types their catches.
+import icons { Icon }
+import ./cursor { first_cell }
+import ./sheet { letter, max_runs }
+import ./state
+import ./tray_cell
 import ./tray_grid { TrayGrid }
 
 pub view Catches() {
@@ -6,15 +11,63 @@ pub view Catches() {
     <header>
       <hgroup>
         <h2 id="catches">"Tray catches"</h2>
-        <p>
-          "Type the grams in each tray, from the driver's left to his right. Enter moves along."
-        </p>
+        <p>"Grams in each tray, from left to right as the driver sees them. Enter moves along."</p>
       </hgroup>
+      <div class="fields"><SettingField/><RowFields/></div>
     </header>
-    <TrayGrid/>
-    <p class="key">
-      <span class="estimated">"≈"</span>
-      " is estimated from the neighbouring trays. Click a wheel to leave its tray out of every run."
-    </p>
+    <TrayGrid key={state.selected}/>
+    if state.pattern is some(pattern) and pattern.is_cut_off() {
+      <p class="alert warning">
+        "An end tray caught over a tenth as much as the fullest, so the spreader probably throws "
+        "beyond the row. What lands there is missing from the scores. Add trays, and run again."
+      </p>
+    }
+    <footer>
+      <button disabled={state.setting.runs.size == max_runs} on.click={add_run()}>
+        <Icon name={icons.plus}/>"Add a run"
+      </button>
+      <p class="key">
+        <span class="estimated">"≈"</span>
+        " Estimated from the neighbouring trays. Click a wheel to leave its tray out of every run, "
+        "or type x for a spilled one."
+      </p>
+      <button
+        class="ghost"
+        disabled={state.sheet.settings.size == 1}
+        on.click={state.remove_setting()}
+      >
+        <Icon name={icons.trash}/>"Remove setting"
+      </button>
+    </footer>
   </section>
+}
+
+fn add_run() {
+  state.add_run()
+  tray_cell.focus(first_cell(state.layout.wheels, state.setting.runs.size - 1) else return)
+}
+
+view SettingField() {
+  <label class="name">
+    "Name of setting {letter(state.selected)}"
+    <input
+      id="setting-name"
+      key={state.selected}
+      placeholder="Vanes, PTO speed, height…"
+      autocomplete="off"
+      value={state.setting.name}
+      on.change={state.rename_setting(value)}
+    />
+  </label>
+}
+
+view RowFields() {
+  <label>
+    "Trays"
+    <input inputmode="numeric" value={state.layout.tray_count()} on.change={state.resize(value)}/>
+  </label>
+  <label>
+    "Spacing, m"
+    <input inputmode="decimal" value={state.layout.spacing} on.change={state.set_spacing(value)}/>
+  </label>
 }

@@ -1,7 +1,7 @@
 // The dealer's sheet: one row of trays, and the runs that were made past it at each machine
 // setting.
 import json { Json }
-import ./layout { Layout }
+import ./layout { Layout, Spacing, TrayCount, recentred }
 import ./pattern { Pattern }
 import ./run { Reading, entries_of, read_run }
 
@@ -33,6 +33,11 @@ pub fn Sheet.of(layout: Layout, settings: List<Setting>) -> Sheet? {
 
 pub fn letter(setting: Int) -> Text { "{Char(u8('A' + setting))}" }
 
+pub fn Sheet.title(self, setting: Int) -> Text {
+  name = @settings[setting].name
+  if name.is_empty() { "Setting {letter(setting)}" } else { name }
+}
+
 pub fn Sheet.readings(self, setting: Int) -> List<Reading> {
   @settings[setting].runs.map(cells => read_run(entries_of(cells, @layout.wheels)))
 }
@@ -51,3 +56,51 @@ pub fn Sheet.set_cell(edit self, setting: Int, cell: Cell, typed: Str) {
 
 // What was typed for the tray is kept, so a slip of the mouse loses nothing.
 pub fn Sheet.toggle_wheel(edit self, tray: Int) { @layout.wheels[tray] = not @layout.wheels[tray] }
+
+pub fn Sheet.set_spacing(edit self, spacing: Spacing) { @layout.spacing = spacing }
+
+// Adds or removes trays at the ends of the row, and returns how many typed entries went with them.
+pub fn Sheet.resize(edit self, tray_count: TrayCount) -> Int {
+  claim @layout.wheels.size == tray_count
+
+  before = @entry_count()
+  layout = Layout { spacing: @layout.spacing, wheels: recentred(@layout.wheels, tray_count, false) }
+  settings = @settings.map(setting => Setting {
+    name: setting.name,
+    runs: setting.runs.map(cells => recentred(cells, tray_count, Text(""))),
+  })
+
+  self = Sheet { layout, settings }
+  before - @entry_count()
+}
+
+fn Sheet.entry_count(self) -> Int {
+  @settings.sum(setting => setting.runs.sum(cells => cells.count(cell => not cell.is_empty())))
+}
+
+fn Sheet.blank_run(self) -> List<Text> { List.filled(@layout.wheels.size, "") }
+
+pub fn Sheet.add_run(edit self, setting: Int) {
+  blank = @blank_run()
+  if @settings[setting].runs.size < max_runs { @settings[setting].runs.push(blank) }
+}
+
+// A setting always has a row to type in, so its only run is emptied instead.
+pub fn Sheet.remove_run(edit self, setting: Int, run: Int) {
+  blank = @blank_run()
+  edit runs = @settings[setting].runs
+  if runs.size == 1 { runs[run] = blank } else { _ = runs.remove(run) }
+}
+
+pub fn Sheet.add_setting(edit self) {
+  blank = Setting { name: "", runs: [@blank_run()] }
+  if @settings.size < max_settings { @settings.push(blank) }
+}
+
+pub fn Sheet.rename_setting(edit self, setting: Int, name: Str) {
+  @settings[setting].name = name.trim()
+}
+
+pub fn Sheet.remove_setting(edit self, setting: Int) {
+  if @settings.size > 1 { _ = @settings.remove(setting) }
+}

@@ -1,6 +1,8 @@
 // The test that's open, and all that follows from it.
+import widgets/toasts
 import ./example { example_job }
 import ./job { Plan }
+import ./layout { Spacing, TrayCount }
 import ./overlap { Driving }
 import ./sheet { Cell }
 
@@ -11,8 +13,10 @@ pub live layout = @sheet.layout
 pub live plan = @job.plan
 pub live route = @job.route()
 
-// The position of the machine setting that's being looked at.
-pub live selected = 0
+// The position of the machine setting that's being looked at. The one that was picked may have
+// gone.
+var picked = 0
+pub live selected = min(@picked, @sheet.settings.size - 1)
 pub live setting = @sheet.settings[@selected]
 pub live readings = @sheet.readings(@selected)
 
@@ -27,3 +31,30 @@ pub fn set_width(width: Int) { @job.plan.width = @layout.distance(width) }
 pub fn set_cell(cell: Cell, typed: Str) { @job.sheet.set_cell(@selected, cell, typed) }
 
 pub fn toggle_wheel(tray: Int) { @job.sheet.toggle_wheel(tray) }
+
+pub fn set_spacing(spacing: Spacing) { @job.sheet.set_spacing(spacing) }
+
+pub fn resize(tray_count: TrayCount) {
+  lost = @job.sheet.resize(tray_count)
+  if lost > 0 {
+    toasts.show("{lost.with_noun("entry", "entries")} went with the end trays.", kind: :warning)
+  }
+}
+
+pub fn add_run() { @job.sheet.add_run(@selected) }
+
+pub fn remove_run(run: Int) { @job.sheet.remove_run(@selected, run) }
+
+pub fn select(position: Int) { @picked = position }
+
+pub fn add_setting() {
+  @job.sheet.add_setting()
+  @picked = @sheet.settings.size - 1
+}
+
+pub fn rename_setting(name: Str) { @job.sheet.rename_setting(@selected, name) }
+
+pub fn remove_setting() {
+  @job.sheet.remove_setting(@selected)
+  @picked = @selected
+}

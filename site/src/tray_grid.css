@@ -1,7 +1,7 @@
 .scroller { overflow-x: auto; }
 
 table {
-  --cell: 2.2rem;
+  --cell: calc(var(--characters) * 0.6em + 0.5em);
   width: 100%;
   min-width: calc(5rem + var(--trays) * var(--cell));
   table-layout: fixed;
@@ -57,12 +57,14 @@ button:hover .tyre { border-style: solid; opacity: 1; }
 table .run :global(td) { height: 2rem; border: solid var(--border); border-width: 0 1px 1px 0; }
 table .run:first-child :global(td) { border-top-width: 1px; }
 table .run th { border-right: 1px solid var(--border); }
+.run th span { display: inline-block; width: 3.2rem; }
+.run th button { width: 1.5rem; height: 1.5rem; min-width: 0; min-height: 0; padding: 0; vertical-align: middle; }
 .averages td { height: 1.9rem; font-weight: 650; }
 
 .flaws { margin: 0; padding: 0; list-style: none; color: var(--estimate); font-size: 0.875rem; }
-.flaws:empty { display: none; }
+.flaws:empty { position: absolute; }
 
 /* A phone zooms in on a field whose text is under 16 pixels. */
 @media (pointer: coarse) {
-  table { --cell: 3.3rem; font-size: 1rem; }
+  table { font-size: 1rem; }
 }

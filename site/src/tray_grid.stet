@@ -1,4 +1,5 @@
 // The grid of catches, with a column for each tray and a row for each run.
+import icons { Icon }
 import ./plot { down }
 import ./run { Reading }
 import ./sheet { Cell }
@@ -8,9 +9,16 @@ import ./words { flaw_text, grams }
 
 live tray_count = state.layout.tray_count()
 
+// The columns are all as wide as the longest entry needs, so that no weight is cut short.
+live characters = (state.setting.runs.flatten().map(typed => typed.size).max() else 0).clamp(4, 8)
+
 pub view TrayGrid() {
   <div class="scroller">
-    <table aria-label="Tray catches in grams" style.--trays="{@tray_count}">
+    <table
+      aria-label="Tray catches in grams"
+      style.--trays="{@tray_count}"
+      style.--characters="{@characters}"
+    >
       <thead>
         <Bars/>
         <Positions/>
@@ -92,7 +100,16 @@ view Run(run: Size, cells: List<Text>, reading: Reading) {
   live trays = reading.trays()
 
   <tr class="run">
-    <th scope="row">"Run {run + 1}"</th>
+    <th scope="row">
+      <span>"Run {run + 1}"</span>
+      <button
+        class="ghost icon small"
+        aria-label="Remove run {run + 1}"
+        on.click={state.remove_run(run)}
+      >
+        <Icon name={icons.x}/>
+      </button>
+    </th>
     for tray, typed in cells key tray {
       <TrayCell cell={Cell { run, tray }} typed={typed} tray={@trays?.get(tray)}/>
     }

@@ -1,0 +1,76 @@
+import test_tabs { css }
+import ./helpers { enter, small_test, type_run }
+
+with test_tabs
+
+const averages = css(".averages td")
+
+test "the average and the tubes follow the runs" {
+  tab = small_test("0 2 10 4 1")
+  tab.click("Add a run")
+  expect tab.is_focused("Run 2, 4 m left")
+  type_run(tab, 2, "0 3 30 x 0")
+  expect tab.texts(averages) == ["0", "2.5", "20.0", "≈9.5", "0.5"]
+  expect tab.texts(css(".estimate")) == ["≈15.0"]
+  expect tab.attribute(css(".level.estimated"), "style") == "top: 52.5%;"
+  tab.click("Remove run 1")
+  expect tab.texts(averages) == ["0", "3.0", "30.0", "≈15.0", "0"]
+}
+
+test "a run with a blank or a slip isn't counted, and the page says why" {
+  tab = small_test("0 2 10 4 1")
+  tab.click("Add a run")
+  type_run(tab, 2, "0 8 8")
+  expect tab.has_text(css(".flaws"), "Run 2 isn't counted: 2 trays are still blank.")
+  type_run(tab, 2, "0 8 8o 8 0")
+  expect tab.has_text(css(".flaws"), "Run 2 isn't counted: 1 entry isn't a weight")
+  expect tab.attribute("Run 2, centre", "aria-invalid") == "true"
+  expect tab.texts(averages) == ["0", "2.0", "10.0", "4.0", "1.0"]
+  enter(tab, "Run 2, centre", "8")
+  expect tab.count(css(".flaws li")) == 0
+  expect tab.texts(averages) == ["0", "5.0", "9.0", "6.0", "0.5"]
+}
+
+test "a 0 under a wheel is estimated, and comes back if the wheel is taken away" {
+  tab = small_test("0 0 10 4 1")
+  tab.click("Wheel at 2 m left")
+  expect tab.texts(averages) == ["0", "≈5.0", "10.0", "4.0", "1.0"]
+  tab.click("Wheel at 2 m left")
+  expect tab.value("Run 1, 2 m left") == "0"
+}
+
+test "trays are added and removed at both ends" {
+  tab = small_test("1 2 10 4 3")
+  expect tab.has_text(css(".alert"), "beyond the row")
+  enter(tab, "Trays", "7")
+  expect tab.value("Run 1, 6 m left") == "" and tab.value("Run 1, 4 m right") == "3"
+  enter(tab, "Trays", "3")
+  expect tab.texts(averages) == ["2.0", "10.0", "4.0"]
+  expect tab.has_text(css(".toasts"), "2 entries went with the end trays.")
+}
+
+test "a row that can't be is refused" {
+  tab = small_test("0 2 10 4 1")
+  enter(tab, "Trays", each("2", "151", "", "many"))
+  enter(tab, "Spacing, m", "0")
+  expect tab.texts(css(".positions th[scope=col]")) == ["4L", "2L", "0", "2R", "4R"]
+}
+
+test "each setting has its own name and runs" {
+  tab = small_test("0 2 10 4 1")
+  expect tab.is_disabled("Remove setting")
+  tab.click("Add a setting")
+  enter(tab, "Name of setting B", "Tilted")
+  type_run(tab, 1, "0 5 6 5 0")
+  expect tab.texts(css("[role=tab] .title")) == ["Setting A", "Tilted"]
+  tab.click(css("[role=tab]:first-child"))
+  expect tab.value("Run 1, centre") == "10"
+  tab.click("Remove setting")
+  expect tab.value("Run 1, centre") == "6" and tab.value("Name of setting A") == "Tilted"
+}
+
+test "removing the only run leaves a blank one" {
+  tab = small_test("0 2 10 4 1")
+  tab.click("Remove run 1")
+  expect tab.value("Run 1, centre") == "" and tab.count(css(".level")) == 0
+}

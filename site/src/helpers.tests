@@ -1,0 +1,27 @@
+import test_tabs { BrowserTab, css, open_tab }
+
+// The trays of `small_test`, which are 2 m apart.
+const places = ["4 m left", "2 m left", "centre", "2 m right", "4 m right"]
+
+pub fn enter(tab: BrowserTab, field: Str, text: Str) {
+  tab.type(field, text)
+  tab.press("enter")
+}
+
+pub fn type_run(tab: BrowserTab, run: Int, catches: Str) {
+  for tray, typed in catches.words().list() { enter(tab, "Run {run}, {places[tray]}", typed) }
+}
+
+// Opens a test that's small enough to work out by hand, with five trays, one run and no wheels.
+pub fn small_test(catches: Str) -> BrowserTab {
+  tab = open_tab("/")
+  tab.click("Wheel at 1 m left")
+  tab.click("Wheel at 1 m right")
+  enter(tab, "Trays", "5")
+  enter(tab, "Spacing, m", "2")
+  tab.click("Add a setting")
+  tab.click(css("[role=tab]:first-child"))
+  for _ in 0..3 { tab.click("Remove setting") }
+  type_run(tab, 1, catches)
+  tab
+}

@@ -1,0 +1,20 @@
+.setting-tabs { display: flex; align-items: center; gap: 0.5rem; }
+.setting-tabs :global([role="tablist"]) { min-width: 0; margin: 0; }
+.setting-tabs > button { flex: none; }
+
+.setting-name { display: inline-flex; align-items: center; gap: 0.45rem; max-width: 100%; }
+.title { max-width: 16rem; overflow: hidden; text-overflow: ellipsis; white-space: nowrap; }
+
+.letter {
+  display: grid;
+  flex: none;
+  place-content: center;
+  width: 1.3rem;
+  height: 1.3rem;
+  border-radius: 50%;
+  background: var(--setting);
+  color: var(--card);
+  font-size: 0.75rem;
+  font-weight: 700;
+  print-color-adjust: exact;
+}
