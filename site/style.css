@@ -6,6 +6,10 @@
   --paper: light-dark(#f5f3ea, #141611);
   --thin: #f3d35b;
   --heavy: #0f4a3a;
+  --heavy-mark: light-dark(#0f4a3a, #2f9577);
+  --met: light-dark(#1c7236, #72d491);
+  --missed: light-dark(#b3261e, #ff9187);
+  --good-zone: light-dark(#4c9a4426, #6fc76426);
   --blank: light-dark(#fdf8e4, #2b2817);
   --estimate: light-dark(#8a5200, #f0b95e);
 }
@@ -38,3 +42,17 @@ span.estimated { padding-inline: 0.5em; }
 .setting-3 { --setting: light-dark(#8544ad, #cb9bea); }
 .setting-4 { --setting: light-dark(#0d7585, #5ccbdc); }
 .setting-5 { --setting: light-dark(#b52d6d, #f58dbb); }
+
+.axis { position: relative; height: 1.4rem; color: var(--muted-foreground); font-size: 0.75rem; }
+.axis span { position: absolute; top: 0.15rem; translate: -50%; white-space: nowrap; }
+
+.legend { display: flex; flex-wrap: wrap; gap: 0.2rem 1.1rem; }
+.legend > span { display: inline-flex; align-items: center; gap: 0.4rem; }
+.swatch { width: 1.2rem; border-top: 2px solid var(--setting); }
+.swatch.band { height: 0.7rem; border: 0; background: var(--good-zone); print-color-adjust: exact; }
+
+.outlook { display: grid; grid-template-columns: minmax(0, 1fr) 16.5rem; gap: 1rem 1.5rem; }
+
+@media (width < 56rem) {
+  .outlook { grid-template-columns: minmax(0, 1fr); }
+}

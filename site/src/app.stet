@@ -3,8 +3,10 @@ import widgets/toasts
 import ./catches { Catches }
 import ./controls { Controls }
 import ./field { Field }
+import ./profile { Profile }
 import ./setting_tabs { SettingTabs }
 import ./state
+import ./verdict { Verdict }
 
 view Page() {
   <main>
@@ -25,6 +27,9 @@ view OnTheField() {
 
   <section class="card stack" aria-label="On the field">
     <Controls/>
-    <Field totals={@totals}/>
+    <div class="outlook">
+      <div><Field totals={@totals}/><Profile/></div>
+      <Verdict/>
+    </div>
   </section>
 }

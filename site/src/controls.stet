@@ -8,6 +8,7 @@ pub view Controls() {
   <div class="controls">
     <DrivingChoice/>
     <WidthSlider/>
+    <Limits/>
   </div>
 }
 
@@ -37,5 +38,34 @@ view WidthSlider() {
       on.input={state.set_width(value)}
     />
     <output for="width">{@metres}</output>
+  </div>
+}
+
+view Limits() {
+  <div class="limits">
+    <label>
+      "Target CV"
+      <span class="input">
+        <input
+          aria-label="Target CV"
+          inputmode="decimal"
+          value={state.plan.target}
+          on.change={state.set_target(value)}
+        />
+        <span>"%"</span>
+      </span>
+    </label>
+    <label>
+      "Stripes past ±"
+      <span class="input">
+        <input
+          aria-label="Stripes past"
+          inputmode="numeric"
+          value={state.plan.stripe_limit}
+          on.change={state.set_stripe_limit(value)}
+        />
+        <span>"%"</span>
+      </span>
+    </label>
   </div>
 }

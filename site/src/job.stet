@@ -4,7 +4,7 @@ import ./layout { Metres }
 import ./overlap { Driving, Route }
 import ./sheet { Sheet }
 
-type Percent = Decimal(1)
+pub type Percent = Decimal(1)
 pub type Target = Percent where 1 <= it <= 50, "The target can be from 1 to 50%."
 pub type StripeLimit = Int where 1 <= it <= 50, "The limit can be from 1 to 50%."
 

@@ -2,9 +2,11 @@
 import widgets/toasts
 import ./example { example_job }
 import ./job { Plan }
+import ./job { StripeLimit, Target }
 import ./layout { Spacing, TrayCount }
 import ./overlap { Driving }
 import ./sheet { Cell }
+import ./widths { Scores }
 
 pub var job = example_job()
 
@@ -23,6 +25,17 @@ pub live readings = @sheet.readings(@selected)
 // Each setting's pattern, which is none until it has a complete run.
 pub live patterns = List.filled_by(@sheet.settings.size, setting => @sheet.pattern(setting))
 pub live pattern = @patterns[@selected]
+
+// Each setting's CV at every width, for the way of driving that's chosen.
+live driving = @plan.driving
+pub live scores = @patterns.map(known => known.map(pattern => Scores.of(pattern.totals, @driving)))
+
+// The target in tenths of a percent, as the scores are.
+pub live target = @plan.target.units
+
+pub fn set_target(target: Target) { @job.plan.target = target }
+
+pub fn set_stripe_limit(limit: StripeLimit) { @job.plan.stripe_limit = limit }
 
 pub fn set_driving(driving: Driving) { @job.plan.driving = driving }
 

@@ -1,7 +1,7 @@
 .scroller { overflow-x: auto; }
 
 table {
-  --cell: calc(var(--characters) * 0.6em + 0.5em);
+  --cell: calc(var(--characters) * 0.6em + 0.4em);
   width: 100%;
   min-width: calc(5rem + var(--trays) * var(--cell));
   table-layout: fixed;

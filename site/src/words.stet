@@ -1,6 +1,11 @@
 // How the page words its figures.
 import ./entry { Catch }
+import ./evenness { Tenths }
+import ./layout { Layout }
+import ./overlap { Route }
 import ./run { Flaw }
+import ./spans { Span }
+import ./stripes { Stripe }
 
 // One place is as fine as most scales, but a trace gets more, so that it never shows as zero.
 pub fn grams(weight: F64) -> Text {
@@ -20,3 +25,23 @@ pub fn flaw_text(flaw: Flaw) -> Text {
 }
 
 expect [0.0, 0.001, 0.01, 0.26, 12.0].map(grams) == ["0", "<0.01", "0.01", "0.3", "12.0"]
+
+pub fn percent(tenths: Tenths) -> Text { "{tenths / 10}.{tenths % 10}%" }
+
+// Widths in metres, such as "2–11, 14 and 17–21 m".
+pub fn spans_text(spans: [Span], layout: Layout) -> Text {
+  var parts = spans.map(span => {
+    first = layout.width_text(span.first)
+    if span.size() == 1 { first } else { "{first}–{layout.width_text(span.last)}" }
+  })
+
+  last = parts.pop() else return "None"
+  if parts.is_empty() { "{last} m" } else { "{parts.join(", ")} and {last} m" }
+}
+
+pub fn stripe_place(stripe: Stripe, route: Route, layout: Layout) -> Text {
+  if stripe.centre == 0 { return "behind the tractor" }
+  if stripe.centre.abs() != route.width { return "centred {layout.place_text(stripe.centre)}" }
+  if route.driving is :circling { return "where the passes join" }
+  if stripe.centre < 0 { "where left meets left" } else { "where right meets right" }
+}

@@ -1,0 +1,30 @@
+.verdict { display: flex; flex-direction: column; gap: 0.8rem; }
+.verdict > div + div { padding-top: 0.7rem; border-top: 1px solid var(--border); }
+
+h2 { margin: 0 0 0.15rem; color: var(--muted-foreground); font-size: 0.82rem; font-weight: 600; letter-spacing: 0; }
+p { margin: 0; }
+
+.evenness { --tone: var(--missed); }
+.evenness.met { --tone: var(--met); }
+
+.score {
+  color: var(--tone);
+  font-size: 3rem;
+  font-weight: 750;
+  font-variant-numeric: tabular-nums;
+  letter-spacing: -0.03em;
+  line-height: 1.05;
+}
+
+.outcome { display: flex; align-items: center; gap: 0.35rem; color: var(--tone); font-weight: 600; }
+.widths p { font-size: 1.15rem; font-weight: 700; }
+
+/* A ragged pattern can have dozens of stripes, which mustn't push the grid about. */
+@media screen { ul { max-height: 6.5rem; overflow-y: auto; } }
+
+ul { display: grid; gap: 0.3rem; margin: 0; padding: 0; list-style: none; font-size: 0.85rem; line-height: 1.3; }
+li { padding-left: 0.55rem; border-left: 5px solid var(--heavy-mark); }
+li.thin { border-color: var(--thin); }
+
+.basis { margin-top: auto; }
+.basis b { color: var(--estimate); }

@@ -1,0 +1,92 @@
+// What the field comes to, in figures and words.
+import icons { Icon }
+import ./pattern { Pattern }
+import ./state
+import ./stripes { stripes_of_pass }
+import ./widths { Scores }
+import ./words { percent, spans_text, stripe_place }
+
+pub view Verdict() {
+  <div class="verdict">
+    if state.pattern is some(pattern) and state.scores[state.selected] is some(scores) {
+      <Evenness variation={scores.at(state.route.width)}/>
+      <Widths scores={scores}/>
+      <Stripes pattern={pattern}/>
+      <Basis pattern={pattern}/>
+    } else {
+      <div>
+        <h2>"Nothing spread yet"</h2>
+        <p class="muted">
+          "Fill in a run of tray catches below. The crop then grows here, with its stripes and the "
+          "widths that meet your target."
+        </p>
+      </div>
+    }
+  </div>
+}
+
+view Evenness(variation: Int) {
+  live is_met = variation <= state.target
+
+  <div class="evenness" class.met={@is_met} role="status">
+    <h2>"Variation (CV) at {state.layout.width_text(state.route.width)} m"</h2>
+    <p class="score">{percent(variation)}</p>
+    <p class="outcome">
+      <Icon name={if @is_met { icons.circle_check } else { icons.circle_x }}/>
+      if @is_met { "Meets the target" } else { "Misses the target" }
+    </p>
+  </div>
+}
+
+view Widths(scores: Scores) {
+  <div class="widths">
+    <h2>"Widths that meet {percent(state.target)}"</h2>
+    <p>{spans_text(scores.meeting(state.target), state.layout)}</p>
+    if scores.widest(state.target) is some(widest) {
+      <button class="link" on.click={state.set_width(widest)}>
+        "Drive at the widest, {state.layout.width_text(widest)} m"
+      </button>
+    }
+  </div>
+}
+
+view Stripes(pattern: Pattern) {
+  live stripes = stripes_of_pass(
+    state.route.overlap(pattern.totals),
+    state.route,
+    pattern.totals.size,
+    state.plan.stripe_limit,
+  )
+
+  <div class="stripes">
+    <h2>"Stripes, seen from the cab"</h2>
+    if @stripes.is_empty() {
+      <p>"None. No ground is over {state.plan.stripe_limit}% from the average."</p>
+    }
+    <ul>
+      for stripe in @stripes key stripe.centre {
+        <li class.thin={stripe.shade is :light}>
+          <b>"{stripe.shade.label} by up to {stripe.worst.abs()}%"</b>
+          ", {state.layout.width_text(stripe.size)} m wide, "
+          {stripe_place(stripe, state.route, state.layout)}
+        </li>
+      }
+    </ul>
+  </div>
+}
+
+// What the figures rest on, since the grid may be out of sight.
+view Basis(pattern: Pattern) {
+  live uncounted = state.setting.runs.size - pattern.run_count
+  live estimated = pattern.has_estimate.count(is_estimated => is_estimated)
+
+  <p class="key basis">
+    "From {pattern.run_count.with_noun("run")}"
+    if @estimated > 0 { ", with {@estimated.with_noun("tray")} estimated" }
+    "."
+    if @uncounted > 0 {
+      <b>" {@uncounted.with_noun("run isn't", "runs aren't")} counted."</b>
+    }
+    if pattern.is_cut_off() { <b>" The row looks too short."</b> }
+  </p>
+}

@@ -1,0 +1,84 @@
+import test_tabs { css }
+import ./helpers { enter, small_test }
+
+with test_tabs
+
+const score = css(".score")
+const listed = css(".stripes li")
+
+// At 6 m, these overlap to 3, 3, 4, 5, 5, 4 back and forth, and to 4, 4, 4 when circling.
+const lopsided = "1 2 4 3 2"
+
+test "a lopsided spreader stripes back and forth, but not when circling" {
+  tab = small_test(lopsided)
+  tab.type("Pass width", "3")
+  expect tab.texts(css(".evenness > *")) == ["Variation (CV) at 6 m", "20.5%", "Misses the target"]
+  expect tab.texts(listed) == [
+    "Light by up to 25%, 4 m wide, where left meets left",
+    "Heavy by up to 25%, 4 m wide, where right meets right",
+  ]
+
+  tab.click("Circling")
+  expect tab.texts(css(".evenness p")) == ["0.0%", "Meets the target"]
+  expect tab.texts(css(".stripes p")) == ["None. No ground is over 15% from the average."]
+  expect tab.count(listed) == 0
+}
+
+// When circling, the CVs at 4, 6, 8 and 10 m are 16.7%, 0%, 23.6% and 42.5%.
+test "the widths that are reported follow the target" {
+  tab = small_test(lopsided)
+  tab.click("Circling")
+  expect tab.texts(css(".widths > *"))
+    == ["Widths that meet 15.0%", "6 m", "Drive at the widest, 6 m"]
+  enter(tab, "Target CV", "23.5")
+  expect tab.texts(css(".widths p")) == ["4–6 m"]
+  enter(tab, "Target CV", "23.6")
+  tab.click("Drive at the widest, 8 m")
+  expect tab.texts(css(".evenness p")) == ["23.6%", "Meets the target"]
+}
+
+test "widths that aren't next to each other are listed apart, and there may be none" {
+  tab = small_test("1 2 2 2 1")
+  expect tab.texts(css(".widths p")) == ["4 and 8 m"]
+  for place in ["4 m left", "2 m left", "2 m right", "4 m right"] {
+    enter(tab, "Run 1, {place}", "0")
+  }
+
+  expect tab.texts(css(".widths > *")) == ["Widths that meet 15.0%", "None"]
+}
+
+test "the stripes follow their own limit" {
+  tab = small_test(lopsided)
+  tab.click("Circling")
+  tab.type("Pass width", "4")
+  expect tab.texts(listed) == [
+    "Light by up to 34%, 2 m wide, centred 2 m left",
+    "Heavy by up to 34%, 2 m wide, behind the tractor",
+  ]
+  enter(tab, "Stripes past", "34")
+  expect tab.count(listed) == 0 and tab.count(css(".stripe-mark")) == 0
+}
+
+test "a wheel's tray is scored by its estimate" {
+  tab = small_test("1 2 0 2 1")
+  tab.type("Pass width", "4")
+  expect tab.texts(score) == ["57.8%"]
+  tab.click("Wheel at centre")
+  expect tab.texts(score) == ["0.0%"]
+}
+
+test "there's no score until a run is complete" {
+  tab = small_test("1 2 4 3")
+  expect tab.is_visible("Nothing spread yet") and tab.count(score) == 0
+  enter(tab, "Run 1, 4 m right", "2")
+  expect not tab.is_visible("Nothing spread yet") and tab.count(score) == 1
+}
+
+test "the verdict says what it rests on" {
+  tab = small_test("0 x 4 3 0")
+  expect tab.texts(css(".basis")) == ["From 1 run, with 1 tray estimated."]
+  tab.click("Add a run")
+  enter(tab, "Run 1, 4 m right", "2")
+  expect tab.texts(css(".basis"))
+    == ["From 1 run, with 1 tray estimated. 1 run isn't counted. The row looks too short."]
+}
