@@ -1,6 +1,7 @@
 import widgets/tabs
 import widgets/toasts
 import ./catches { Catches }
+import ./comparison { Comparison }
 import ./controls { Controls }
 import ./field { Field }
 import ./profile { Profile }
@@ -18,6 +19,7 @@ view Page() {
         <Catches/>
       </div>
     </tabs.Panel>
+    <Comparison/>
     <toasts.ToastList/>
   </main>
 }

@@ -31,6 +31,11 @@ pub fn passes_in_view(route: Route, tray_count: Int) -> Span {
 // How far down a drawing a value is, in percent, if its top stands for `top` and its bottom for 0.
 pub fn down(value: F64, top: F64) -> F64 { (100.0 - 100.0 * value / top).round_to(2) }
 
+// How many positions apart an axis's labels are, so that there are no more than ten.
+pub fn tick_step(size: Int) -> Int {
+  [1, 2, 3, 6, 12].first_where(step => size <= 10 * step) else 24
+}
+
 pub data Colour { hue: Int, saturation: Int, lightness: Int }
 
 // A starved crop turns to straw, and an overfed one to a dark blue-green.

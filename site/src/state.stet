@@ -6,7 +6,7 @@ import ./job { StripeLimit, Target }
 import ./layout { Spacing, TrayCount }
 import ./overlap { Driving }
 import ./sheet { Cell }
-import ./widths { Scores }
+import ./standings { Outcome }
 
 pub var job = example_job()
 
@@ -22,13 +22,14 @@ pub live selected = min(@picked, @sheet.settings.size - 1)
 pub live setting = @sheet.settings[@selected]
 pub live readings = @sheet.readings(@selected)
 
-// Each setting's pattern, which is none until it has a complete run.
-pub live patterns = List.filled_by(@sheet.settings.size, setting => @sheet.pattern(setting))
-pub live pattern = @patterns[@selected]
+// Each setting's pattern and scores, which are none until it has a complete run.
+pub live outcomes = List.filled_by(
+  @sheet.settings.size,
+  setting => @sheet.pattern(setting).map(pattern => Outcome.of(pattern)),
+)
 
-// Each setting's CV at every width, for the way of driving that's chosen.
-live driving = @plan.driving
-pub live scores = @patterns.map(known => known.map(pattern => Scores.of(pattern.totals, @driving)))
+pub live outcome = @outcomes[@selected]
+pub live pattern = @outcome?.pattern
 
 // The target in tenths of a percent, as the scores are.
 pub live target = @plan.target.units

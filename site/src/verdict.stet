@@ -8,11 +8,12 @@ import ./words { percent, spans_text, stripe_place }
 
 pub view Verdict() {
   <div class="verdict">
-    if state.pattern is some(pattern) and state.scores[state.selected] is some(scores) {
+    if state.outcome is some(outcome) {
+      scores = outcome.scores(state.plan.driving)
       <Evenness variation={scores.at(state.route.width)}/>
       <Widths scores={scores}/>
-      <Stripes pattern={pattern}/>
-      <Basis pattern={pattern}/>
+      <Stripes pattern={outcome.pattern}/>
+      <Basis pattern={outcome.pattern}/>
     } else {
       <div>
         <h2>"Nothing spread yet"</h2>

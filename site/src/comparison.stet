@@ -1,0 +1,100 @@
+// The card that compares the machine settings.
+import fields
+import extra/data_table { column }
+import ./overlap { Driving }
+import ./setting_tabs { SettingName }
+import ./sheet { letter }
+import ./standings { is_most_even }
+import ./state
+import ./width_chart { WidthChart }
+import ./words { percent, spans_text }
+
+// A row of the table. The figures are none for a setting that has no complete run.
+pub data Standing {
+  setting: Int,
+  letter: Text,
+  left_percent: Int?,
+  back_and_forth: Int?,
+  circling: Int?,
+}
+
+pub Standing is fields.Fields
+
+live standings = List.filled_by(state.outcomes.size, setting => Standing {
+  setting,
+  letter: letter(setting),
+  left_percent: state.outcomes[setting].map(outcome => outcome.pattern.left_percent()),
+  back_and_forth: variations(:back_and_forth)[setting],
+  circling: variations(:circling)[setting],
+})
+
+// Each setting's CV at the chosen width.
+fn variations(driving: Driving) -> List<Int?> {
+  state.outcomes.map(known => known.map(outcome => outcome.scores(driving).at(state.route.width)))
+}
+
+pub view Comparison() {
+  live at_width = "at {state.layout.width_text(state.route.width)} m"
+  live columns = [
+    column("letter", "Setting"),
+    column("left_percent", "Left : right"),
+    column("back_and_forth", "Back and forth {@at_width}"),
+    column("back_and_forth_widths", "Widths, back and forth", has_data: false),
+    column("circling", "Circling {@at_width}"),
+    column("circling_widths", "Widths, circling", has_data: false),
+  ]
+  live table = data_table.table(@standings, standing => standing.letter, @columns)
+
+  <section class="card stack" aria-labelledby="comparison">
+    <hgroup>
+      <h2 id="comparison">"Settings compared"</h2>
+      <p>
+        "The CV at each pass width, {state.plan.driving.label.lower_ascii()}. Lower is more even."
+      </p>
+    </hgroup>
+    <WidthChart/>
+    <data_table.Table table={@table} label="Settings compared" class="standings">
+      view cell(standing, field) {
+        match field {
+          "letter" => <SettingName setting={standing.setting}/>
+          "left_percent" => "{balance_text(standing)}"
+          "back_and_forth" => <Score setting={standing.setting} driving={:back_and_forth}/>
+          "back_and_forth_widths" => "{widths_text(standing.setting, :back_and_forth)}"
+          "circling" => <Score setting={standing.setting} driving={:circling}/>
+          else => "{widths_text(standing.setting, :circling)}"
+        }
+      }
+    </data_table.Table>
+  </section>
+}
+
+fn balance_text(standing: Standing) -> Text {
+  left = standing.left_percent else return "No complete run"
+  "{left} : {100 - left}"
+}
+
+fn widths_text(setting: Int, driving: Driving) -> Text {
+  outcome = state.outcomes[setting] else return ""
+  spans_text(outcome.scores(driving).meeting(state.target), state.layout)
+}
+
+view Score(setting: Int, driving: Driving) {
+  live all = variations(driving)
+
+  if @all[setting] is some(variation) {
+    if is_most_even(@all, setting) { <span class="badge">"Most even"</span> " " }
+    <Variation variation={variation}/>
+  }
+}
+
+// A CV, with a mark that says whether it meets the target.
+pub view Variation(variation: Int) {
+  <span class="variation" class.met={variation <= state.target}>
+    {percent(variation)}
+    if variation <= state.target {
+      <span aria-label="meets the target">" ✓"</span>
+    } else {
+      <span aria-label="misses the target">" ✗"</span>
+    }
+  </span>
+}

@@ -1,0 +1,60 @@
+import test_tabs { BrowserTab, css }
+import ./helpers { enter, small_test, type_run }
+
+with test_tabs
+
+// Setting B overlaps at 6 m to 3, 3, 2 whichever way it's driven, which is a CV of 17.7%.
+fn two_settings() -> BrowserTab {
+  tab = small_test("1 2 4 3 2")
+  tab.click("Add a setting")
+  type_run(tab, 1, "1 2 2 2 1")
+  tab.type("Pass width", "3")
+  tab
+}
+
+fn row(tab: BrowserTab, number: Int) -> List<Text> {
+  tab.texts(css(".standings tbody tr:nth-child({number}) > *"))[1..].list()
+}
+
+test "each setting is scored both ways, and the most even is marked" {
+  tab = two_settings()
+  expect row(tab, 1) == ["42 : 58", "20.5% ✗", "None", "Most even 0.0% ✓", "6 m"]
+  expect row(tab, 2) == ["50 : 50", "Most even 17.7% ✗", "4 and 8 m", "17.7% ✗", "4 and 8 m"]
+  enter(tab, "Target CV", "17.7")
+  expect row(tab, 2) == ["50 : 50", "Most even 17.7% ✓", "4–8 m", "17.7% ✓", "4–8 m"]
+}
+
+test "a setting with no complete run has no score, and doesn't win" {
+  tab = small_test("1 2 4 3 2")
+  tab.type("Pass width", "3")
+  tab.click("Add a setting")
+  expect row(tab, 1) == ["42 : 58", "20.5% ✗", "None", "0.0% ✓", "6 m"]
+  expect row(tab, 2) == ["No complete run", "", "", "", ""]
+  tab.click("Remove setting")
+  expect tab.count(css(".standings tbody tr")) == 1
+}
+
+// The chart has four widths across it, and its top is 40%.
+test "the chart draws each setting's CVs, and the widths that pass" {
+  tab = two_settings()
+  tab.click("Circling")
+  expect tab.attribute(css("polyline.setting-0"), "points")
+    == "12.5,58.25 37.5,100 62.5,41 87.5,-6.25"
+  expect tab.attribute(css("polyline.setting-1"), "points")
+    == "12.5,100 37.5,55.75 62.5,100 87.5,23.25"
+  expect tab.attribute(css(".lane.setting-0 div"), "style") == "left: 25%; width: 25%;"
+  expect tab.attribute(css(".plot rect"), "y") == "62.5"
+  expect tab.attribute(css(".chosen"), "style") == "left: 37.5%;"
+  expect tab.texts(css(".width-chart .axis span")) == ["4 m", "6 m", "8 m", "10 m"]
+}
+
+test "dragging on the chart picks a width, until the button is let go" {
+  tab = two_settings()
+  tab.point_at(css(".plot"), 10, 50)
+  tab.pointer_down()
+  expect tab.texts(css("output")) == ["4 m"]
+  tab.point_at(css(".plot"), 1100, 50)
+  tab.pointer_up()
+  tab.point_at(css(".plot"), 10, 50)
+  expect tab.texts(css("output")) == ["10 m"]
+}
