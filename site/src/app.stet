@@ -4,6 +4,7 @@ import ./catches { Catches }
 import ./comparison { Comparison }
 import ./controls { Controls }
 import ./field { Field }
+import ./figures { Figures }
 import ./profile { Profile }
 import ./setting_tabs { SettingTabs }
 import ./state
@@ -20,6 +21,7 @@ view Page() {
       </div>
     </tabs.Panel>
     <Comparison/>
+    <Figures/>
     <toasts.ToastList/>
   </main>
 }

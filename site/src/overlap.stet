@@ -34,10 +34,15 @@ pub data Route { driving: Driving, width: Width }
 // The field looks the same again after this many spots.
 pub fn Route.repeat_size(self) -> Int { @driving.passes_per_repeat * @width }
 
+// The tray whose catch a pass drops on a spot. It may be beyond either end of the row.
+pub fn Route.tray_over(self, tray_count: Size, pass: Int, spot: Int) -> Int {
+  offset = spot - pass * @width
+  if @driving.is_mirrored(pass) { tray_count - 1 - offset } else { offset }
+}
+
 // What one pass drops on one spot. It's none if the spot is beyond that pass's trays.
 pub fn Route.dropped(self, pattern: [Int], pass: Int, spot: Int) -> Int? {
-  offset = spot - pass * @width
-  pattern.get(if @driving.is_mirrored(pass) { pattern.size - 1 - offset } else { offset })
+  pattern.get(@tray_over(pattern.size, pass, spot))
 }
 
 // Each pass drops every tray's catch in its own place. Only an odd pass of driving back and forth

@@ -9,9 +9,11 @@ import ./stripes { Stripe }
 
 // One place is as fine as most scales, but a trace gets more, so that it never shows as zero.
 pub fn grams(weight: F64) -> Text {
-  if weight == 0.0 { return "0" }
-  if weight < 0.005 { return "<0.01" }
-  weight.to_fixed(if weight < 0.1 { 2 } else { 1 })
+  if weight < 0.1 { fine_grams(weight) } else { weight.to_fixed(1) }
+}
+
+pub fn fine_grams(weight: F64) -> Text {
+  if weight == 0.0 { "0" } else if weight < 0.01 { "<0.01" } else { weight.to_fixed(2) }
 }
 
 pub fn catch_text(weight: Catch) -> Text { grams(F64(weight) / 100.0) }
@@ -27,6 +29,10 @@ pub fn flaw_text(flaw: Flaw) -> Text {
 expect [0.0, 0.001, 0.01, 0.26, 12.0].map(grams) == ["0", "<0.01", "0.01", "0.3", "12.0"]
 
 pub fn percent(tenths: Tenths) -> Text { "{tenths / 10}.{tenths % 10}%" }
+
+pub fn signed_percent(whole: Int) -> Text {
+  if whole > 0 { "+{whole}%" } else if whole < 0 { "−{-whole}%" } else { "0%" }
+}
 
 // Widths in metres, such as "2–11, 14 and 17–21 m".
 pub fn spans_text(spans: [Span], layout: Layout) -> Text {

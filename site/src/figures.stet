@@ -1,0 +1,116 @@
+// The numbers behind the pictures, for a dealer who wants to check them or write them down.
+import fields
+import extra/data_table { column }
+import ./comparison { Variation }
+import ./layout { Metres }
+import ./overlap { Driving }
+import ./pattern { Pattern }
+import ./standings { Outcome }
+import ./state
+import ./stripes { deviation }
+import ./widths { narrowest }
+import ./words { fine_grams, signed_percent }
+
+pub view Figures() {
+  if state.outcome is some(outcome) {
+    <section class="card stack figures" aria-labelledby="figures">
+      <h2 id="figures">"The figures for “{state.sheet.title(state.selected)}”"</h2>
+      <Folded title="The CV at every width"><EveryWidth outcome={outcome}/></Folded>
+      <Folded title="How the overlap adds up"><Workings pattern={outcome.pattern}/></Folded>
+    </section>
+  }
+}
+
+// A long table is only drawn while it's unfolded, so that it doesn't slow the slider.
+view Folded(title: Str, children: view()) {
+  var is_open = false
+
+  <details open={@is_open}>
+    <summary on.click.prevent={@is_open = not @is_open}>{title}</summary>
+    if @is_open { children() }
+  </details>
+}
+
+pub data WidthRow { width: Int, back_and_forth: Int, circling: Int }
+pub WidthRow is fields.Fields
+
+view EveryWidth(outcome: Outcome) {
+  live rows = List.filled_by(state.layout.tray_count() - narrowest + 1, at => WidthRow {
+    width: narrowest + at,
+    back_and_forth: outcome.scores(:back_and_forth).at(narrowest + at),
+    circling: outcome.scores(:circling).at(narrowest + at),
+  })
+
+  live columns = [
+    column("width", "Pass width"),
+    column("back_and_forth", Driving.back_and_forth.label),
+    column("circling", Driving.circling.label),
+  ]
+  live table = data_table.table(@rows, row => "{row.width}", @columns, is_paged: false)
+
+  <data_table.Table table={@table} label="The CV at every width" cards={false} class="every-width">
+    view cell(row, field) {
+      match field {
+        "width" => "{state.layout.width_text(row.width)} m"
+        "back_and_forth" => <Variation variation={row.back_and_forth}/>
+        else => <Variation variation={row.circling}/>
+      }
+    }
+  </data_table.Table>
+}
+
+pub data SpotRow { spot: Int, total: Int, deviation: Int }
+pub SpotRow is fields.Fields
+
+// One repeat of the field, from the left edge of the middle pass.
+view Workings(pattern: Pattern) {
+  live totals = state.route.overlap(pattern.totals)
+  live start = (pattern.totals.size - state.route.width) / 2
+  live rows = List.filled_by(@totals.size, at => SpotRow {
+    spot: @start + at,
+    total: @totals[(@start + at) % @totals.size],
+    deviation: deviation(@totals, @start + at),
+  })
+
+  live columns = [
+    column("spot", "Place"),
+    column("catches", "Catches that land there, g", cell_class: "wrap", has_data: false),
+    column("total", "Total, g"),
+    column("deviation", "Against the average"),
+  ]
+  live table = data_table.table(@rows, row => "{row.spot}", @columns, is_paged: false)
+
+  <Ledger pattern={pattern} overlapped={@rows.sum(row => row.total)}/>
+  <data_table.Table table={@table} label="How the overlap adds up" cards={false} class="workings">
+    view cell(row, field) {
+      match field {
+        "spot" => "{state.layout.place_text(state.layout.offset(row.spot))}"
+        "catches" => "{catches_text(pattern, row.spot)}"
+        "total" => "{fine_grams(pattern.average(row.total))}"
+        else => "{signed_percent(row.deviation)}"
+      }
+    }
+  </data_table.Table>
+}
+
+view Ledger(pattern: Pattern, overlapped: Int) {
+  live passes = state.route.driving.passes_per_repeat
+
+  <p class="ledger">
+    "The trays hold {fine_grams(pattern.average(pattern.totals.sum()))} g in an average run. The "
+    "field repeats after {@passes.with_noun("pass", "passes")}, and the totals below come to "
+    "{fine_grams(pattern.average(overlapped))} g, so each tray counts once in each pass."
+  </p>
+}
+
+// Such as "0.20 + ≈12.35", from the leftmost pass to the rightmost.
+fn catches_text(pattern: Pattern, spot: Int) -> Text {
+  passes = state.route.passes_over(pattern.totals.size, spot, spot + 1)
+  List
+    .filled_by(passes.end - passes.first, at => {
+      tray = state.route.tray_over(pattern.totals.size, passes.first + at, spot)
+      mark = if pattern.has_estimate[tray] { "≈" } else { "" }
+      "{mark}{fine_grams(pattern.average(pattern.totals[tray]))}"
+    })
+    .join(" + ")
+}
