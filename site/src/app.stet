@@ -1,3 +1,4 @@
+import widgets/dialog
 import widgets/tabs
 import widgets/toasts
 import ./catches { Catches }
@@ -8,11 +9,12 @@ import ./figures { Figures }
 import ./profile { Profile }
 import ./setting_tabs { SettingTabs }
 import ./state
+import ./toolbar { Toolbar }
 import ./verdict { Verdict }
 
 view Page() {
   <main>
-    <h1>"Tray Test"</h1>
+    <Toolbar/>
     <SettingTabs/>
     <tabs.Panel id="settings">
       <div class="cards setting-{state.selected}">
@@ -22,6 +24,7 @@ view Page() {
     </tabs.Panel>
     <Comparison/>
     <Figures/>
+    <dialog.ConfirmDialog/>
     <toasts.ToastList/>
   </main>
 }

@@ -15,13 +15,11 @@ pub fn type_run(tab: BrowserTab, run: Int, catches: Str) {
 // Opens a test that's small enough to work out by hand, with five trays, one run and no wheels.
 pub fn small_test(catches: Str) -> BrowserTab {
   tab = open_tab("/")
+  tab.click("New test")
   tab.click("Wheel at 1 m left")
   tab.click("Wheel at 1 m right")
   enter(tab, "Trays", "5")
   enter(tab, "Spacing, m", "2")
-  tab.click("Add a setting")
-  tab.click(css("[role=tab]:first-child"))
-  for _ in 0..3 { tab.click("Remove setting") }
   type_run(tab, 1, catches)
   tab
 }

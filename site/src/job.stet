@@ -19,6 +19,10 @@ pub data Plan {
 pub data Job { name: Text, sheet: Sheet, plan: Plan }
 pub Job is Json
 
+pub fn Job.title(self) -> Str {
+  if @name.is_empty() { "Unnamed test" } else { @name }
+}
+
 pub fn Job.route(self) -> Route {
   Route { driving: @plan.driving, width: @sheet.layout.width_near(@plan.width) }
 }

@@ -80,6 +80,11 @@ fn Sheet.entry_count(self) -> Int {
 
 fn Sheet.blank_run(self) -> List<Text> { List.filled(@layout.wheels.size, "") }
 
+fn Sheet.blank_setting(self) -> Setting { Setting { name: "", runs: [@blank_run()] } }
+
+// The same row of trays, with nothing typed.
+pub fn Sheet.emptied(self) -> Sheet { Sheet { layout: @layout, settings: [@blank_setting()] } }
+
 pub fn Sheet.add_run(edit self, setting: Int) {
   blank = @blank_run()
   if @settings[setting].runs.size < max_runs { @settings[setting].runs.push(blank) }
@@ -93,7 +98,7 @@ pub fn Sheet.remove_run(edit self, setting: Int, run: Int) {
 }
 
 pub fn Sheet.add_setting(edit self) {
-  blank = Setting { name: "", runs: [@blank_run()] }
+  blank = @blank_setting()
   if @settings.size < max_settings { @settings.push(blank) }
 }
 

@@ -1,19 +1,19 @@
-// The test that's open, and all that follows from it.
+// The test that's open, all that follows from it, and the ways to change it.
 import widgets/toasts
-import ./example { example_job }
-import ./job { Plan }
-import ./job { StripeLimit, Target }
+import ./job { Job, StripeLimit, Target }
 import ./layout { Spacing, TrayCount }
 import ./overlap { Driving }
-import ./sheet { Cell }
+import ./saved
+import ./sheet { Cell, Sheet }
 import ./standings { Outcome }
 
-pub var job = example_job()
-
-pub live sheet = @job.sheet
+pub live sheet = saved.job.sheet
 pub live layout = @sheet.layout
-pub live plan = @job.plan
-pub live route = @job.route()
+pub live plan = saved.job.plan
+pub live route = saved.job.route()
+
+// The target in tenths of a percent, as the scores are.
+pub live target = @plan.target.units
 
 // The position of the machine setting that's being looked at. The one that was picked may have
 // gone.
@@ -31,44 +31,54 @@ pub live outcomes = List.filled_by(
 pub live outcome = @outcomes[@selected]
 pub live pattern = @outcome?.pattern
 
-// The target in tenths of a percent, as the scores are.
-pub live target = @plan.target.units
+fn change_job(make_change: fn(edit Job)) {
+  var job = copy saved.job
+  make_change(edit job)
+  saved.update(job)
+}
 
-pub fn set_target(target: Target) { @job.plan.target = target }
+fn change_sheet(make_change: fn(edit Sheet)) { change_job(job => make_change(edit job.sheet)) }
 
-pub fn set_stripe_limit(limit: StripeLimit) { @job.plan.stripe_limit = limit }
+pub fn rename_job(name: Str) { change_job(job => job.name = name.trim()) }
 
-pub fn set_driving(driving: Driving) { @job.plan.driving = driving }
+pub fn set_target(target: Target) { change_job(job => job.plan.target = target) }
 
-pub fn set_width(width: Int) { @job.plan.width = @layout.distance(width) }
+pub fn set_stripe_limit(limit: StripeLimit) { change_job(job => job.plan.stripe_limit = limit) }
 
-pub fn set_cell(cell: Cell, typed: Str) { @job.sheet.set_cell(@selected, cell, typed) }
+pub fn set_driving(driving: Driving) { change_job(job => job.plan.driving = driving) }
 
-pub fn toggle_wheel(tray: Int) { @job.sheet.toggle_wheel(tray) }
+pub fn set_width(width: Int) { change_job(job => job.plan.width = @layout.distance(width)) }
 
-pub fn set_spacing(spacing: Spacing) { @job.sheet.set_spacing(spacing) }
+pub fn set_cell(cell: Cell, typed: Str) {
+  change_sheet(sheet => sheet.set_cell(@selected, cell, typed))
+}
+
+pub fn toggle_wheel(tray: Int) { change_sheet(sheet => sheet.toggle_wheel(tray)) }
+
+pub fn set_spacing(spacing: Spacing) { change_sheet(sheet => sheet.set_spacing(spacing)) }
 
 pub fn resize(tray_count: TrayCount) {
-  lost = @job.sheet.resize(tray_count)
+  var lost = 0
+  change_sheet(sheet => lost = sheet.resize(tray_count))
   if lost > 0 {
     toasts.show("{lost.with_noun("entry", "entries")} went with the end trays.", kind: :warning)
   }
 }
 
-pub fn add_run() { @job.sheet.add_run(@selected) }
+pub fn add_run() { change_sheet(sheet => sheet.add_run(@selected)) }
 
-pub fn remove_run(run: Int) { @job.sheet.remove_run(@selected, run) }
+pub fn remove_run(run: Int) { change_sheet(sheet => sheet.remove_run(@selected, run)) }
 
 pub fn select(position: Int) { @picked = position }
 
 pub fn add_setting() {
-  @job.sheet.add_setting()
+  change_sheet(sheet => sheet.add_setting())
   @picked = @sheet.settings.size - 1
 }
 
-pub fn rename_setting(name: Str) { @job.sheet.rename_setting(@selected, name) }
+pub fn rename_setting(name: Str) { change_sheet(sheet => sheet.rename_setting(@selected, name)) }
 
 pub fn remove_setting() {
-  @job.sheet.remove_setting(@selected)
+  change_sheet(sheet => sheet.remove_setting(@selected))
   @picked = @selected
 }

@@ -19,6 +19,7 @@ pub view WidthChart() {
   <div class="width-chart">
     <div
       class="plot"
+      role="presentation"
       on.pointerdown={
         if event.button == 0 and not event.touch {
           @is_dragging = true

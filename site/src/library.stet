@@ -1,0 +1,39 @@
+// All the dealer's tests, of which one is open.
+import json { Json }
+import ./job { Job }
+
+pub type Library { pub readonly jobs: List<Job>, pub readonly open: Size }
+  claim @open < @jobs.size
+
+pub Library is Json
+
+pub fn Library.of(job: Job) -> Library { Library { jobs: [job], open: 0 } }
+
+pub fn Library.open_job(self) -> read Job { @jobs[@open] }
+
+pub fn Library.update(edit self, job: Job) {
+  claim @open == old @open and @jobs == (old @jobs).with_item_at(@open, job)
+
+  @jobs[@open] = job
+}
+
+// The newest test comes first, and is opened.
+pub fn Library.add(edit self, job: Job) {
+  claim @open == 0 and @jobs == [job] + old @jobs
+
+  @jobs.insert(0, job)
+  @open = 0
+}
+
+pub fn Library.switch_to(edit self, position: Size) {
+  if position < @jobs.size { @open = position }
+}
+
+// Removes the open test. If it was the only one, `blank` takes its place.
+pub fn Library.remove_open(edit self, blank: Job) {
+  claim @jobs == if old @jobs.size == 1 { [blank] } else { (old @jobs).without(old @open) }
+
+  _ = @jobs.remove(@open)
+  if @jobs.is_empty() { @jobs.push(blank) }
+  @open = min(@open, @jobs.size - 1)
+}

@@ -1,0 +1,77 @@
+// The top of the page: the test's name, and what can be done with a whole test.
+import icons { Icon }
+import widgets/dialog
+import widgets/menus
+import ./saved
+import ./state
+
+pub view Toolbar() {
+  <header>
+    <hgroup>
+      <h1><Icon name={icons.tractor}/>"Tray Test"</h1>
+      <p>"Find the pass width that spreads evenly"</p>
+    </hgroup>
+    <input
+      id="test-name"
+      key={saved.library.open}
+      aria-label="Name of this test"
+      placeholder="Farm, spreader and fertilizer"
+      autocomplete="off"
+      value={saved.job.name}
+      on.change={state.rename_job(value)}
+    />
+    <div class="buttons">
+      <TestsMenu/>
+      <button class="primary" on.click={start_test()}><Icon name={icons.plus}/>"New test"</button>
+    </div>
+  </header>
+  if saved.is_unreadable {
+    <p class="alert warning">
+      "The tests that were saved in this browser can't be read, so this is the example."
+    </p>
+  }
+}
+
+view TestsMenu() {
+  <menus.Menu class="ghost" popup_label="Tests">
+    view label() { "Tests" <Icon name={icons.chevron_down}/> }
+    for position, job in saved.library.jobs key position {
+      <menus.RadioItem checked={position == saved.library.open} on.click={open_test(position)}>
+        {job.title()}
+      </menus.RadioItem>
+    }
+    <hr/>
+    <menus.MenuItem on.click={delete_test()}>
+      <Icon name={icons.trash}/>"Delete this test"
+    </menus.MenuItem>
+  </menus.Menu>
+}
+
+fn open_test(position: Size) {
+  if position == saved.library.open { return }
+  saved.switch_to(position)
+  state.select(0)
+}
+
+fn start_test() {
+  saved.add(saved.blank_job())
+  state.select(0)
+  Window.focus("test-name")
+}
+
+action delete_test() {
+  skip if running
+
+  doomed = copy saved.job
+  is_sure = await dialog.confirm(
+    "Delete “{doomed.title()}”?",
+    detail: "Its catches can't be brought back.",
+    accept: "Delete",
+    is_destructive: true,
+  )
+
+  // Another tab may have opened or changed a test while the question was showing.
+  if not is_sure or saved.job != doomed { return }
+  saved.remove_open()
+  state.select(0)
+}

@@ -1,0 +1,84 @@
+import test_tabs { BrowserTab, css, open_blank_tab, open_tab, role }
+import ./helpers { enter, small_test }
+
+with test_tabs
+
+const example = "Example: twin-disc spreader, CAN"
+
+fn choose(tab: BrowserTab, item: Str) {
+  tab.click("Tests")
+  tab.click(item)
+}
+
+test "a test is all there after a reload, even a slip" {
+  tab = small_test("1 2 4 3 2o")
+  enter(tab, "Name of this test", "Byrne")
+  tab.click("Circling")
+  tab.type("Pass width", "4")
+  tab.reload()
+  expect tab.value("Name of this test") == "Byrne" and tab.value("Run 1, 4 m right") == "2o"
+  enter(tab, "Run 1, 4 m right", "2")
+  expect tab.texts(css(".score")) == ["23.6%"]
+}
+
+test "a new test has the same trays and no catches, and the earlier ones are kept" {
+  tab = small_test("1 2 4 3 2")
+  enter(tab, "Name of this test", "Byrne")
+  tab.click("New test")
+  expect tab.value("Trays") == "5" and tab.value("Run 1, centre") == ""
+  expect tab.value("Name of this test").starts_with("Test on ")
+  choose(tab, example)
+  expect tab.value("Trays") == "31" and tab.count(role(:tab)) == 3
+  choose(tab, "Byrne")
+  expect tab.value("Run 1, centre") == "4"
+}
+
+test "an entry that wasn't finished with Enter stays with its own test" {
+  tab = small_test("1 2 4 3 2")
+  enter(tab, "Name of this test", "Byrne")
+  tab.type("Run 1, centre", "9")
+  tab.click("New test")
+  expect tab.value("Run 1, centre") == ""
+  choose(tab, "Byrne")
+  expect tab.value("Run 1, centre") == "9"
+}
+
+test "a test is only deleted if the dealer is sure, and there's always one to type in" {
+  tab = small_test("1 2 4 3 2")
+  choose(tab, "Delete this test")
+  tab.click("Cancel")
+  expect tab.value("Run 1, centre") == "4"
+  choose(tab, "Delete this test")
+  tab.click("Delete")
+  expect tab.value("Name of this test") == example
+  choose(tab, "Delete this test")
+  tab.click("Delete")
+  expect tab.is_visible("Nothing spread yet") and tab.value("Run 1, centre") == ""
+}
+
+test "two tabs keep each other's entries" {
+  first = small_test("1 2 4 3 2")
+  second = open_tab("/")
+  first.type("Run 1, centre", "7")
+  enter(second, "Run 1, 2 m left", "5")
+  first.press("enter")
+  for tab in [first, second] {
+    expect tab.texts(css(".averages td")) == ["1.0", "5.0", "7.0", "3.0", "2.0"]
+  }
+}
+
+test "Delete spares a test that another tab opened meanwhile" {
+  first = small_test("1 2 4 3 2")
+  second = open_tab("/")
+  choose(first, "Delete this test")
+  choose(second, example)
+  first.click("Delete")
+  expect first.value("Name of this test") == example
+}
+
+test "damaged storage is reported" {
+  tab = open_tab("/")
+  tab.store(:local, "tray-tests", `{"jobs":[],"open":0}`)
+  tab.reload()
+  expect tab.has_text(css(".alert"), "can't be read") and tab.value("Name of this test") == example
+}
