@@ -1,11 +1,13 @@
 import widgets/dialog
 import widgets/tabs
 import widgets/toasts
+import widgets/tooltips
 import ./catches { Catches }
 import ./comparison { Comparison }
 import ./controls { Controls }
 import ./field { Field }
 import ./figures { Figures }
+import ./keys
 import ./profile { Profile }
 import ./setting_tabs { SettingTabs }
 import ./state
@@ -13,7 +15,7 @@ import ./toolbar { Toolbar }
 import ./verdict { Verdict }
 
 view Page() {
-  <main>
+  <main on.keydown={keys.press(event)}>
     <Toolbar/>
     <SettingTabs/>
     <tabs.Panel id="settings">
@@ -25,6 +27,7 @@ view Page() {
     <Comparison/>
     <Figures/>
     <dialog.ConfirmDialog/>
+    <tooltips.Tooltips/>
     <toasts.ToastList/>
   </main>
 }

@@ -47,6 +47,8 @@ test "trays are added and removed at both ends" {
   enter(tab, "Trays", "3")
   expect tab.texts(averages) == ["2.0", "10.0", "4.0"]
   expect tab.has_text(css(".toasts"), "2 entries went with the end trays.")
+  tab.click("Undo")
+  expect tab.value("Run 1, 4 m right") == "3"
 }
 
 test "a row that can't be is refused" {

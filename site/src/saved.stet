@@ -1,25 +1,54 @@
 // Keeps the dealer's tests in the browser. Every change is saved as it's made.
 import locale
 import storage
+import extra/undo
 import ./example { example_job }
 import ./job { Job }
 import ./library { Library }
+import ./sheet { Sheet }
 
-live store = storage.slot("tray-tests", Library.of(example_job()))
+live store =
+  storage.slot("tray-tests", Library.of(example_job()), on.outside_change: @history.clear())
 
 pub live library = @store.value
 pub live job = @library.open_job()
 pub live is_unreadable = @store.is_unreadable
 
-pub fn update(changed: Job) { @store.change(library => library.update(changed)) }
+// Earlier versions of the open test's sheet. They're forgotten when another test is opened or
+// another tab saves, so that Undo can't overwrite something else.
+pub var history = undo.History<Sheet>.new(max_steps: 200)
 
-pub fn add(added: Job) { @store.change(library => library.add(added)) }
+pub fn change_job(make_change: fn(edit Job)) {
+  var changed = copy @job
+  make_change(edit changed)
+  @store.change(library => library.update(changed))
+}
 
-pub fn switch_to(position: Size) { @store.change(library => library.switch_to(position)) }
+// Makes a change that can be undone.
+pub fn change_sheet(make_change: fn(edit Sheet)) {
+  before = copy @job.sheet
+  change_job(job => make_change(edit job.sheet))
+  if @job.sheet != before { @history.record(before) }
+}
+
+pub fn undo_change() { change_job(job => _ = @history.undo(edit job.sheet)) }
+
+pub fn redo_change() { change_job(job => _ = @history.redo(edit job.sheet)) }
+
+pub fn add(added: Job) {
+  @store.change(library => library.add(added))
+  @history.clear()
+}
+
+pub fn switch_to(position: Size) {
+  @store.change(library => library.switch_to(position))
+  @history.clear()
+}
 
 pub fn remove_open() {
   blank = blank_job()
   @store.change(library => library.remove_open(blank))
+  @history.clear()
 }
 
 // A dealer uses the same trays from one farm to the next, so a new test starts with this one's.

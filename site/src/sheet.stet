@@ -109,3 +109,11 @@ pub fn Sheet.rename_setting(edit self, setting: Int, name: Str) {
 pub fn Sheet.remove_setting(edit self, setting: Int) {
   if @settings.size > 1 { _ = @settings.remove(setting) }
 }
+
+// The first setting that isn't as it was. It's none if the row of trays changed, since that's in
+// all.
+pub fn Sheet.changed_setting(self, before: Sheet) -> Int? {
+  if @layout != before.layout { return none }
+  same = @settings.common_prefix(before.settings).size
+  if same < @settings.size { same } else { none }
+}

@@ -1,9 +1,9 @@
 // The test that's open, all that follows from it, and the ways to change it.
 import widgets/toasts
-import ./job { Job, StripeLimit, Target }
+import ./job { StripeLimit, Target }
 import ./layout { Spacing, TrayCount }
 import ./overlap { Driving }
-import ./saved
+import ./saved { change_job, change_sheet }
 import ./sheet { Cell, Sheet }
 import ./standings { Outcome }
 
@@ -31,14 +31,6 @@ pub live outcomes = List.filled_by(
 pub live outcome = @outcomes[@selected]
 pub live pattern = @outcome?.pattern
 
-fn change_job(make_change: fn(edit Job)) {
-  var job = copy saved.job
-  make_change(edit job)
-  saved.update(job)
-}
-
-fn change_sheet(make_change: fn(edit Sheet)) { change_job(job => make_change(edit job.sheet)) }
-
 pub fn rename_job(name: Str) { change_job(job => job.name = name.trim()) }
 
 pub fn set_target(target: Target) { change_job(job => job.plan.target = target) }
@@ -61,7 +53,10 @@ pub fn resize(tray_count: TrayCount) {
   var lost = 0
   change_sheet(sheet => lost = sheet.resize(tray_count))
   if lost > 0 {
-    toasts.show("{lost.with_noun("entry", "entries")} went with the end trays.", kind: :warning)
+    toasts.show(
+      "{lost.with_noun("entry", "entries")} went with the end trays. Undo will restore the row.",
+      kind: :warning,
+    )
   }
 }
 
@@ -81,4 +76,15 @@ pub fn rename_setting(name: Str) { change_sheet(sheet => sheet.rename_setting(@s
 pub fn remove_setting() {
   change_sheet(sheet => sheet.remove_setting(@selected))
   @picked = @selected
+}
+
+pub fn undo() { retrace(() => saved.undo_change()) }
+
+pub fn redo() { retrace(() => saved.redo_change()) }
+
+// A step back or forward goes to the setting that it changes, so that it never happens unseen.
+fn retrace(take_step: fn()) {
+  before = copy @sheet
+  take_step()
+  if @sheet.changed_setting(before) is some(position) { @picked = position }
 }

@@ -21,6 +21,24 @@ pub view Toolbar() {
       on.change={state.rename_job(value)}
     />
     <div class="buttons">
+      <button
+        class="ghost icon"
+        aria-label="Undo"
+        data-tip="Undo"
+        disabled={not saved.history.can_undo()}
+        on.click={state.undo()}
+      >
+        <Icon name={icons.undo_2}/>
+      </button>
+      <button
+        class="ghost icon"
+        aria-label="Redo"
+        data-tip="Redo"
+        disabled={not saved.history.can_redo()}
+        on.click={state.redo()}
+      >
+        <Icon name={icons.redo_2}/>
+      </button>
       <TestsMenu/>
       <button class="primary" on.click={start_test()}><Icon name={icons.plus}/>"New test"</button>
     </div>

@@ -3,6 +3,7 @@ import browser
 import ./cursor { Move, moved }
 import ./entry { Entry }
 import ./estimate { Tray }
+import ./keys
 import ./sheet { Cell }
 import ./state
 import ./words { catch_text }
@@ -26,7 +27,10 @@ pub view TrayCell(cell: Cell, typed: Str, tray: Tray?) {
         value={typed}
         on.mount={select_on_focus(element)}
         on.change={state.set_cell(cell, value)}
-        on.keydown={press(cell, event, value)}
+        on.keydown={
+          if value == typed { keys.press_in_idle_cell(event) }
+          press(cell, event, value)
+        }
       />
     }
     if @is_wheel or @entry is :left_out {
