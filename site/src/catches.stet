@@ -11,7 +11,9 @@ pub view Catches() {
     <header>
       <hgroup>
         <h2 id="catches">"Tray catches"</h2>
-        <p>"Grams in each tray, from left to right as the driver sees them. Enter moves along."</p>
+        <p>
+          "Grams in each tray, from left to right as the driver sees them. Enter moves along, and you can paste rows."
+        </p>
       </hgroup>
       <div class="fields"><SettingField/><RowFields/></div>
     </header>

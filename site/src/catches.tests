@@ -76,3 +76,14 @@ test "removing the only run leaves a blank one" {
   tab.click("Remove run 1")
   expect tab.value("Run 1, centre") == "" and tab.count(css(".level")) == 0
 }
+
+test "pasted runs are one step to undo, and a row that's too long changes nothing" {
+  tab = small_test("0 2 10 4 1")
+  tab.paste("Run 1, centre", "0\t1\t6\t3\t0\n0\t3\t8\t5\t0\n")
+  expect tab.texts(averages) == ["0", "2.0", "7.0", "4.0", "0"]
+  tab.paste("Run 1, 4 m left", "1 2 3 4 5 6")
+  expect tab.has_text(css(".toasts"), "A row has 6 values, and there's room for 5")
+  expect tab.value("Run 1, 4 m left") == "0"
+  tab.click("Undo")
+  expect tab.texts(averages) == ["0", "2.0", "10.0", "4.0", "1.0"]
+}

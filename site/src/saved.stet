@@ -18,14 +18,14 @@ pub live is_unreadable = @store.is_unreadable
 // another tab saves, so that Undo can't overwrite something else.
 pub var history = undo.History<Sheet>.new(max_steps: 200)
 
-pub fn change_job(make_change: fn(edit Job)) {
+pub fn change_job<E>(make_change: fn(edit Job) fails E) fails E {
   var changed = copy @job
   make_change(edit changed)
   @store.change(library => library.update(changed))
 }
 
 // Makes a change that can be undone.
-pub fn change_sheet(make_change: fn(edit Sheet)) {
+pub fn change_sheet<E>(make_change: fn(edit Sheet) fails E) fails E {
   before = copy @job.sheet
   change_job(job => make_change(edit job.sheet))
   if @job.sheet != before { @history.record(before) }

@@ -3,9 +3,11 @@ import widgets/toasts
 import ./job { StripeLimit, Target }
 import ./layout { Spacing, TrayCount }
 import ./overlap { Driving }
+import ./paste { paste }
 import ./saved { change_job, change_sheet }
 import ./sheet { Cell, Sheet }
 import ./standings { Outcome }
+import ./words { misfit_text }
 
 pub live sheet = saved.job.sheet
 pub live layout = @sheet.layout
@@ -43,6 +45,12 @@ pub fn set_width(width: Int) { change_job(job => job.plan.width = @layout.distan
 
 pub fn set_cell(cell: Cell, typed: Str) {
   change_sheet(sheet => sheet.set_cell(@selected, cell, typed))
+}
+
+pub fn paste_runs(cursor: Cell, runs: [List<Text>]) {
+  change_sheet(sheet => paste(edit sheet, @selected, cursor, runs)) catch misfit {
+    toasts.show(misfit_text(misfit), kind: :error, duration: 10s)
+  }
 }
 
 pub fn toggle_wheel(tray: Int) { change_sheet(sheet => sheet.toggle_wheel(tray)) }

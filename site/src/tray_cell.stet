@@ -4,6 +4,7 @@ import ./cursor { Move, moved }
 import ./entry { Entry }
 import ./estimate { Tray }
 import ./keys
+import ./paste { runs_in }
 import ./sheet { Cell }
 import ./state
 import ./words { catch_text }
@@ -27,6 +28,7 @@ pub view TrayCell(cell: Cell, typed: Str, tray: Tray?) {
         value={typed}
         on.mount={select_on_focus(element)}
         on.change={state.set_cell(cell, value)}
+        on.paste={paste_at(cell, event)}
         on.keydown={
           if value == typed { keys.press_in_idle_cell(event) }
           press(cell, event, value)
@@ -43,6 +45,14 @@ pub view TrayCell(cell: Cell, typed: Str, tray: Tray?) {
 fn select_on_focus(field: HTMLInputElement) { field.on_focus(_ => field.select()) }
 
 pub fn focus(cell: Cell) { Window.focus("cell-{cell.run}-{cell.tray}") }
+
+// A single value is left to the browser, which puts it at the caret.
+fn paste_at(cell: Cell, event: TextEvent) {
+  runs = runs_in(event.text)
+  if runs.sum(cells => cells.size) <= 1 { return }
+  event.prevent_default()
+  state.paste_runs(cell, runs)
+}
 
 fn press(cell: Cell, event: KeyEvent, typed: Str) {
   move = move_for(event, typed) else return

@@ -3,7 +3,9 @@ import ./entry { Catch }
 import ./evenness { Tenths }
 import ./layout { Layout }
 import ./overlap { Route }
+import ./paste { Misfit }
 import ./run { Flaw }
+import ./sheet { max_runs }
 import ./spans { Span }
 import ./stripes { Stripe }
 
@@ -50,4 +52,11 @@ pub fn stripe_place(stripe: Stripe, route: Route, layout: Layout) -> Text {
   if stripe.centre.abs() != route.width { return "centred {layout.place_text(stripe.centre)}" }
   if route.driving is :circling { return "where the passes join" }
   if stripe.centre < 0 { "where left meets left" } else { "where right meets right" }
+}
+
+pub fn misfit_text(misfit: Misfit) -> Text {
+  match misfit {
+    :too_wide(values, room) => "Nothing was pasted. A row has {values} values, and there's room for {room} from this tray on."
+    :too_many_runs => "Nothing was pasted. A setting can have up to {max_runs} runs."
+  }
 }
