@@ -56,3 +56,13 @@ span.estimated { padding-inline: 0.5em; }
 @media (width < 56rem) {
   .outlook { grid-template-columns: minmax(0, 1fr); }
 }
+
+@page { size: landscape; margin: 10mm; }
+
+@media print {
+  html, body { background: none; }
+  main { display: block; padding: 0; }
+  main > * + * { margin-top: 0.75rem; }
+  .card { break-inside: avoid; }
+  .screen-only { display: none !important; }
+}

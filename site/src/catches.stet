@@ -12,7 +12,8 @@ pub view Catches() {
       <hgroup>
         <h2 id="catches">"Tray catches"</h2>
         <p>
-          "Grams in each tray, from left to right as the driver sees them. Enter moves along, and you can paste rows."
+          "Grams in each tray, from left to right as the driver sees them."
+          <span class="screen-only">" Enter moves along, and you can paste rows."</span>
         </p>
       </hgroup>
       <div class="fields"><SettingField/><RowFields/></div>
@@ -25,16 +26,22 @@ pub view Catches() {
       </p>
     }
     <footer>
-      <button disabled={state.setting.runs.size == max_runs} on.click={add_run()}>
+      <button
+        class="screen-only"
+        disabled={state.setting.runs.size == max_runs}
+        on.click={add_run()}
+      >
         <Icon name={icons.plus}/>"Add a run"
       </button>
       <p class="key">
         <span class="estimated">"≈"</span>
-        " Estimated from the neighbouring trays. Click a wheel to leave its tray out of every run, "
-        "or type x for a spilled one."
+        " Estimated from the neighbouring trays."
+        <span class="screen-only">
+          " Click a wheel to leave its tray out of every run, or type x for a spilled one."
+        </span>
       </p>
       <button
-        class="ghost"
+        class="ghost screen-only"
         disabled={state.sheet.settings.size == 1}
         on.click={state.remove_setting()}
       >

@@ -30,6 +30,7 @@ view WidthSlider() {
     <label for="width">"Pass width"</label>
     <input
       id="width"
+      class="screen-only"
       type="range"
       min={narrowest}
       max={state.layout.tray_count()}

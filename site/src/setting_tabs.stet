@@ -16,7 +16,7 @@ pub view SettingTabs() {
       view label(setting) { <SettingName setting={setting}/> }
     </tabs.Tabs>
     <button
-      class="ghost"
+      class="ghost screen-only"
       disabled={state.sheet.settings.size == max_settings}
       on.click={add_setting()}
     >

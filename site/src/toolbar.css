@@ -6,4 +6,4 @@ hgroup p { margin: 0; font-size: 0.82rem; }
 input { flex: 1 1 15rem; width: auto; min-width: 0; font-size: 1rem; font-weight: 600; }
 input:not(:hover, :focus) { border-color: var(--border); }
 
-.buttons { display: flex; align-items: center; gap: 0.25rem; }
+.buttons { display: flex; flex-wrap: wrap; align-items: center; gap: 0.25rem; }

@@ -1,9 +1,11 @@
 // The top of the page: the test's name, and what can be done with a whole test.
 import icons { Icon }
+import uploads
 import widgets/dialog
 import widgets/menus
 import ./saved
 import ./state
+import ./test_files
 
 pub view Toolbar() {
   <header>
@@ -20,25 +22,26 @@ pub view Toolbar() {
       value={saved.job.name}
       on.change={state.rename_job(value)}
     />
-    <div class="buttons">
-      <button
-        class="ghost icon"
-        aria-label="Undo"
-        data-tip="Undo"
-        disabled={not saved.history.can_undo()}
-        on.click={state.undo()}
-      >
+    <div class="buttons screen-only">
+      <Tool name="Undo" disabled={not saved.history.can_undo()} on.click={state.undo()}>
         <Icon name={icons.undo_2}/>
-      </button>
-      <button
-        class="ghost icon"
-        aria-label="Redo"
-        data-tip="Redo"
-        disabled={not saved.history.can_redo()}
-        on.click={state.redo()}
-      >
+      </Tool>
+      <Tool name="Redo" disabled={not saved.history.can_redo()} on.click={state.redo()}>
         <Icon name={icons.redo_2}/>
-      </button>
+      </Tool>
+      <uploads.FileButton
+        class="ghost icon"
+        aria-label="Open a file"
+        data-tip="Open a file"
+        accept=".json"
+        on.files={for file in value { test_files.open(file) }}
+      >
+        <Icon name={icons.folder_open}/>
+      </uploads.FileButton>
+      <Tool name="Save as a file" on.click={test_files.download()}>
+        <Icon name={icons.download}/>
+      </Tool>
+      <Tool name="Print" on.click={Window.print()}><Icon name={icons.printer}/></Tool>
       <TestsMenu/>
       <button class="primary" on.click={start_test()}><Icon name={icons.plus}/>"New test"</button>
     </div>
@@ -48,6 +51,10 @@ pub view Toolbar() {
       "The tests that were saved in this browser can't be read, so this is the example."
     </p>
   }
+}
+
+view Tool(name: Str, children: view(), ...button) {
+  <button class="ghost icon" aria-label={name} data-tip={name} ...>children()</button>
 }
 
 view TestsMenu() {

@@ -68,3 +68,13 @@ table .run th { border-right: 1px solid var(--border); }
 @media (pointer: coarse) {
   table { font-size: 1rem; }
 }
+
+/* Paper can't scroll, so the figures shrink until the whole row fits. */
+@media print {
+  .scroller { container-type: inline-size; overflow: visible; }
+
+  table {
+    min-width: 0;
+    font-size: min(0.78rem, (100cqw - 5rem) / var(--trays) / (var(--characters) * 0.6 + 0.4));
+  }
+}

@@ -103,7 +103,7 @@ view Run(run: Size, cells: List<Text>, reading: Reading) {
     <th scope="row">
       <span>"Run {run + 1}"</span>
       <button
-        class="ghost icon small"
+        class="ghost icon small screen-only"
         aria-label="Remove run {run + 1}"
         on.click={state.remove_run(run)}
       >

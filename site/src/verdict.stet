@@ -44,7 +44,7 @@ view Widths(scores: Scores) {
     <h2>"Widths that meet {percent(state.target)}"</h2>
     <p>{spans_text(scores.meeting(state.target), state.layout)}</p>
     if scores.widest(state.target) is some(widest) {
-      <button class="link" on.click={state.set_width(widest)}>
+      <button class="link screen-only" on.click={state.set_width(widest)}>
         "Drive at the widest, {state.layout.width_text(widest)} m"
       </button>
     }

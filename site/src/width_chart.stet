@@ -48,7 +48,8 @@ pub view WidthChart() {
     }
   </div>
   <p class="key">
-    "The bars mark the widths that meet the target. Click the chart to try a width."
+    "The bars mark the widths that meet the target."
+    <span class="screen-only">" Click the chart to try a width."</span>
   </p>
 }
 

@@ -1,0 +1,30 @@
+import test_tabs { css, open_tab }
+import ./helpers { enter, small_test }
+
+with test_tabs
+
+test "a file carries a whole test to another computer" {
+  tab = small_test("1 x 4 3 2")
+  enter(tab, "Name of this test", "Byrne: 8/1")
+  tab.click("Circling")
+  tab.click("Save as a file")
+  file = tab.downloads()[0]
+  expect file.name == "Byrne 8-1.traytest.json"
+
+  other = open_tab("/", browser: "office")
+  other.add_file("byrne.json", "application/json", file.body)
+  other.type(css("[type=file]"), "byrne.json")
+  expect other.value("Name of this test") == "Byrne: 8/1"
+  expect other.texts(css(".averages td")) == ["1.0", "≈2.5", "4.0", "3.0", "2.0"]
+  expect other.attribute("Circling", "aria-pressed") == "true"
+  other.click("Tests")
+  expect other.is_visible("Example: twin-disc spreader, CAN")
+}
+
+test "a file that isn't a test changes nothing" {
+  tab = small_test("1 2 4 3 2")
+  tab.add_file("notes.json", "application/json", each("", "1,2,3", `{"name":"A"}`).bytes)
+  tab.type(css("[type=file]"), "notes.json")
+  expect tab.has_text(css(".toasts"), "“notes.json” isn't a test that this page saved.")
+  expect tab.value("Run 1, centre") == "4"
+}
