@@ -53,6 +53,13 @@ span.estimated { padding-inline: 0.5em; }
 
 .outlook { display: grid; grid-template-columns: minmax(0, 1fr) 16.5rem; gap: 1rem 1.5rem; }
 
+main > footer { max-width: 56rem; }
+
+@media (width < 40rem) {
+  main { padding-inline: 0.6rem; }
+  .card { padding: 0.8rem; }
+}
+
 @media (width < 56rem) {
   .outlook { grid-template-columns: minmax(0, 1fr); }
 }

@@ -26,6 +26,7 @@ view Page() {
     </tabs.Panel>
     <Comparison/>
     <Figures/>
+    <Method/>
     <dialog.ConfirmDialog/>
     <tooltips.Tooltips/>
     <toasts.ToastList/>
@@ -42,4 +43,16 @@ view OnTheField() {
       <Verdict/>
     </div>
   </section>
+}
+
+view Method() {
+  <footer class="key">
+    "The CV, or coefficient of variation, is the standard deviation of the overlapped totals as a "
+    "share of their average, rounded up. Driving back and forth mirrors every second pass, and "
+    "circling mirrors none. Widths go up in steps of one tray's spacing. The crop's colours are only "
+    "an impression."
+    <span class="screen-only">
+      " Your tests are kept in this browser, and nothing is sent anywhere."
+    </span>
+  </footer>
 }

@@ -3,5 +3,12 @@
 .fields .name { flex: 1; min-width: 0; }
 .fields input { width: 100%; min-width: 0; }
 
-footer { display: flex; flex-wrap: wrap; align-items: center; gap: 0.5rem 1rem; }
+footer { display: flex; justify-content: space-between; margin: 0; flex-wrap: wrap; align-items: center; gap: 0.5rem 1rem; }
 footer .key { flex: 1 1 20rem; }
+
+.flaws { margin: 0; padding: 0; list-style: none; color: var(--estimate); font-size: 0.875rem; }
+.flaws:empty { position: absolute; }
+
+@media (width < 40rem) {
+  footer .key { order: 1; }
+}

@@ -1,10 +1,10 @@
 // The card in which the dealer lays out his trays and types their catches.
 import icons { Icon }
-import ./cursor { first_cell }
 import ./sheet { letter, max_runs }
 import ./state
 import ./tray_cell
 import ./tray_grid { TrayGrid }
+import ./words { flaw_text }
 
 pub view Catches() {
   <section class="card stack" aria-labelledby="catches">
@@ -19,12 +19,6 @@ pub view Catches() {
       <div class="fields"><SettingField/><RowFields/></div>
     </header>
     <TrayGrid key={state.selected}/>
-    if state.pattern is some(pattern) and pattern.is_cut_off() {
-      <p class="alert warning">
-        "An end tray caught over a tenth as much as the fullest, so the spreader probably throws "
-        "beyond the row. What lands there is missing from the scores. Add trays, and run again."
-      </p>
-    }
     <footer>
       <button
         class="screen-only"
@@ -48,12 +42,31 @@ pub view Catches() {
         <Icon name={icons.trash}/>"Remove setting"
       </button>
     </footer>
+    <Notices/>
   </section>
+}
+
+// These come and go as entries are finished. They're last in the card, so that no button moves from
+// under the click that finishes one.
+view Notices() {
+  <ul class="flaws" aria-live="polite">
+    for run, reading in state.readings key run {
+      if reading is :flawed(flaw) {
+        <li><b>"Run {run + 1} isn't counted: "</b>{flaw_text(flaw)}</li>
+      }
+    }
+  </ul>
+  if state.pattern is some(pattern) and pattern.is_cut_off() {
+    <p class="alert warning">
+      "An end tray caught over a tenth as much as the fullest, so the spreader probably throws "
+      "beyond the row. What lands there is missing from the scores. Add trays, and run again."
+    </p>
+  }
 }
 
 fn add_run() {
   state.add_run()
-  tray_cell.focus(first_cell(state.layout.wheels, state.setting.runs.size - 1) else return)
+  tray_cell.focus_run(state.setting.runs.size - 1)
 }
 
 view SettingField() {

@@ -6,8 +6,9 @@ import ./setting_tabs { SettingName }
 import ./sheet { letter }
 import ./standings { is_most_even }
 import ./state
+import ./variation { Variation }
 import ./width_chart { WidthChart }
-import ./words { percent, spans_text }
+import ./words { spans_text }
 
 // A row of the table. The figures are none for a setting that has no complete run.
 pub data Standing {
@@ -85,16 +86,4 @@ view Score(setting: Int, driving: Driving) {
     if is_most_even(@all, setting) { <span class="badge">"Most even"</span> " " }
     <Variation variation={variation}/>
   }
-}
-
-// A CV, with a mark that says whether it meets the target.
-pub view Variation(variation: Int) {
-  <span class="variation" class.met={variation <= state.target}>
-    {percent(variation)}
-    if variation <= state.target {
-      <span aria-label="meets the target">" ✓"</span>
-    } else {
-      <span aria-label="misses the target">" ✗"</span>
-    }
-  </span>
 }

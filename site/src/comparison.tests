@@ -20,6 +20,7 @@ test "each setting is scored both ways, and the most even is marked" {
   tab = two_settings()
   expect row(tab, 1) == ["42 : 58", "20.5% ✗", "None", "Most even 0.0% ✓", "6 m"]
   expect row(tab, 2) == ["50 : 50", "Most even 17.7% ✗", "4 and 8 m", "17.7% ✗", "4 and 8 m"]
+  expect tab.texts(css(".tab-score")) == ["20.5% ✗", "17.7% ✗"]
   enter(tab, "Target CV", "17.7")
   expect row(tab, 2) == ["50 : 50", "Most even 17.7% ✓", "4–8 m", "17.7% ✓", "4–8 m"]
 }

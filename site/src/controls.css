@@ -14,3 +14,11 @@ output {
   font-variant-numeric: tabular-nums;
   white-space: nowrap;
 }
+
+@media (width < 40rem) {
+  .segmented { display: flex; width: 100%; }
+  .segmented button { flex: 1; }
+  .limits { flex-wrap: nowrap; width: 100%; }
+  .limits label { display: grid; flex: 1; gap: 0.15rem; font-size: 0.8rem; }
+  .limits .input { width: 100%; }
+}

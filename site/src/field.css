@@ -89,7 +89,7 @@
 
 .stripe-mark.thin { background: var(--thin); color: #3d2e00; }
 
-@container (width < 2.4rem) {
+@container (width < 2.1rem) {
   .stripe-mark span { display: none; }
 }
 

@@ -1,10 +1,12 @@
 h2 { margin: 0; overflow-wrap: anywhere; }
 .ledger { max-width: 46rem; margin-block: 0.5rem; }
-.every-width { max-width: 32rem; }
-.workings { max-width: 52rem; }
+
+@media screen and (width >= 64rem) {
+  .folds { display: grid; grid-template-columns: 24rem minmax(0, 1fr); align-items: start; gap: 2.5rem; }
+}
 
 @media screen {
-  .every-width, .workings { max-height: 26rem; }
+  .every-width, .workings { max-height: 27.2rem; }
 }
 
 @media print {

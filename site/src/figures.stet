@@ -1,13 +1,13 @@
 // The numbers behind the pictures, for a dealer who wants to check them or write them down.
 import fields
 import extra/data_table { column }
-import ./comparison { Variation }
 import ./layout { Metres }
 import ./overlap { Driving }
 import ./pattern { Pattern }
 import ./standings { Outcome }
 import ./state
 import ./stripes { deviation }
+import ./variation { Variation }
 import ./widths { narrowest }
 import ./words { fine_grams, signed_percent }
 
@@ -15,8 +15,10 @@ pub view Figures() {
   if state.outcome is some(outcome) {
     <section class="card stack figures" aria-labelledby="figures">
       <h2 id="figures">"The figures for “{state.sheet.title(state.selected)}”"</h2>
-      <Folded title="The CV at every width"><EveryWidth outcome={outcome}/></Folded>
-      <Folded title="How the overlap adds up"><Workings pattern={outcome.pattern}/></Folded>
+      <div class="folds">
+        <Folded title="The CV at every width"><EveryWidth outcome={outcome}/></Folded>
+        <Folded title="How the overlap adds up"><Workings pattern={outcome.pattern}/></Folded>
+      </div>
     </section>
   }
 }

@@ -1,4 +1,5 @@
 .profile { position: relative; height: 7.5rem; margin-top: 0.4rem; border-bottom: 1px solid var(--input); }
+.profile p { padding-top: 3rem; text-align: center; }
 svg { display: block; width: 100%; height: 100%; }
 svg * { vector-effect: non-scaling-stroke; stroke-linejoin: round; }
 

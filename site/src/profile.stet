@@ -10,7 +10,11 @@ live ground = ground_in_view(@tray_count)
 
 pub view Profile() {
   <div class="profile">
-    if state.pattern is some(pattern) { <Curves pattern={pattern}/> }
+    if state.pattern is some(pattern) {
+      <Curves pattern={pattern}/>
+    } else {
+      <p class="key">"Each pass, and what they add up to, will be drawn here."</p>
+    }
   </div>
   <Axis/>
   <p class="key legend">

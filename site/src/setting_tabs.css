@@ -1,5 +1,5 @@
 .setting-tabs { display: flex; align-items: center; gap: 0.5rem; }
-.setting-tabs :global([role="tablist"]) { min-width: 0; margin: 0; }
+.setting-tabs :global([role="tablist"]) { flex: 1; min-width: 0; margin: 0; }
 .setting-tabs > button { flex: none; }
 
 .setting-name { display: inline-flex; align-items: center; gap: 0.45rem; max-width: 100%; }
@@ -17,4 +17,11 @@
   font-size: 0.75rem;
   font-weight: 700;
   print-color-adjust: exact;
+}
+
+.tab-score { min-width: 4.2rem; font-size: 0.85rem; text-align: start; }
+
+@media (width < 40rem) {
+  .setting-tabs .title { max-width: 7rem; }
+  .tab-score { display: none; }
 }

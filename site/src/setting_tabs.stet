@@ -3,6 +3,7 @@ import icons { Icon }
 import widgets/tabs
 import ./sheet { letter, max_settings }
 import ./state
+import ./variation { Variation }
 
 pub view SettingTabs() {
   <div class="setting-tabs">
@@ -13,14 +14,22 @@ pub view SettingTabs() {
       selected={state.selected}
       on.select={state.select(value)}
     >
-      view label(setting) { <SettingName setting={setting}/> }
+      view label(setting) {
+        <SettingName setting={setting}/>
+        <span class="tab-score">
+          if state.outcomes[setting] is some(outcome) {
+            <Variation variation={outcome.scores(state.plan.driving).at(state.route.width)}/>
+          }
+        </span>
+      }
     </tabs.Tabs>
     <button
       class="ghost screen-only"
+      aria-label="Add a setting"
       disabled={state.sheet.settings.size == max_settings}
       on.click={add_setting()}
     >
-      <Icon name={icons.plus}/>"Add a setting"
+      <Icon name={icons.plus}/><span class="wide-only">"Add a setting"</span>
     </button>
   </div>
 }

@@ -7,3 +7,9 @@ input { flex: 1 1 15rem; width: auto; min-width: 0; font-size: 1rem; font-weight
 input:not(:hover, :focus) { border-color: var(--border); }
 
 .buttons { display: flex; flex-wrap: wrap; align-items: center; gap: 0.25rem; }
+
+@media (width < 40rem) {
+  .buttons { flex: 1 1 100%; justify-content: space-between; gap: 0; }
+  .buttons > :global(*) { padding-inline: 0.5rem; }
+  .buttons > .primary :global(svg) { display: none; }
+}

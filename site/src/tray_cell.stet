@@ -1,6 +1,6 @@
 // One tray's cell in one run.
 import browser
-import ./cursor { Move, moved }
+import ./cursor { Move, first_cell, moved }
 import ./entry { Entry }
 import ./estimate { Tray }
 import ./keys
@@ -44,7 +44,9 @@ pub view TrayCell(cell: Cell, typed: Str, tray: Tray?) {
 // Typing then replaces a cell's entry, as it does in a spreadsheet.
 fn select_on_focus(field: HTMLInputElement) { field.on_focus(_ => field.select()) }
 
-pub fn focus(cell: Cell) { Window.focus("cell-{cell.run}-{cell.tray}") }
+pub fn focus_run(run: Size) { focus(first_cell(state.layout.wheels, run) else return) }
+
+fn focus(cell: Cell) { Window.focus("cell-{cell.run}-{cell.tray}") }
 
 // A single value is left to the browser, which puts it at the caret.
 fn paste_at(cell: Cell, event: TextEvent) {

@@ -61,9 +61,6 @@ table .run th { border-right: 1px solid var(--border); }
 .run th button { width: 1.5rem; height: 1.5rem; min-width: 0; min-height: 0; padding: 0; vertical-align: middle; }
 .averages td { height: 1.9rem; font-weight: 650; }
 
-.flaws { margin: 0; padding: 0; list-style: none; color: var(--estimate); font-size: 0.875rem; }
-.flaws:empty { position: absolute; }
-
 /* A phone zooms in on a field whose text is under 16 pixels. */
 @media (pointer: coarse) {
   table { font-size: 1rem; }

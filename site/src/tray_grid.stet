@@ -5,12 +5,19 @@ import ./run { Reading }
 import ./sheet { Cell }
 import ./state
 import ./tray_cell { TrayCell }
-import ./words { flaw_text, grams }
+import ./words { grams }
 
 live tray_count = state.layout.tray_count()
 
-// The columns are all as wide as the longest entry needs, so that no weight is cut short.
-live characters = (state.setting.runs.flatten().map(typed => typed.size).max() else 0).clamp(4, 8)
+// The columns are all as wide as the longest figure needs, so that none is cut short.
+live characters = max(@longest_entry, max(@longest_average, @longest_position)).clamp(4, 8)
+live longest_entry = state.setting.runs.flatten().map(typed => typed.size).max() else 0
+
+live longest_average =
+  state.pattern.map(pattern => grams(pattern.average(pattern.peak())).size) else 0
+
+live longest_position =
+  [1, 3].map(inward => state.layout.halves_text(@tray_count - inward).size + 1).max() else 0
 
 pub view TrayGrid() {
   <div class="scroller">
@@ -32,13 +39,6 @@ pub view TrayGrid() {
       <tfoot><Averages/></tfoot>
     </table>
   </div>
-  <ul class="flaws" aria-live="polite">
-    for run, reading in state.readings key run {
-      if reading is :flawed(flaw) {
-        <li><b>"Run {run + 1} isn't counted: "</b>{flaw_text(flaw)}</li>
-      }
-    }
-  </ul>
 }
 
 // The average catches, like the row of test tubes that they'd be poured into.

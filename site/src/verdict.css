@@ -26,5 +26,6 @@ ul { display: grid; gap: 0.3rem; margin: 0; padding: 0; list-style: none; font-s
 li { padding-left: 0.55rem; border-left: 5px solid var(--heavy-mark); }
 li.thin { border-color: var(--thin); }
 
+.start { margin-top: 0.75rem; }
 .basis { margin-top: auto; }
 .basis b { color: var(--estimate); }

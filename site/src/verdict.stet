@@ -3,6 +3,7 @@ import icons { Icon }
 import ./pattern { Pattern }
 import ./state
 import ./stripes { stripes_of_pass }
+import ./tray_cell
 import ./widths { Scores }
 import ./words { percent, spans_text, stripe_place }
 
@@ -21,6 +22,9 @@ pub view Verdict() {
           "Fill in a run of tray catches below. The crop then grows here, with its stripes and the "
           "widths that meet your target."
         </p>
+        <button class="start screen-only" on.click={tray_cell.focus_run(0)}>
+          <Icon name={icons.arrow_down}/>"Type the catches"
+        </button>
       </div>
     }
   </div>

@@ -15,3 +15,7 @@ polyline.selected { stroke-width: 3.5; }
 .lane { position: relative; height: 0.6rem; margin-top: 0.35rem; border-radius: 1rem; background: var(--muted); }
 .lane div { position: absolute; inset-block: 0; border-radius: 1rem; background: var(--setting); }
 .lane b { position: absolute; top: 50%; right: calc(100% + 0.4rem); translate: 0 -50%; color: var(--setting); }
+
+@media (width < 40rem) {
+  .axis span:nth-child(odd) { display: none; }
+}
