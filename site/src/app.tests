@@ -1,5 +1,5 @@
 import test_tabs { css, open_tab, wait }
-import ./helpers { small_test }
+import ./helpers { enter, small_test }
 
 with test_tabs
 
@@ -41,4 +41,32 @@ test "the page fits a phone" {
   for _ in 0..3 { tab.click("Add a setting") }
   expect tab.is_disabled("Add a setting")
   expect not tab.overflows_horizontally(css("html"))
+}
+
+test "random use never breaks the page" {
+  set_time_limit(120s)
+  small_test("1 x 4 3 2").run_random_steps(120)
+}
+
+test "the largest test can be pasted in and scored" {
+  set_time_limit(120s)
+  tab = open_tab("/")
+  tab.click("New test")
+  enter(tab, "Trays", "150")
+  tab.paste(css("#cell-0-0"), ("9999.99 ".repeat(150) + "\n").repeat(12))
+  expect tab.is_disabled("Add a run")
+
+  // Nine passes reach a third of the ground, and eight reach the rest.
+  expect tab.texts(css(".score")) == ["5.7%"]
+  tab.type("Pass width", "150")
+  expect tab.texts(css(".score")) == ["0.0%"]
+}
+
+test "the dealer is told if the browser can't save, and can carry on" {
+  tab = small_test("1 2 4 3 2")
+  tab.set_storage_full(true)
+  enter(tab, "Run 1, centre", "9")
+  enter(tab, "Run 1, 2 m right", "8")
+  expect tab.texts(css(".averages td")) == ["1.0", "2.0", "9.0", "8.0", "2.0"]
+  expect tab.has_text(css("body"), "saved")
 }

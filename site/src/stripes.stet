@@ -52,8 +52,8 @@ pub fn striped(totals: [Int], ground: Span, shade: Shade, limit: Size) -> List<S
 // largest deviation.
 pub data Stripe { shade: Shade, size: Int, centre: Int, worst: Int }
 
-// The stripes that belong to one pass, from the driver's left to his right. Every pass has the same
-// ones, as seen from the cab.
+// The stripes that belong to one pass, with the most glaring first. Every pass has the same ones,
+// as seen from the cab.
 pub fn stripes_of_pass(totals: [Int], route: Route, tray_count: Int, limit: Size) -> List<Stripe> {
   require totals.sum() > 0 and totals.size > 0
 
@@ -68,7 +68,7 @@ pub fn stripes_of_pass(totals: [Int], route: Route, tray_count: Int, limit: Size
     }
   }
 
-  stripes.sorted_by(stripe => stripe.centre)
+  stripes.sorted_by(stripe => (-stripe.size * stripe.worst.abs(), stripe.centre))
 }
 
 // When circling, one pass's left join is the next one's right, so it's only listed once.

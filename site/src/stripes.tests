@@ -13,8 +13,8 @@ test "a spot that's exactly at the limit isn't a stripe, and one just past it is
 test "a stripe that crosses the join between two passes is one stripe" {
   // The average is 8, and the two 4s end up side by side.
   expect stripes([4, 9, 11, 11, 9, 4], :circling, 6, 20) == [
-    Stripe { shade: :heavy, size: 2, centre: 0, worst: 38 },
     Stripe { shade: :light, size: 2, centre: 6, worst: -50 },
+    Stripe { shade: :heavy, size: 2, centre: 0, worst: 38 },
   ]
 }
 

@@ -1,5 +1,5 @@
-.verdict { display: flex; flex-direction: column; gap: 0.8rem; }
-.verdict > div + div { padding-top: 0.7rem; border-top: 1px solid var(--border); }
+.verdict { display: flex; flex-direction: column; gap: 0.6rem; }
+.verdict > div + div { padding-top: 0.55rem; border-top: 1px solid var(--border); }
 
 h2 { margin: 0 0 0.15rem; color: var(--muted-foreground); font-size: 0.82rem; font-weight: 600; letter-spacing: 0; }
 p { margin: 0; }
@@ -20,7 +20,13 @@ p { margin: 0; }
 .widths p { font-size: 1.15rem; font-weight: 700; }
 
 /* A ragged pattern can have dozens of stripes, which mustn't push the grid about. */
-@media screen { ul { max-height: 6.5rem; overflow-y: auto; } }
+@media screen {
+  .stripes { max-height: 12rem; overflow-y: auto; }
+}
+
+@media screen and (width >= 56rem) {
+  .verdict { height: 0; min-height: 100%; }
+}
 
 ul { display: grid; gap: 0.3rem; margin: 0; padding: 0; list-style: none; font-size: 0.85rem; line-height: 1.3; }
 li { padding-left: 0.55rem; border-left: 5px solid var(--heavy-mark); }

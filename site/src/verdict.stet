@@ -63,7 +63,7 @@ view Stripes(pattern: Pattern) {
     state.plan.stripe_limit,
   )
 
-  <div class="stripes">
+  <div class="stripes" role="region" aria-label="Stripes" tabindex="0">
     <h2>"Stripes, seen from the cab"</h2>
     if @stripes.is_empty() {
       <p>"None. No ground is over {state.plan.stripe_limit}% from the average."</p>
