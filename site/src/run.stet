@@ -10,6 +10,10 @@ pub type Reading = complete(List<Tray>) | flawed(Flaw)
 // A wheel's tray is left out whatever was typed there before, even a 0.
 pub fn entries_of(cells: [Text], wheels: [Bool]) -> List<Entry> {
   require cells.size == wheels.size
+  claim result.size == cells.size
+  claim every at, entry in result {
+    if wheels[at] { entry is :left_out }
+  }
 
   List.filled_by(cells.size, at => if wheels[at] { :left_out } else { Entry.parse(cells[at]) })
 }
@@ -27,6 +31,9 @@ pub fn read_run(entries: [Entry]) -> Reading {
       if tray.is_estimated { entries[at] is :left_out } else { entries[at] == :caught(tray.weight) }
     }
   }
+
+  // The estimates are those of `fill_gaps`, so its claims hold for them.
+  claim if result is :complete(trays) { trays == fill_gaps(entries.map(entry => entry.weight())) }
 
   unreadable = entries.count(entry => entry is :unreadable)
   if unreadable > 0 { return :flawed(:unreadable(unreadable)) }
