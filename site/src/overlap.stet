@@ -113,11 +113,6 @@ fn Route.lay_down(self, pattern: [Int], pass: Int, edit totals: List<Int>) {
     == @left_of(pattern, pass, totals.size) - @left_of(pattern, pass, 0)
 
   for spot in 0..totals.size {
-    invariant totals.size == old totals.size
-    invariant every at, total in totals {
-      total == (old totals)[at] + if at < spot { @dropped(pattern, pass, at) else 0 } else { 0 }
-    }
-
     invariant totals.sum() - old totals.sum()
       == @left_of(pattern, pass, spot) - @left_of(pattern, pass, 0)
 

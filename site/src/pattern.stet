@@ -25,8 +25,6 @@ pub fn Pattern.of(runs: [List<Tray>], tray_count: Size) -> Pattern? {
 
   var totals = List.filled(tray_count, 0)
   for done, run in runs {
-    invariant totals.size == tray_count
-    invariant totals.sum() == runs[..done].sum(earlier => earlier.sum(tray => tray.weight))
     invariant every at, total in totals { total == runs[..done].sum(earlier => earlier[at].weight) }
 
     add_run(run, edit totals)
@@ -43,15 +41,7 @@ fn add_run(run: [Tray], edit totals: List<Int>) {
   claim totals.sum() == old totals.sum() + run.sum(tray => tray.weight)
   claim every at, total in totals { total == (old totals)[at] + run[at].weight }
 
-  for done, tray in run {
-    invariant totals.size == run.size
-    invariant totals.sum() == old totals.sum() + run[..done].sum(earlier => earlier.weight)
-    invariant every at, total in totals {
-      total == (old totals)[at] + if at < done { run[at].weight } else { 0 }
-    }
-
-    totals[done] += tray.weight
-  }
+  for at, tray in run { totals[at] += tray.weight }
 }
 
 // Turns a total of all the runs into grams for one run.

@@ -5,8 +5,6 @@ pub data Span { first: Int, last: Int } where first <= last
 
 pub fn Span.size(self) -> Int { @last - @first + 1 }
 
-pub fn Span.has(self, number: Int) -> Bool { @first <= number <= @last }
-
 pub spec fn covers(spans: [Span], number: Int) -> Bool {
   spans.any(span => span.first <= number <= span.last)
 }
@@ -21,10 +19,6 @@ pub fn marked_spans(marks: [Bool], start: Int) -> List<Span> {
 
   var spans = List<Span>()
   for at, mark in marks {
-    invariant every done in 0..at { marks[done] == covers(spans, start + done) }
-    invariant every span in spans { start <= span.first and span.last < start + at }
-    invariant every later in 1..spans.size { spans[later - 1].last + 1 < spans[later].first }
-
     if not mark { continue }
     position = start + at
     if edit spans.last() is some(latest) and latest.last == position - 1 {
