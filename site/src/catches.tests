@@ -87,3 +87,14 @@ test "pasted runs are one step to undo, and a row that's too long changes nothin
   tab.click("Undo")
   expect tab.texts(averages) == ["0", "2.0", "10.0", "4.0", "1.0"]
 }
+
+test "runs are pasted, added and removed in the setting that's showing" {
+  tab = small_test("0 2 10 4 1")
+  tab.click("Add a setting")
+  tab.paste("Run 1, centre", "0 1 6 3 0\n0 3 8 5 0")
+  tab.click("Remove run 1")
+  tab.click("Add a run")
+  expect tab.count(css(".run")) == 2 and tab.texts(averages) == ["0", "3.0", "8.0", "5.0", "0"]
+  tab.click(css("[role=tab]:first-child"))
+  expect tab.count(css(".run")) == 1 and tab.texts(averages) == ["0", "2.0", "10.0", "4.0", "1.0"]
+}

@@ -59,3 +59,12 @@ test "dragging on the chart picks a width, until the button is let go" {
   tab.point_at(css(".plot"), 10, 50)
   expect tab.texts(css("output")) == ["10 m"]
 }
+
+test "the chart and the tabs follow the way of driving" {
+  tab = two_settings()
+  expect tab.attribute(css("polyline.setting-0"), "points")
+    == "12.5,48.75 37.5,48.75 62.5,27.75 87.5,-6.25"
+  expect tab.count(css(".lane.setting-0 div")) == 0 and tab.count(css(".lane.setting-1 div")) == 2
+  tab.click("Circling")
+  expect tab.texts(css(".tab-score")) == ["0.0% ✓", "17.7% ✗"]
+}

@@ -16,3 +16,9 @@ test "the crop is pale where it's starved and dark where it's overfed, and marke
   expect tab.attribute(css(".dimension + .thin"), "style") == "left: 30.77%; width: 15.38%;"
   expect tab.attribute(css(".drills + .pass + .returning"), "style") == "left: 26.92%;"
 }
+
+test "the width's arrow reaches from the middle tractor to the next" {
+  tab = small_test("1 2 4 3 2")
+  tab.type("Pass width", "3")
+  expect tab.attribute(css(".dimension"), "style") == "width: 23.08%;"
+}

@@ -50,3 +50,16 @@ test "Undo can't reach into another test, or over another tab's work" {
   tab.click("New test")
   expect tab.is_disabled("Undo")
 }
+
+test "going to another test, or deleting this one, leaves nothing to undo" {
+  tab = small_test("1 2 4 3 2")
+  tab.click("Tests")
+  if each(true, false) {
+    tab.click("Example: twin-disc spreader, CAN")
+  } else {
+    tab.click("Delete this test")
+    tab.click("Delete")
+  }
+
+  expect tab.value("Trays") == "31" and tab.is_disabled("Undo")
+}

@@ -1,5 +1,5 @@
 import test_tabs { BrowserTab, css }
-import ./helpers { small_test }
+import ./helpers { small_test, type_run }
 
 with test_tabs
 
@@ -41,4 +41,12 @@ test "when circling, the neighbour has the same shape" {
   tab.click("Circling")
   expect curve(tab, "polygon.own + polygon", 5.06)
     == [(2, 0), (3, 1), (4, 2), (5, 4), (6, 3), (7, 2), (8, 0)]
+}
+
+test "the average is for one run, however many there are" {
+  tab = small_test("1 2 4 3 2")
+  tab.click("Add a run")
+  type_run(tab, 2, "2 4 8 6 4")
+  tab.type("Pass width", "3")
+  expect tab.texts(css(".mean")) == ["Within 15% of the average, 6.0 g"]
 }
