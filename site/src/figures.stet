@@ -75,10 +75,16 @@ view Workings(pattern: Pattern) {
   })
 
   live columns = [
-    column("spot", "Place"),
-    column("catches", "Catches that land there, g", cell_class: "wrap", has_data: false),
-    column("total", "Total, g"),
-    column("deviation", "Against the average"),
+    column("spot", "Place", width: 130),
+    column(
+      "catches",
+      "Catches that land there, g",
+      width: 340,
+      cell_class: "wrap",
+      has_data: false,
+    ),
+    column("total", "Total, g", width: 110),
+    column("deviation", "Against the average", width: 180),
   ]
   live table = data_table.table(@rows, row => "{row.spot}", @columns, is_paged: false)
 
@@ -101,7 +107,7 @@ view Ledger(pattern: Pattern, overlapped: Int) {
   <p class="ledger">
     "The trays hold {fine_grams(pattern.average(pattern.totals.sum()))} g in an average run. The "
     "field repeats after {@passes.with_noun("pass", "passes")}, and the totals below come to "
-    "{fine_grams(pattern.average(overlapped))} g, so each tray counts once in each pass."
+    "{fine_grams(pattern.average(overlapped / @passes))} g a pass, so every tray counts once."
   </p>
 }
 

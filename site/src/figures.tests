@@ -30,7 +30,7 @@ test "the workings show each tray once for each pass" {
     css(".ledger"),
     "hold 12.50 g in an average run. The field repeats after 2 passes",
   )
-  expect tab.has_text(css(".ledger"), "come to 25.00 g")
+  expect tab.has_text(css(".ledger"), "come to 12.50 g a pass")
 
   tab.click("Circling")
   expect tab.texts(css(".workings tbody tr"))

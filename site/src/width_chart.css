@@ -9,7 +9,7 @@ polyline { fill: none; stroke: var(--setting); stroke-width: 1.75; }
 polyline.selected { stroke-width: 3.5; }
 
 .tick { position: absolute; right: calc(100% + 0.4rem); translate: 0 -50%; color: var(--muted-foreground); }
-.target { position: absolute; left: 0.4rem; padding-top: 0.1rem; color: var(--met); font-weight: 650; }
+.target { position: absolute; right: 0.4rem; padding-top: 0.1rem; color: var(--met); font-weight: 650; }
 .chosen { position: absolute; inset-block: 0; border-left: 1.5px dashed var(--foreground); }
 
 .lane { position: relative; height: 0.6rem; margin-top: 0.35rem; border-radius: 1rem; background: var(--muted); }
