@@ -12,7 +12,7 @@ pub fn entries_of(cells: [Text], wheels: [Bool]) -> List<Entry> {
   require cells.size == wheels.size
   claim result.size == cells.size
   claim every at, entry in result {
-    if wheels[at] { entry is :left_out }
+    if wheels[at] { entry is :left_out } else { entry == Entry.parse(cells[at]) }
   }
 
   List.filled_by(cells.size, at => if wheels[at] { :left_out } else { Entry.parse(cells[at]) })
