@@ -88,6 +88,14 @@ test "pasted runs are one step to undo, and a row that's too long changes nothin
   expect tab.texts(averages) == ["0", "2.0", "10.0", "4.0", "1.0"]
 }
 
+test "a pasted column whose first cell is empty leaves that tray blank" {
+  tab = small_test("9 9 9 9 9")
+  tab.paste("Run 1, 4 m left", "\n2\n3\n4\n5")
+  expect tab.value("Run 1, 4 m left") == "" and tab.count(css(".score")) == 0
+  enter(tab, "Run 1, 4 m left", "1")
+  expect tab.texts(averages) == ["1.0", "2.0", "3.0", "4.0", "5.0"]
+}
+
 test "runs are pasted, added and removed in the setting that's showing" {
   tab = small_test("0 2 10 4 1")
   tab.click("Add a setting")

@@ -1,12 +1,15 @@
 import ./layout { Layout }
 import ./sheet { Setting }
 
-// Pastes into a row of five trays, the second of which is under a wheel.
-fn pasted(text: Str, tray: Size) -> List<Text> {
-  layout = Layout { spacing: 1, wheels: [false, true, false, false, false] }
+const one_wheel = [false, true, false, false, false]
+const no_wheels = [false, false, false, false, false]
+
+// Pastes over a run of five 9s.
+fn pasted(text: Str, tray: Size, wheels: List<Bool> = one_wheel) -> List<Text> {
+  layout = Layout { spacing: 1, wheels }
   var sheet =
     Sheet.of(layout, [Setting { name: "", runs: [List.filled(5, "9")] }]) else panic("it fits")
-  paste(edit sheet, 0, Cell { run: 0, tray }, runs_in(text))
+  paste(edit sheet, 0, Cell { run: 0, tray }, runs_in(text, wheels))
   sheet.settings[0].runs.map(cells => cells.join("|"))
 }
 
@@ -21,6 +24,35 @@ test "a run that has no values for the wheels goes round them" {
 
 test "a column with decimal commas isn't split at them" {
   expect pasted("1,5\n2,5\n\n", 2) == ["9|9|1,5|2,5|9"]
+}
+
+test "a column's empty cells keep their trays, even at its ends" {
+  expect pasted("\n2\n3\n4\n5", each(0, 1), wheels: no_wheels) == ["|2|3|4|5"]
+  expect pasted("1\n2\n3\n4\n\n", each(0, 1), wheels: no_wheels) == ["1|2|3|4|"]
+  expect pasted("\r\n2\r\n3\r\n", 1, wheels: no_wheels) == ["9||2|3|9"]
+}
+
+test "a whole column with an empty end isn't taken for one that skips the wheel" {
+  expect pasted("\n0\n3\n4\n5\n", 0) == ["|0|3|4|5"]
+  expect pasted("1\n0\n3\n4\n\n", 0) == ["1|0|3|4|"]
+  expect pasted("1\n3\n4\n\n", 0) == ["1|9|3|4|"]
+}
+
+test "blank lines after a whole column, or by themselves, aren't pasted" {
+  expect pasted("1\n2\n3\n4\n5\n\n\n", 0) == ["1|2|3|4|5"]
+  expect pasted("\n".repeat(each(0..7)), 0) == ["9|9|9|9|9"]
+}
+
+test "a column with a slip in it is still one run" {
+  slip = each("3o", "3,555", "-3", "10000")
+  expect pasted("1,5\n2\n{slip}\n4\n5\n", 0) == ["1,5|2|{slip}|4|5"]
+}
+
+test "a row is split at its commas, unless they're decimal points" {
+  expect pasted("1,5 2,5 3 4,25 5", 0) == ["1,5|2,5|3|4,25|5"]
+  expect pasted("1, 2, 3, 4, 5", 0) == ["1|2|3|4|5"]
+  expect pasted("1.5,2.5\n3.5,4", 2) == ["9|9|1.5|2.5|9", "||3.5|4|"]
+  expect pasted("1,2,3\n4,5", 2) == ["9|9|1|2|3", "||4|5|"]
 }
 
 test "a block starts at the cursor, and adds the runs that it needs" {

@@ -50,7 +50,7 @@ fn focus(cell: Cell) { Window.focus("cell-{cell.run}-{cell.tray}") }
 
 // A single value is left to the browser, which puts it at the caret.
 fn paste_at(cell: Cell, event: TextEvent) {
-  runs = runs_in(event.text)
+  runs = runs_in(event.text, state.layout.wheels)
   if runs.sum(cells => cells.size) <= 1 { return }
   event.prevent_default()
   state.paste_runs(cell, runs)
