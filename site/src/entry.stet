@@ -11,6 +11,7 @@ type Grams = Decimal(2)
 
 pub fn Entry.parse(typed: Str) -> Entry {
   claim (result is :blank) == typed.trim().is_empty()
+  claim (result is :left_out) == (typed.trim() is "x" | "X" | "-")
 
   text = typed.trim()
   if text.is_empty() { return :blank }
@@ -18,9 +19,11 @@ pub fn Entry.parse(typed: Str) -> Entry {
   :caught(parse_catch(text) else return :unreadable)
 }
 
-// Some phones offer only a comma for the decimal point. A sign or an exponent is a slip.
+// Some phones offer only a comma for the decimal point. A sign or an exponent is a slip, and so is
+// "1,200", which could mean either 1.2 or 1200.
 fn parse_catch(text: Str) -> Catch? {
   if not text.bytes.all(byte => byte is '0'..='9' | '.' | ',') { return none }
+  if text.cut(',').1 is some(places) and places.size > 2 { return none }
   grams = try Grams.read(text.replace(",", "."))
   Catch.of(grams.units)
 }

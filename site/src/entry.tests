@@ -19,6 +19,12 @@ test "a slip isn't taken for a weight" {
   expect Entry.parse(slip) == :unreadable
 }
 
+test "a comma that may mark the thousands isn't taken for a decimal point" {
+  expect Entry.parse(each("1,200", "1,000", "2,050")) == :unreadable
+  expect Entry.parse("1,20") == :caught(120) and Entry.parse("1.200") == :caught(120)
+}
+
 test "every weight reads back" (weight: Catch) {
   expect Entry.parse("{weight / 100}.{(weight % 100).zero_pad(2)}") == :caught(weight)
+  expect Entry.parse("{weight / 100},{(weight % 100).zero_pad(2)}") == :caught(weight)
 }
