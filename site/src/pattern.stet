@@ -10,6 +10,16 @@ pub type Pattern {
 }
   claim @totals.sum() > 0 and @run_count >= 1 and @has_estimate.size == @totals.size
 
+// Whether this pattern is made of just these runs.
+pub spec fn Pattern.is_of(self, runs: [List<Tray>]) -> Bool {
+  @run_count == runs.size
+    and (every run in runs { run.size == @totals.size })
+    and every at, total in @totals {
+      total == runs.sum(run => run[at].weight)
+        and @has_estimate[at] == any run in runs { run[at].is_estimated }
+    }
+}
+
 // It's none if there's no run, or nothing was caught.
 pub fn Pattern.of(runs: [List<Tray>], tray_count: Size) -> Pattern? {
   require every run in runs { run.size == tray_count }
@@ -22,6 +32,9 @@ pub fn Pattern.of(runs: [List<Tray>], tray_count: Size) -> Pattern? {
       and pattern.totals.sum() == caught
       and every at, total in pattern.totals { total == runs.sum(run => run[at].weight) }
   }
+
+  // The average divides by the number of runs, and is marked just where some run has an estimate.
+  claim if result is some(pattern) { pattern.is_of(runs) }
 
   var totals = List.filled(tray_count, 0)
   for done, run in runs {
@@ -47,7 +60,11 @@ fn add_run(run: [Tray], edit totals: List<Int>) {
 // Turns a total of all the runs into grams for one run.
 pub fn Pattern.average(self, total: Int) -> F64 { F64(total) / F64(100 * @run_count) }
 
-pub fn Pattern.peak(self) -> Int { @totals.max() else panic("a pattern has trays") }
+pub fn Pattern.peak(self) -> Int {
+  claim @totals.has(result) and every total in @totals { total <= result }
+
+  @totals.max() else panic("a pattern has trays")
+}
 
 // The percent of the catch that fell to the driver's left. A middle tray counts half to each side.
 pub fn Pattern.left_percent(self) -> Int {

@@ -32,6 +32,8 @@ pub fn read_run(entries: [Entry]) -> Reading {
     }
   }
 
+  claim if result is :complete(trays) { trays.sum(tray => tray.weight) > 0 }
+
   // The estimates are those of `fill_gaps`, so its claims hold for them.
   claim if result is :complete(trays) { trays == fill_gaps(entries.map(entry => entry.weight())) }
 

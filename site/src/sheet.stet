@@ -1,6 +1,7 @@
 // The dealer's sheet: one row of trays, and the runs that were made past it at each machine
 // setting.
 import json { Json }
+import ./estimate { Tray }
 import ./layout { Layout, Spacing, TrayCount, recentred }
 import ./pattern { Pattern }
 import ./run { Reading, entries_of, read_run }
@@ -38,12 +39,33 @@ pub fn Sheet.title(self, setting: Int) -> Text {
   if name.is_empty() { "Setting {letter(setting)}" } else { name }
 }
 
+// There's a reading for each of this setting's runs, with the sheet's wheels left out.
 pub fn Sheet.readings(self, setting: Int) -> List<Reading> {
+  claim result.size == @settings[setting].runs.size
+  claim every run, cells in @settings[setting].runs {
+    result[run] == read_run(entries_of(cells, @layout.wheels))
+  }
+
   @settings[setting].runs.map(cells => read_run(entries_of(cells, @layout.wheels)))
+}
+
+// The trays of each of a setting's complete runs, in order.
+pub spec fn Sheet.complete_runs(self, setting: Int) -> [List<Tray>] {
+  @readings(setting)
+    .filter_map(reading => if reading is :complete(trays) { some(trays) } else { none })
 }
 
 // It's none until the setting has a complete run.
 pub fn Sheet.pattern(self, setting: Int) -> Pattern? {
+  claim (result is none) == every reading in @readings(setting) { reading is :flawed(_) }
+  claim if result is some(pattern) {
+    pattern.is_of(@complete_runs(setting)) and pattern.totals.size == @layout.wheels.size
+  }
+
+  spec runs = @complete_runs(setting)
+  prove every run in runs { run.sum(tray => tray.weight) > 0 }
+  prove runs.sum(run => run.sum(tray => tray.weight)) >= runs.size
+  prove every reading in @readings(setting) { reading is :flawed(_) or runs.size > 0 }
   Pattern.of(@readings(setting).filter_map(reading => reading.trays()), @layout.tray_count())
 }
 
