@@ -1,10 +1,10 @@
 // The card that compares the machine settings.
 import fields
 import extra/data_table { column }
-import ./overlap { Driving }
+import ./overlap { Driving, Route }
 import ./setting_tabs { SettingName }
 import ./sheet { letter }
-import ./standings { is_most_even }
+import ./standings { is_most_even, variations_of }
 import ./state
 import ./variation { Variation }
 import ./width_chart { WidthChart }
@@ -31,7 +31,7 @@ live standings = List.filled_by(state.outcomes.size, setting => Standing {
 
 // Each setting's CV at the chosen width.
 fn variations(driving: Driving) -> List<Int?> {
-  state.outcomes.map(known => known.map(outcome => outcome.scores(driving).at(state.route.width)))
+  variations_of(state.outcomes, Route { driving, width: state.route.width })
 }
 
 pub view Comparison() {

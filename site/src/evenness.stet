@@ -11,14 +11,19 @@ pub spec fn is_within(totals: [Int], limit: Tenths) -> Bool {
   1_000_000 * spread <= limit * limit * totals.sum() * totals.sum()
 }
 
+// Whether a figure is the CV of these totals: whatever the target, the figure meets it just when
+// the exact CV does. Only one figure can.
+pub spec fn is_cv_of(figure: Tenths, totals: [Int]) -> Bool {
+  figure >= 0 and every target: Int {
+    if target >= 0 { (figure <= target) == is_within(totals, target) }
+  }
+}
+
 // The CV, rounded up to a tenth of a percent. So a figure that's shown as meeting a target really
 // does, and one that's shown as missing it really misses.
 pub fn variation(totals: [Int]) -> Tenths {
   require totals.sum() > 0
-  claim result >= 0
-  claim every limit: Int {
-    if limit >= 0 { (result <= limit) == is_within(totals, limit) }
-  }
+  claim is_cv_of(result, totals)
 
   sum = i128(totals.sum())
   var squares = i128(0)

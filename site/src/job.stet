@@ -1,8 +1,10 @@
 // One machine's test, with what the dealer wants to know from it.
 import json { Json }
+import ./evenness { is_cv_of }
 import ./layout { Metres }
 import ./overlap { Driving, Route }
 import ./sheet { Sheet }
+import ./standings { outcomes_of, variations_of }
 
 pub type Percent = Decimal(1)
 pub type Target = Percent where 1 <= it <= 50, "The target can be from 1 to 50%."
@@ -23,6 +25,26 @@ pub fn Job.title(self) -> Str {
   if @name.is_empty() { "Unnamed test" } else { @name }
 }
 
+// The dealer's way of driving, at the nearest width to his that the row can score.
 pub fn Job.route(self) -> Route {
+  claim result.driving == @plan.driving and result.width == @sheet.layout.width_near(@plan.width)
+
   Route { driving: @plan.driving, width: @sheet.layout.width_near(@plan.width) }
+}
+
+// From the typed cells to the figure. A setting has a CV just when it has a complete run. It's then
+// the CV of that setting's complete runs and no others, at the chosen width and way of driving.
+pub proof fn shows_the_cv_of_complete_runs(job: Job, setting: Size) {
+  require setting < job.sheet.settings.size
+
+  claim if outcomes_of(job.sheet) returns outcomes {
+    if variations_of(outcomes, job.route()) returns shown {
+      match shown[setting] {
+        none => every reading in job.sheet.readings(setting) { reading is :flawed(_) }
+        some(figure) => outcomes[setting] is some(outcome)
+          and outcome.pattern.is_of(job.sheet.complete_runs(setting))
+          and is_cv_of(figure, job.route().overlap(outcome.pattern.totals))
+      }
+    }
+  }
 }

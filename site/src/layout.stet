@@ -41,11 +41,21 @@ pub fn Layout.distance(self, width: Int) -> Metres { Metres.units(@spacing.units
 // The width that's nearest to a distance, of those that this row can score.
 pub fn Layout.width_near(self, distance: Metres) -> Width {
   claim narrowest <= result <= @tray_count()
+  claim every width in narrowest..=@tray_count() {
+    (result * @spacing.units - distance.units).abs()
+      <= (width * @spacing.units - distance.units).abs()
+  }
 
   (distance.units.saturating_add(@spacing.units / 2) / @spacing.units).clamp(
     narrowest,
     @tray_count(),
   )
+}
+
+// The width that the dealer picks is saved as a distance, and is the one that's scored.
+pub proof fn keeps_the_chosen_width(layout: Layout, width: Width) {
+  require narrowest <= width <= layout.tray_count()
+  claim layout.width_near(layout.distance(width)) == width
 }
 
 // Lengthens or shortens a row at both ends, so that its middle stays on the tractor's line.

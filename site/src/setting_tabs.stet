@@ -17,9 +17,7 @@ pub view SettingTabs() {
       view label(setting) {
         <SettingName setting={setting}/>
         <span class="tab-score">
-          if state.outcomes[setting] is some(outcome) {
-            <Variation variation={outcome.scores(state.plan.driving).at(state.route.width)}/>
-          }
+          if state.variations[setting] is some(variation) { <Variation variation={variation}/> }
         </span>
       }
     </tabs.Tabs>

@@ -6,7 +6,7 @@ import ./overlap { Driving }
 import ./paste { paste }
 import ./saved { change_job, change_sheet }
 import ./sheet { Cell, Sheet }
-import ./standings { Outcome }
+import ./standings { outcomes_of, variations_of }
 import ./words { misfit_text }
 
 pub live sheet = saved.job.sheet
@@ -24,11 +24,10 @@ pub live selected = min(@picked, @sheet.settings.size - 1)
 pub live setting = @sheet.settings[@selected]
 pub live readings = @sheet.readings(@selected)
 
-// Each setting's pattern and scores, which are none until it has a complete run.
-pub live outcomes = List.filled_by(
-  @sheet.settings.size,
-  setting => @sheet.pattern(setting).map(pattern => Outcome.of(pattern)),
-)
+// Each setting's pattern and scores, and its CV as the field is driven. They're none until it has a
+// complete run.
+pub live outcomes = outcomes_of(@sheet)
+pub live variations = variations_of(@outcomes, @route)
 
 pub live outcome = @outcomes[@selected]
 pub live pattern = @outcome?.pattern

@@ -10,9 +10,8 @@ import ./words { percent, spans_text, stripe_place }
 pub view Verdict() {
   <div class="verdict">
     if state.outcome is some(outcome) {
-      scores = outcome.scores(state.plan.driving)
-      <Evenness variation={scores.at(state.route.width)}/>
-      <Widths scores={scores}/>
+      <Evenness variation={outcome.variation(state.route)}/>
+      <Widths scores={outcome.scores(state.plan.driving)}/>
       <Stripes pattern={outcome.pattern}/>
       <Basis pattern={outcome.pattern}/>
     } else {

@@ -1,5 +1,5 @@
 // Scores a pattern at every pass width, and finds the widths that meet a target.
-import ./evenness { Tenths, is_within, variation }
+import ./evenness { Tenths, is_cv_of, variation }
 import ./overlap { Driving, Route, max_trays }
 import ./spans { Span, covers, marked_spans }
 
@@ -10,19 +10,18 @@ pub const narrowest = 2
 // ground between the passes where no tray measured anything.
 pub type Scores { pub readonly variations: List<Tenths> }
 
+// Whether these are the CVs of this pattern, for this way of driving, and no width is missing.
+pub spec fn Scores.are_of(self, pattern: [Int], driving: Driving) -> Bool {
+  @variations.size == pattern.size - narrowest + 1
+    and pattern.size <= max_trays
+    and every at, score in @variations {
+      is_cv_of(score, Route { driving, width: narrowest + at }.overlap(pattern))
+    }
+}
+
 pub fn Scores.of(pattern: [Int], driving: Driving) -> Scores {
   require narrowest <= pattern.size <= max_trays and pattern.sum() > 0
-  claim result.variations.size == pattern.size - narrowest + 1
-
-  // Whatever the target, a score meets it just when the field's exact CV at that width does.
-  claim every at, score in result.variations {
-    every target: Int {
-      if target >= 0 {
-        (score <= target)
-          == is_within(Route { driving, width: narrowest + at }.overlap(pattern), target)
-      }
-    }
-  }
+  claim result.are_of(pattern, driving)
 
   Scores {
     variations: List.filled_by(
@@ -32,7 +31,14 @@ pub fn Scores.of(pattern: [Int], driving: Driving) -> Scores {
   }
 }
 
-pub fn Scores.at(self, width: Int) -> Tenths { @variations[width - narrowest] }
+pub fn Scores.at(self, width: Int) -> Tenths {
+  require narrowest <= width < narrowest + @variations.size
+  claim every at, score in @variations {
+    if width == narrowest + at { result == score }
+  }
+
+  @variations[width - narrowest]
+}
 
 // The widths whose CV is no more than the target. A pattern often fails at some width and then
 // passes again at a wider one, so there may be several spans.
