@@ -58,10 +58,29 @@ pub proof fn keeps_the_chosen_width(layout: Layout, width: Width) {
   claim layout.width_near(layout.distance(width)) == width
 }
 
+// Where a tray goes when its row is given another size, which may be beyond either end.
+pub spec fn moved_to(tray: Int, old_size: Int, size: Int) -> Int { tray + size / 2 - old_size / 2 }
+
+// A tray keeps its place on the ground. Between an odd row and an even one, it moves half a
+// spacing.
+pub proof fn trays_stay_put(before: Layout, after: Layout, tray: u16) {
+  spec moved = moved_to(tray, before.tray_count(), after.tray_count())
+  claim (after.offset(moved) - before.offset(tray)).abs()
+    == (after.tray_count() - before.tray_count()).abs() % 2
+}
+
 // Lengthens or shortens a row at both ends, so that its middle stays on the tractor's line.
 pub fn recentred<T: Copy + Owned>(row: [T], size: Size, filler: T) -> List<T> {
-  claim result.size == size
+  claim is_recentred(result, row, filler) and result.size == size
 
   shift = row.size / 2 - size / 2
   List.filled_by(size, at => row.get(at + shift) else filler)
+}
+
+// Whether each item that still fits is where its tray went, and the new places have the filler.
+pub spec fn is_recentred<T>(after: [T], before: [T], filler: T) -> Bool {
+  every at, item in after {
+    from = moved_to(at, after.size, before.size)
+    identical(item, if 0 <= from < before.size { before[from] } else { filler })
+  }
 }

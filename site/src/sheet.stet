@@ -2,9 +2,11 @@
 // setting.
 import json { Json }
 import ./estimate { Tray }
-import ./layout { Layout, Spacing, TrayCount, recentred }
+import ./layout { Layout, Spacing, TrayCount, is_recentred, moved_to, recentred }
 import ./pattern { Pattern }
 import ./run { Reading, entries_of, read_run }
+
+part proofs/sheet
 
 pub const max_runs = 12
 
@@ -83,7 +85,23 @@ pub fn Sheet.set_spacing(edit self, spacing: Spacing) { @layout.spacing = spacin
 
 // Adds or removes trays at the ends of the row, and returns how many typed entries went with them.
 pub fn Sheet.resize(edit self, tray_count: TrayCount) -> Int {
-  claim @layout.wheels.size == tray_count
+  spec was = old self
+  claim @layout.wheels.size == tray_count and @layout.spacing == was.layout.spacing
+  claim @settings.size == was.settings.size
+  claim every at, setting in @settings {
+    setting.name == was.settings[at].name and setting.runs.size == was.settings[at].runs.size
+  }
+
+  // The wheels and every run move together, so a wheel keeps the same catches beside it. A new tray
+  // is blank, and has no wheel.
+  claim is_recentred(@layout.wheels, was.layout.wheels, false)
+  claim every at, setting in @settings {
+    every run, cells in setting.runs { is_recentred(cells, was.settings[at].runs[run], "") }
+  }
+
+  // The dealer is told of every entry that's lost.
+  claim result
+    == was.settings.sum(setting => setting.runs.sum(cells => entries_cut(cells, tray_count)))
 
   before = @entry_count()
   layout = Layout { spacing: @layout.spacing, wheels: recentred(@layout.wheels, tray_count, false) }
@@ -92,11 +110,23 @@ pub fn Sheet.resize(edit self, tray_count: TrayCount) -> Int {
     runs: setting.runs.map(cells => recentred(cells, tray_count, Text(""))),
   })
 
+  proof settings_lose_their_ends(was.settings, settings, tray_count)
   self = Sheet { layout, settings }
   before - @entry_count()
 }
 
+// How many of a run's typed entries are beyond the ends of a row of this size.
+spec fn entries_cut(cells: [Text], size: Size) -> Int {
+  if size >= cells.size { return 0 }
+  first = moved_to(0, size, cells.size)
+  entries_in(cells[..first]) + entries_in(cells[first + size..])
+}
+
+spec fn entries_in(cells: [Text]) -> Int { cells.count(cell => not cell.is_empty()) }
+
 fn Sheet.entry_count(self) -> Int {
+  claim result == @settings.sum(setting => setting.runs.sum(cells => entries_in(cells)))
+
   @settings.sum(setting => setting.runs.sum(cells => cells.count(cell => not cell.is_empty())))
 }
 
