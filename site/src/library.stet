@@ -26,6 +26,8 @@ pub fn Library.add(edit self, job: Job) {
 }
 
 pub fn Library.switch_to(edit self, position: Size) {
+  claim @jobs == old @jobs and @open == if position < @jobs.size { position } else { old @open }
+
   if position < @jobs.size { @open = position }
 }
 

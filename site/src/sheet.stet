@@ -74,14 +74,40 @@ pub fn Sheet.pattern(self, setting: Int) -> Pattern? {
 // A cell of one setting's grid.
 pub data Cell { run: Size, tray: Size }
 
+// Whether this sheet is the earlier one, but for the runs of one setting.
+pub spec fn Sheet.differs_only_in_runs(self, earlier: Sheet, setting: Int) -> Bool {
+  @layout == earlier.layout
+    and @settings.size == earlier.settings.size
+    and every at, own in @settings {
+      own.name == earlier.settings[at].name
+        and (at == setting or own.runs == earlier.settings[at].runs)
+    }
+}
+
 pub fn Sheet.set_cell(edit self, setting: Int, cell: Cell, typed: Str) {
+  spec runs = old @settings[setting].runs
+  claim @differs_only_in_runs(old self, setting)
+  claim @settings[setting].runs
+    == runs.with_item_at(cell.run, runs[cell.run].with_item_at(cell.tray, typed.trim()))
+
   @settings[setting].runs[cell.run][cell.tray] = typed.trim()
 }
 
 // What was typed for the tray is kept, so a slip of the mouse loses nothing.
-pub fn Sheet.toggle_wheel(edit self, tray: Int) { @layout.wheels[tray] = not @layout.wheels[tray] }
+pub fn Sheet.toggle_wheel(edit self, tray: Int) {
+  spec wheels = old @layout.wheels
+  claim @layout.wheels == wheels.with_item_at(tray, not wheels[tray])
+  claim @settings == old @settings and @layout.spacing == old @layout.spacing
 
-pub fn Sheet.set_spacing(edit self, spacing: Spacing) { @layout.spacing = spacing }
+  @layout.wheels[tray] = not @layout.wheels[tray]
+}
+
+pub fn Sheet.set_spacing(edit self, spacing: Spacing) {
+  claim @layout.spacing == spacing
+  claim @settings == old @settings and @layout.wheels == old @layout.wheels
+
+  @layout.spacing = spacing
+}
 
 // Adds or removes trays at the ends of the row, and returns how many typed entries went with them.
 pub fn Sheet.resize(edit self, tray_count: TrayCount) -> Int {
@@ -130,7 +156,12 @@ fn Sheet.entry_count(self) -> Int {
   @settings.sum(setting => setting.runs.sum(cells => cells.count(cell => not cell.is_empty())))
 }
 
-fn Sheet.blank_run(self) -> List<Text> { List.filled(@layout.wheels.size, "") }
+// A new cell is blank, so that it can't be taken for a tray that caught nothing.
+fn Sheet.blank_run(self) -> List<Text> {
+  claim result.size == @layout.wheels.size and every cell in result { cell == "" }
+
+  List.filled(@layout.wheels.size, "")
+}
 
 fn Sheet.blank_setting(self) -> Setting { Setting { name: "", runs: [@blank_run()] } }
 
@@ -138,27 +169,49 @@ fn Sheet.blank_setting(self) -> Setting { Setting { name: "", runs: [@blank_run(
 pub fn Sheet.emptied(self) -> Sheet { Sheet { layout: @layout, settings: [@blank_setting()] } }
 
 pub fn Sheet.add_run(edit self, setting: Int) {
+  spec runs = old @settings[setting].runs
+  claim @differs_only_in_runs(old self, setting)
+  claim @settings[setting].runs == if runs.size < max_runs { runs + [@blank_run()] } else { runs }
+
   blank = @blank_run()
   if @settings[setting].runs.size < max_runs { @settings[setting].runs.push(blank) }
 }
 
 // A setting always has a row to type in, so its only run is emptied instead.
 pub fn Sheet.remove_run(edit self, setting: Int, run: Int) {
+  spec was = old @settings[setting].runs
+  claim @differs_only_in_runs(old self, setting)
+  claim @settings[setting].runs == if was.size == 1 { [@blank_run()] } else { was.without(run) }
+
   blank = @blank_run()
   edit runs = @settings[setting].runs
   if runs.size == 1 { runs[run] = blank } else { _ = runs.remove(run) }
 }
 
 pub fn Sheet.add_setting(edit self) {
+  spec was = old @settings
+  claim @layout == old @layout
+  claim @settings == if was.size < max_settings { was + [@blank_setting()] } else { was }
+
   blank = @blank_setting()
   if @settings.size < max_settings { @settings.push(blank) }
 }
 
 pub fn Sheet.rename_setting(edit self, setting: Int, name: Str) {
+  spec was = old @settings
+  claim @layout == old @layout and @settings.size == was.size
+  claim every at, own in @settings {
+    own.runs == was[at].runs and own.name == if at == setting { name.trim() } else { was[at].name }
+  }
+
   @settings[setting].name = name.trim()
 }
 
 pub fn Sheet.remove_setting(edit self, setting: Int) {
+  spec was = old @settings
+  claim @layout == old @layout
+  claim @settings == if was.size > 1 { was.without(setting) } else { was }
+
   if @settings.size > 1 { _ = @settings.remove(setting) }
 }
 
