@@ -7,6 +7,21 @@ pub type Misfit = too_wide(values: Int, room: Int) | too_many_runs
 
 // Splits pasted text into runs. A single column is taken as one run, even if it has a slip in it.
 pub fn runs_in(text: Str, wheels: [Bool]) -> List<List<Text>> {
+  spec is_column = not text.has('\t') and text.lines().all(is_one_cell)
+
+  // Each value of a column is as far along the run as it was down the column, whatever is empty
+  // above it.
+  claim if is_column {
+    every at, line in text.lines() {
+      line.is_blank() or (result.size == 1 and result[0].get(at) == line)
+    }
+  }
+
+  // A column with a line for each tray is a whole run, whatever is empty at its foot.
+  claim if is_column and text.lines().size == wheels.size {
+    every cells in result { cells.size == wheels.size }
+  }
+
   lines = text.lines()
   rows: List<List<Text>> = if text.has('\t') {
     clipboard_text.read(text)
@@ -30,8 +45,19 @@ fn is_one_cell(line: Str) -> Bool {
 // An empty cell keeps its place, or the ones after it would move to other trays. But a message
 // often ends in blank lines, so those only count as cells if they make up a whole run.
 fn column_in(lines: [Str], wheels: [Bool]) -> List<Text> {
+  claim result.size <= lines.size and (result.size == lines.size or lines.size != wheels.size)
+  claim every at, line in lines {
+    if at < result.size { result[at] == line } else { line.is_blank() }
+  }
+
   var size = lines.size
-  while size > 0 and lines[size - 1].is_blank() and not is_whole_run(size, wheels) { size -= 1 }
+  while size > 0 and lines[size - 1].is_blank() and not is_whole_run(size, wheels) {
+    invariant 0 <= size <= lines.size and (size == lines.size or lines.size != wheels.size)
+    invariant every at in size..lines.size { lines[at].is_blank() }
+
+    size -= 1
+  }
+
   lines[..size].map(line => Text(line))
 }
 
@@ -54,11 +80,40 @@ fn has_decimal_commas(words: [Text]) -> Bool {
     )
 }
 
-// The trays that a row of `count` values goes into. A whole run is recognised by its length, with
-// or without the wheels' trays, and anything else starts at the cursor.
+// Which of a row's `count` values belongs in a tray, if any does. A whole run is recognised by its
+// length, with or without the wheels' trays, and anything else starts at the cursor.
+spec fn value_for(tray: Int, count: Int, wheels: [Bool], cursor: Int) -> Int? {
+  if not 0 <= tray < wheels.size { return none }
+  if count == wheels.size { return tray }
+  if count == wheels.count(is_wheel => not is_wheel) {
+    return if wheels[tray] { none } else { wheels[..tray].count(is_wheel => not is_wheel) }
+  }
+
+  if cursor <= tray < cursor + count { tray - cursor } else { none }
+}
+
+spec fn has_room(count: Int, wheels: [Bool], cursor: Int) -> Bool {
+  count == wheels.size
+    or count == wheels.count(is_wheel => not is_wheel)
+    or cursor + count <= wheels.size
+}
+
+// Whether every value has a tray, and no other tray gets that value.
+spec fn are_places(trays: [Size], count: Int, wheels: [Bool], cursor: Int) -> Bool {
+  trays.size == count
+    and (every at, tray in trays { value_for(tray, count, wheels, cursor) == at })
+    and every tray in 0..wheels.size {
+      if value_for(tray, count, wheels, cursor) is some(at) { trays.get(at) == tray }
+    }
+}
+
+// The trays that a row of `count` values goes into.
 fn trays_for(count: Size, wheels: [Bool], cursor: Size) -> List<Size> {
+  claim succeeds == has_room(count, wheels, cursor)
+  claim if succeeds { are_places(result, count, wheels, cursor) }
+
   all = List.filled_by(wheels.size, tray => Size(tray))
-  open = all.filter(tray => not wheels[tray])
+  open = open_trays(wheels)
   if count == all.size { return all }
   if count == open.size { return open }
   room = all.size - cursor
@@ -66,16 +121,126 @@ fn trays_for(count: Size, wheels: [Bool], cursor: Size) -> List<Size> {
   all[cursor..cursor + count].list()
 }
 
+fn open_trays(wheels: [Bool]) -> List<Size> {
+  claim result.size == wheels.count(is_wheel => not is_wheel)
+  claim every at, tray in result {
+    tray < wheels.size and not wheels[tray] and wheels[..tray].count(is_wheel => not is_wheel) == at
+  }
+
+  claim every tray, is_wheel in wheels {
+    is_wheel or result.get(wheels[..tray].count(other => not other)) == tray
+  }
+
+  var open = List<Size>()
+  for tray, is_wheel in wheels {
+    invariant open.size == wheels[..tray].count(other => not other)
+    invariant every at, earlier in open {
+      earlier < tray and not wheels[earlier] and wheels[..earlier].count(other => not other) == at
+    }
+
+    invariant every earlier in 0..tray {
+      wheels[earlier] or open.get(wheels[..earlier].count(other => not other)) == earlier
+    }
+
+    if not is_wheel { open.push(tray) }
+  }
+
+  open
+}
+
+// Whether each tray has its own value, if there's one for it, and is otherwise as it was.
+spec fn has_landed(
+  after: [Text],
+  before: [Text],
+  values: [Text],
+  wheels: [Bool],
+  cursor: Int,
+) -> Bool {
+  after.size == before.size and every tray, typed in after {
+    match value_for(tray, values.size, wheels, cursor) {
+      some(at) => 0 <= at < values.size and typed == values[at].trim()
+      none => typed == before[tray]
+    }
+  }
+}
+
+// Whether the block's rows are in the runs from the cursor down, and the other runs are as they
+// were. A run that had to be added was blank.
+spec fn is_pasted(
+  after: [List<Text>],
+  before: [List<Text>],
+  block: [List<Text>],
+  wheels: [Bool],
+  cursor: Cell,
+) -> Bool {
+  after.size == max(before.size, cursor.run + block.size) and every run, cells in after {
+    was = if run < before.size { before[run] } else { wheels.map(_ => "") }
+    if cursor.run <= run < cursor.run + block.size {
+      has_landed(cells, was, block[run - cursor.run], wheels, cursor.tray)
+    } else {
+      cells == was
+    }
+  }
+}
+
 pub fn paste(edit sheet: Sheet, setting: Int, cursor: Cell, runs: [List<Text>]) {
+  require 0 <= setting < sheet.settings.size and cursor.run <= sheet.settings[setting].runs.size
+  spec wheels = old sheet.layout.wheels
+  spec before = old sheet.settings[setting].runs
+  spec is_narrow = every cells in runs { has_room(cells.size, wheels, cursor.tray) }
+  claim succeeds == (cursor.run + runs.size <= max_runs and is_narrow)
   claim if fails { identical(sheet, old sheet) }
+  claim if succeeds {
+    is_pasted(sheet.settings[setting].runs, before, runs, wheels, cursor)
+  }
+
+  claim sheet.differs_only_in_runs(old sheet, setting)
 
   if cursor.run + runs.size > max_runs { fail Misfit.too_many_runs }
   places = runs.map(cells => trays_for(cells.size, sheet.layout.wheels, cursor.tray))
   for below, cells in runs {
+    invariant sheet.differs_only_in_runs(old sheet, setting)
+    invariant is_pasted(sheet.settings[setting].runs, before, runs[..below], wheels, cursor)
+
     run = cursor.run + below
     if run == sheet.settings[setting].runs.size { sheet.add_run(setting) }
-    for at, typed in cells {
-      sheet.set_cell(setting, Cell { run, tray: places[below][at] }, typed)
-    }
+    prove are_places(places[below], cells.size, wheels, cursor.tray)
+    spec start = sheet.settings[setting].runs
+    fill_run(edit sheet, setting, run, cells, places[below])
+    prove has_landed(sheet.settings[setting].runs[run], start[run], cells, wheels, cursor.tray)
   }
+}
+
+fn fill_run(edit sheet: Sheet, setting: Int, run: Size, values: [Text], trays: [Size]) {
+  require 0 <= setting < sheet.settings.size and run < sheet.settings[setting].runs.size
+  proved require trays.size == values.size and trays.all_distinct(tray => tray)
+  spec before = old sheet.settings[setting].runs
+  claim sheet.differs_only_in_runs(old sheet, setting)
+  claim is_filled(sheet.settings[setting].runs, before, run, values, trays)
+
+  for at, typed in values {
+    invariant sheet.differs_only_in_runs(old sheet, setting)
+    invariant is_filled(sheet.settings[setting].runs, before, run, values[..at], trays[..at])
+
+    sheet.set_cell(setting, Cell { run, tray: trays[at] }, typed)
+  }
+}
+
+// Whether one run has these values in these trays, and no other cell has changed.
+spec fn is_filled(
+  after: [List<Text>],
+  before: [List<Text>],
+  run: Int,
+  values: [Text],
+  trays: [Size],
+) -> Bool {
+  0 <= run < after.size
+    and after.size == before.size
+    and trays.size == values.size
+    and (every other, cells in after { other == run or cells == before[other] })
+    and after[run].size == before[run].size
+    and (every at, tray in trays {
+      tray < after[run].size and after[run][tray] == values[at].trim()
+    })
+    and every tray, typed in after[run] { trays.has(tray) or typed == before[run][tray] }
 }

@@ -59,6 +59,38 @@ test "a block starts at the cursor, and adds the runs that it needs" {
   expect pasted("1\t2\n\n3\t4\n", 3) == ["9|9|9|1|2", "|||3|4"]
 }
 
+type Separator = line_feed | windows_line | tab | comma | semicolon
+type Typed = empty | spilled | whole(u8) | tenths(u8)
+
+fn text_of(cell: Typed, point: Str) -> Text {
+  match cell {
+    :empty => ""
+    :spilled => "x"
+    :whole(grams) => "{grams}"
+    :tenths(tenths) => "{tenths / 10}{point}{tenths % 10}"
+  }
+}
+
+test "a whole run that's copied from a spreadsheet reads back, whichever cells are empty" (
+  cells: [Typed; 5],
+  wheels: [Bool; 5],
+  separator: Separator,
+  has_decimal_comma: Bool,
+) {
+  point = if has_decimal_comma and separator is not :comma { "," } else { "." }
+  typed = cells.map(cell => text_of(cell, point))
+  text = match separator {
+    :line_feed => typed.join("\n") + "\n"
+    :windows_line => typed.join("\r\n") + "\r\n"
+    :tab => typed.join("\t") + "\r\n"
+    :comma => typed.join(",")
+    :semicolon => typed.join(";")
+  }
+
+  expected = if cells.all(cell => cell is :empty) { "9|9|9|9|9" } else { typed.join("|") }
+  expect pasted(text, each(0, 1, 4), wheels: wheels.list()) == [expected]
+}
+
 test "a block that doesn't fit is refused" {
   expect pasted("1 2 3", 3) fails Misfit.too_wide(3, 2)
   expect pasted("1 2\n".repeat(13), 0) fails Misfit.too_many_runs
