@@ -9,13 +9,20 @@ pub spec fn covers(spans: [Span], number: Int) -> Bool {
   spans.any(span => span.first <= number <= span.last)
 }
 
+// Whether the spans are in order, with a gap after each.
+pub spec fn are_apart(spans: [Span]) -> Bool {
+  every later in 0..spans.size {
+    every earlier in 0..later { spans[earlier].last + 1 < spans[later].first }
+  }
+}
+
 // The spans of the positions whose mark is true, in order. The first mark is at `start`.
 pub fn marked_spans(marks: [Bool], start: Int) -> List<Span> {
   claim every at, mark in marks { mark == covers(result, start + at) }
   claim every span in result { start <= span.first and span.last < start + marks.size }
 
   // Two spans never touch, so each is as long as it can be.
-  claim every at in 1..result.size { result[at - 1].last + 1 < result[at].first }
+  claim are_apart(result)
 
   var spans = List<Span>()
   for at, mark in marks {
