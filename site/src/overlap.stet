@@ -5,6 +5,8 @@
 // spot 0, tray 1's on spot 1, and so on. Pass 1 is one width to its right, and pass -1 to its left.
 import json { Json }
 
+part proofs/overlap
+
 pub table Driving | label: Str       | passes_per_repeat: Int {
   back_and_forth  | "Back and forth" | 2
   circling        | "Circling"       | 1
@@ -74,6 +76,65 @@ pub fn Route.passes_over(self, tray_count: Size, from: Int, to: Int) -> Passes {
   Passes { first: (from - tray_count).floor_div(@width) + 1, end: to.ceil_div(@width) }
 }
 
+// Where a spot is for the driver of a pass, counted as the trays are for pass 0.
+pub spec fn Route.seen_from(self, pass: Int, tray_count: Int, spot: Int) -> Int {
+  if @driving is :back_and_forth and pass.floor_mod(2) == 1 {
+    pass * @width + tray_count - 1 - spot
+  } else {
+    spot - pass * @width
+  }
+}
+
+// What lands on any spot of an endless field, from every pass that reaches it.
+pub spec fn Route.on_field(self, pattern: [Int], spot: Int) -> Int {
+  @from_passes(
+    pattern,
+    (spot - pattern.size).floor_div(@width) + 1,
+    spot.floor_div(@width) + 1,
+    spot,
+  )
+}
+
+spec fn Route.from_passes(self, pattern: [Int], first: Int, end: Int, spot: Int) -> Int {
+  range_list(first, end).sum(pass => pattern.get(@seen_from(pass, pattern.size, spot)) else 0)
+}
+
+// Whether these totals, laid end to end, are the whole field.
+pub spec fn Route.is_repeat(self, totals: [Int], pattern: [Int]) -> Bool {
+  totals.size == @repeat_size()
+    and every spot, total in totals { total == @on_field(pattern, spot) }
+}
+
+// So a spot anywhere in the field can be looked up in one repeat.
+pub proof fn repeat_gives_every_spot(route: Route, pattern: [Int], totals: [Int], spot: Int) {
+  require route.is_repeat(totals, pattern)
+  claim totals[spot.floor_mod(totals.size)] == route.on_field(pattern, spot)
+
+  pass = spot.floor_div(totals.size) * route.driving.passes_per_repeat
+  looks_the_same_from_every_pass(route, pattern, pass, spot)
+  prove route.seen_from(pass, pattern.size, spot) == spot.floor_mod(totals.size) by {
+    cases route.driving
+  }
+}
+
+// The field looks the same from the cab on every pass.
+pub proof fn looks_the_same_from_every_pass(route: Route, pattern: [Int], pass: Int, spot: Int) {
+  claim route.on_field(pattern, route.seen_from(pass, pattern.size, spot))
+    == route.on_field(pattern, spot)
+
+  seen = route.seen_from(pass, pattern.size, spot)
+  first = (spot - pattern.size).floor_div(route.width) + 1
+  end = spot.floor_div(route.width) + 1
+  prove first <= end
+  if route.driving is :back_and_forth and pass.floor_mod(2) == 1 {
+    mirrored_passes(route, pattern, pass, first, end, spot)
+    only_passes_in_reach(route, pattern, pass - end + 1, pass - first + 1, seen)
+  } else {
+    shifted_passes(route, pattern, pass, first, end, spot)
+    only_passes_in_reach(route, pattern, first - pass, end - pass, seen)
+  }
+}
+
 // What all the passes together drop on each spot of one repeat, from spot 0 on.
 pub fn Route.overlap(self, pattern: [Int]) -> List<Int> {
   spec reach = @passes_over(pattern.size, 0, @repeat_size())
@@ -81,6 +142,7 @@ pub fn Route.overlap(self, pattern: [Int]) -> List<Int> {
 
   // Each spot has what's dropped on it by every pass that reaches it.
   claim every spot, total in result { total == @dropped_by(pattern, reach.first, reach.end, spot) }
+  claim @is_repeat(result, pattern)
 
   // Every tray's catch counts exactly once for each pass in the repeat.
   claim result.sum() == @driving.passes_per_repeat * pattern.sum()
@@ -96,7 +158,15 @@ pub fn Route.overlap(self, pattern: [Int]) -> List<Int> {
     invariant totals.sum() + @still_to_count(pattern, pass)
       == @driving.passes_per_repeat * pattern.sum()
 
+    invariant every spot, total in totals {
+      total == @from_passes(pattern, passes.first, pass, spot)
+    }
+
     @lay_down(pattern, pass, edit totals)
+  }
+
+  prove every spot, total in totals { total == @on_field(pattern, spot) } by {
+    only_passes_in_reach(self, pattern, passes.first, passes.end, spot)
   }
 
   totals
@@ -107,6 +177,10 @@ fn Route.lay_down(self, pattern: [Int], pass: Int, edit totals: List<Int>) {
   claim totals.size == old totals.size
   claim every spot, total in totals {
     total == (old totals)[spot] + (@dropped(pattern, pass, spot) else 0)
+  }
+
+  claim every spot, total in totals {
+    total == (old totals)[spot] + (pattern.get(@seen_from(pass, pattern.size, spot)) else 0)
   }
 
   claim totals.sum() - old totals.sum()

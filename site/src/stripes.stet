@@ -1,5 +1,5 @@
 // Finds where a crop would stripe, which is wherever it gets too far from the field's average.
-import ./overlap { Route }
+import ./overlap { Route, looks_the_same_from_every_pass, repeat_gives_every_spot }
 import ./spans { Span, are_apart, covers, marked_spans }
 
 part proofs/stripes
@@ -132,6 +132,41 @@ pub fn stripes_of_pass(totals: [Int], route: Route, tray_count: Size, limit: Siz
   stripes = light + heavy
   prove stripes.all_distinct(stripe => stripe.centre)
   stripes.sorted_by(stripe => (-stripe.size * stripe.worst.abs(), stripe.centre))
+}
+
+// Take any stripe, anywhere in the field. Just one in the list is at its place, as that's seen from
+// the cab on the nearest pass, and it has the same shade and size.
+pub proof fn lists_every_stripe_once(
+  route: Route,
+  pattern: [Int],
+  totals: [Int],
+  span: Span,
+  shade: Shade,
+  limit: Size,
+) {
+  require route.is_repeat(totals, pattern) and totals.sum() > 0
+  require is_stripe(totals, span.first, span.last, shade, limit)
+
+  spec centre = span.first + span.last - (pattern.size - 1)
+  spec pass = (centre - route.width).ceil_div(2 * route.width)
+  spec one_edge = route.seen_from(pass, pattern.size, span.first)
+  spec other_edge = route.seen_from(pass, pattern.size, span.last)
+  spec first = min(one_edge, other_edge)
+  spec last = max(one_edge, other_edge)
+  claim if stripes_of_pass(totals, route, pattern.size, limit) returns listed {
+    is_listed(listed, first, last, shade, pattern.size)
+      and listed.count(stripe => stripe.centre == first + last - (pattern.size - 1)) == 1
+  }
+
+  stripe_is_seen_whole(route, pattern, totals, pass, span.first, span.last, shade, limit)
+  narrower_than_a_repeat(totals, span.first, span.last, shade, limit)
+  prove -route.width < centre - 2 * pass * route.width <= route.width
+  prove belongs_to_pass(first + last - (pattern.size - 1), route)
+  prove is_stripe(totals, first, last, shade, limit)
+  if stripes_of_pass(totals, route, pattern.size, limit) returns listed {
+    prove is_listed(listed, first, last, shade, pattern.size)
+    has_one_at(listed, first + last - (pattern.size - 1))
+  }
 }
 
 fn stripes_of_shade(

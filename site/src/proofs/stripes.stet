@@ -119,3 +119,60 @@ proof fn shades_have_own_centres(
   prove is_past(totals, middle, :light, limit)
   prove not is_past(totals, middle, :heavy, limit)
 }
+
+proof fn stripe_is_seen_whole(
+  route: Route,
+  pattern: [Int],
+  totals: [Int],
+  pass: Int,
+  first: Int,
+  last: Int,
+  shade: Shade,
+  limit: Size,
+) {
+  require route.is_repeat(totals, pattern) and is_stripe(totals, first, last, shade, limit)
+
+  spec one_edge = route.seen_from(pass, pattern.size, first)
+  spec other_edge = route.seen_from(pass, pattern.size, last)
+  claim is_stripe(totals, min(one_edge, other_edge), max(one_edge, other_edge), shade, limit)
+
+  is_turned = route.driving is :back_and_forth and pass.floor_mod(2) == 1
+  low = min(one_edge, other_edge)
+  high = max(one_edge, other_edge)
+  prove every seen in low..=high { is_past(totals, seen, shade, limit) } by {
+    spot = if is_turned { last - (seen - low) } else { first + (seen - low) }
+    shade_is_seen(route, pattern, totals, pass, spot, shade, limit)
+    prove route.seen_from(pass, pattern.size, spot) == seen
+    prove is_past(totals, spot, shade, limit)
+  }
+
+  shade_is_seen(route, pattern, totals, pass, first - 1, shade, limit)
+  shade_is_seen(route, pattern, totals, pass, last + 1, shade, limit)
+}
+
+proof fn shade_is_seen(
+  route: Route,
+  pattern: [Int],
+  totals: [Int],
+  pass: Int,
+  spot: Int,
+  shade: Shade,
+  limit: Size,
+) {
+  require route.is_repeat(totals, pattern)
+
+  spec seen = route.seen_from(pass, pattern.size, spot)
+  claim is_past(totals, seen, shade, limit) == is_past(totals, spot, shade, limit)
+
+  repeat_gives_every_spot(route, pattern, totals, spot)
+  repeat_gives_every_spot(route, pattern, totals, seen)
+  looks_the_same_from_every_pass(route, pattern, pass, spot)
+}
+
+proof fn has_one_at(stripes: [Stripe], centre: Int) {
+  require stripes.all_distinct(stripe => stripe.centre)
+  claim stripes.count(stripe => stripe.centre == centre)
+    == Int(stripes.any(stripe => stripe.centre == centre))
+
+  if stripes.size > 0 { has_one_at(stripes[..stripes.size - 1], centre) }
+}
