@@ -8,11 +8,15 @@ import ./controls { Controls }
 import ./field { Field }
 import ./figures { Figures }
 import ./keys
+import ./library { Library }
 import ./profile { Profile }
 import ./setting_tabs { SettingTabs }
 import ./state
 import ./toolbar { Toolbar }
 import ./verdict { Verdict }
+
+// A test can't be brought back, so no handler deletes one without asking.
+claim before Library.remove_open(_) { dialog.confirm returned true }
 
 view Page() {
   <main on.keydown={keys.press(event)}>

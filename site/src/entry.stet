@@ -19,6 +19,11 @@ pub fn Entry.parse(typed: Str) -> Entry {
   :caught(parse_catch(text) else return :unreadable)
 }
 
+// Every weight that's typed to two places is read as itself.
+pub proof fn reads_every_weight(weight: Catch) {
+  claim Entry.parse("{Grams.units(weight)}") == :caught(weight)
+}
+
 // Some phones offer only a comma for the decimal point. A sign or an exponent is a slip, and so is
 // "1,200", which could mean either 1.2 or 1200.
 fn parse_catch(text: Str) -> Catch? {

@@ -61,6 +61,30 @@ pub fn fill_gaps(row: [Catch?]) -> List<Tray> {
     }
   }
 
+  // It's on the straight line between them, rounded up.
+  claim every left in 0..row.size {
+    every right in 0..row.size {
+      if row[left] is some(a) and row[right] is some(b) and is_gap(row, left, right) {
+        every at in left + 1..right {
+          0
+            <= result[at].weight * (right - left) - (a * (right - at) + b * (at - left))
+            < right - left
+        }
+      }
+    }
+  }
+
+  // Beyond the first or the last tray that was weighed, it's the same as that one.
+  claim every near in 0..row.size {
+    if row[near] is some(weight) {
+      every at, tray in result {
+        if (at < near and is_gap(row, -1, near)) or (at > near and is_gap(row, near, row.size)) {
+          tray.weight == weight
+        }
+      }
+    }
+  }
+
   // A missing tray is never read as zero if the nearest tray on either side caught anything.
   claim every at, tray in result {
     every near in 0..row.size {

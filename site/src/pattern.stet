@@ -9,6 +9,7 @@ pub type Pattern {
   pub readonly run_count: Int,
 }
   claim @totals.sum() > 0 and @run_count >= 1 and @has_estimate.size == @totals.size
+  claim every total in @totals { total >= 0 }
 
 // Whether this pattern is made of just these runs.
 pub spec fn Pattern.is_of(self, runs: [List<Tray>]) -> Bool {
@@ -68,6 +69,10 @@ pub fn Pattern.peak(self) -> Int {
 
 // The percent of the catch that fell to the driver's left. A middle tray counts half to each side.
 pub fn Pattern.left_percent(self) -> Int {
+  spec middle = if @totals.size % 2 == 1 { @totals[@totals.size / 2] } else { 0 }
+  spec twice_left = 2 * @totals[..@totals.size / 2].sum() + middle
+  claim (2 * result * @totals.sum() - 100 * twice_left).abs() <= @totals.sum()
+
   halves = @totals[..@totals.size / 2].sum() + @totals[..(@totals.size + 1) / 2].sum()
   (100 * halves + @totals.sum()) / (2 * @totals.sum())
 }
@@ -75,5 +80,8 @@ pub fn Pattern.left_percent(self) -> Int {
 // Whether an end tray caught over a tenth as much as the fullest. Fertilizer must then have landed
 // beyond the row, where nothing measured it.
 pub fn Pattern.is_cut_off(self) -> Bool {
+  spec end = max(@totals[0], @totals[@totals.size - 1])
+  claim result == every total in @totals { total < 10 * end }
+
   10 * max(@totals[0], @totals[@totals.size - 1]) > @peak()
 }

@@ -64,6 +64,13 @@ pub fn Sheet.pattern(self, setting: Int) -> Pattern? {
     pattern.is_of(@complete_runs(setting)) and pattern.totals.size == @layout.wheels.size
   }
 
+  // A wheel's tray is never shown as if it had been weighed.
+  claim if result is some(pattern) {
+    every tray, is_wheel in @layout.wheels {
+      if is_wheel { pattern.has_estimate[tray] }
+    }
+  }
+
   spec runs = @complete_runs(setting)
   prove every run in runs { run.sum(tray => tray.weight) > 0 }
   prove runs.sum(run => run.sum(tray => tray.weight)) >= runs.size

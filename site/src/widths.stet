@@ -53,7 +53,10 @@ pub fn Scores.meeting(self, target: Tenths) -> List<Span> {
 }
 
 pub fn Scores.widest(self, target: Tenths) -> Int? {
-  claim if result is some(width) { @at(width) <= target }
+  claim if result is some(width) {
+    narrowest <= width < narrowest + @variations.size and @at(width) <= target
+  }
+
   claim every at, score in @variations {
     if score <= target { narrowest + at <= (result else 0) }
   }
