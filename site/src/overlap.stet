@@ -112,9 +112,6 @@ pub proof fn repeat_gives_every_spot(route: Route, pattern: [Int], totals: [Int]
 
   pass = spot.floor_div(totals.size) * route.driving.passes_per_repeat
   looks_the_same_from_every_pass(route, pattern, pass, spot)
-  prove route.seen_from(pass, pattern.size, spot) == spot.floor_mod(totals.size) by {
-    cases route.driving
-  }
 }
 
 // The field looks the same from the cab on every pass.
@@ -125,13 +122,11 @@ pub proof fn looks_the_same_from_every_pass(route: Route, pattern: [Int], pass: 
   seen = route.seen_from(pass, pattern.size, spot)
   first = (spot - pattern.size).floor_div(route.width) + 1
   end = spot.floor_div(route.width) + 1
-  prove first <= end
   if route.driving is :back_and_forth and pass.floor_mod(2) == 1 {
     mirrored_passes(route, pattern, pass, first, end, spot)
     only_passes_in_reach(route, pattern, pass - end + 1, pass - first + 1, seen)
   } else {
     shifted_passes(route, pattern, pass, first, end, spot)
-    only_passes_in_reach(route, pattern, first - pass, end - pass, seen)
   }
 }
 

@@ -51,12 +51,7 @@ fn column_in(lines: [Str], wheels: [Bool]) -> List<Text> {
   }
 
   var size = lines.size
-  while size > 0 and lines[size - 1].is_blank() and not is_whole_run(size, wheels) {
-    invariant 0 <= size <= lines.size and (size == lines.size or lines.size != wheels.size)
-    invariant every at in size..lines.size { lines[at].is_blank() }
-
-    size -= 1
-  }
+  while size > 0 and lines[size - 1].is_blank() and not is_whole_run(size, wheels) { size -= 1 }
 
   lines[..size].map(line => Text(line))
 }
@@ -134,13 +129,6 @@ fn open_trays(wheels: [Bool]) -> List<Size> {
   var open = List<Size>()
   for tray, is_wheel in wheels {
     invariant open.size == wheels[..tray].count(other => not other)
-    invariant every at, earlier in open {
-      earlier < tray and not wheels[earlier] and wheels[..earlier].count(other => not other) == at
-    }
-
-    invariant every earlier in 0..tray {
-      wheels[earlier] or open.get(wheels[..earlier].count(other => not other)) == earlier
-    }
 
     if not is_wheel { open.push(tray) }
   }
@@ -199,15 +187,14 @@ pub fn paste(edit sheet: Sheet, setting: Int, cursor: Cell, runs: [List<Text>]) 
   if cursor.run + runs.size > max_runs { fail Misfit.too_many_runs }
   places = runs.map(cells => trays_for(cells.size, sheet.layout.wheels, cursor.tray))
   for below, cells in runs {
-    invariant sheet.differs_only_in_runs(old sheet, setting)
+    // The rows above this one have been pasted, and nothing else has changed.
     invariant is_pasted(sheet.settings[setting].runs, before, runs[..below], wheels, cursor)
+    invariant sheet.differs_only_in_runs(old sheet, setting)
 
     run = cursor.run + below
     if run == sheet.settings[setting].runs.size { sheet.add_run(setting) }
     prove are_places(places[below], cells.size, wheels, cursor.tray)
-    spec start = sheet.settings[setting].runs
     fill_run(edit sheet, setting, run, cells, places[below])
-    prove has_landed(sheet.settings[setting].runs[run], start[run], cells, wheels, cursor.tray)
   }
 }
 
@@ -219,7 +206,6 @@ fn fill_run(edit sheet: Sheet, setting: Int, run: Size, values: [Text], trays: [
   claim is_filled(sheet.settings[setting].runs, before, run, values, trays)
 
   for at, typed in values {
-    invariant sheet.differs_only_in_runs(old sheet, setting)
     invariant is_filled(sheet.settings[setting].runs, before, run, values[..at], trays[..at])
 
     sheet.set_cell(setting, Cell { run, tray: trays[at] }, typed)

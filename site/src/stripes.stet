@@ -129,9 +129,7 @@ pub fn stripes_of_pass(totals: [Int], route: Route, tray_count: Size, limit: Siz
     shades_have_own_centres(totals, pale, dark, tray_count, limit)
   }
 
-  stripes = light + heavy
-  prove stripes.all_distinct(stripe => stripe.centre)
-  stripes.sorted_by(stripe => (-stripe.size * stripe.worst.abs(), stripe.centre))
+  (light + heavy).sorted_by(stripe => (-stripe.size * stripe.worst.abs(), stripe.centre))
 }
 
 // Take any stripe, anywhere in the field. Just one in the list is at its place, as that's seen from
@@ -159,13 +157,9 @@ pub proof fn lists_every_stripe_once(
   }
 
   stripe_is_seen_whole(route, pattern, totals, pass, span.first, span.last, shade, limit)
-  narrower_than_a_repeat(totals, span.first, span.last, shade, limit)
-  prove -route.width < centre - 2 * pass * route.width <= route.width
   prove belongs_to_pass(first + last - (pattern.size - 1), route)
-  prove is_stripe(totals, first, last, shade, limit)
   if stripes_of_pass(totals, route, pattern.size, limit) returns listed {
     prove is_listed(listed, first, last, shade, pattern.size)
-    has_one_at(listed, first + last - (pattern.size - 1))
   }
 }
 
@@ -198,13 +192,6 @@ fn stripes_of_shade(
   spans = striped(totals, ground, shade, limit)
   var stripes = List<Stripe>()
   for at, span in spans {
-    invariant every stripe in stripes {
-      stripe.shade == shade
-        and stripe.is_on(totals, tray_count, limit)
-        and belongs_to_pass(stripe.centre, route)
-    }
-
-    invariant stripes.all_distinct(stripe => stripe.centre)
     invariant every stripe in stripes {
       at > 0 and stripe.centre <= 2 * spans[at - 1].last - (tray_count - 1)
     }
@@ -261,8 +248,6 @@ fn worst_in(totals: [Int], span: Span) -> Int {
 
   var worst = deviation(totals, span.first)
   for spot in span.first + 1..span.last + 1 {
-    invariant is_worst(worst, totals, span.first, spot - 1)
-
     here = deviation(totals, spot)
     if here.abs() > worst.abs() { worst = here }
   }

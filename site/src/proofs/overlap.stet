@@ -10,8 +10,6 @@ proof fn only_passes_in_reach(route: Route, pattern: [Int], first: Int, end: Int
   prove first <= nearest <= beyond <= end
   out_of_reach(route, pattern, first, nearest, spot)
   out_of_reach(route, pattern, beyond, end, spot)
-  range_list_join(first, nearest, end)
-  range_list_join(nearest, beyond, end)
 }
 
 proof fn out_of_reach(route: Route, pattern: [Int], first: Int, end: Int, spot: Int) {
@@ -28,11 +26,7 @@ proof fn shifted_passes(route: Route, pattern: [Int], shift: Int, first: Int, en
     == route.from_passes(pattern, first, end, spot)
   decreases end - first
 
-  if first < end {
-    shifted_passes(route, pattern, shift, first, end - 1, spot)
-    prove route.seen_from(end - 1 - shift, pattern.size, spot - shift * route.width)
-      == route.seen_from(end - 1, pattern.size, spot)
-  }
+  if first < end { shifted_passes(route, pattern, shift, first, end - 1, spot) }
 }
 
 proof fn mirrored_passes(
@@ -55,6 +49,5 @@ proof fn mirrored_passes(
     mirrored_passes(route, pattern, mirror, first, end - 1, spot)
     prove route.seen_from(mirror - end + 1, pattern.size, seen)
       == route.seen_from(end - 1, pattern.size, spot)
-    range_list_join(mirror - end + 1, mirror - end + 2, mirror - first + 1)
   }
 }

@@ -16,8 +16,6 @@ proof fn run_loses_its_ends(before: [Text], after: [Text], size: Size) {
   } else {
     first = moved_to(0, before.size, size)
     prove before == after[first..first + before.size]
-    prove entries_in(after[..first]) == 0
-    prove entries_in(after[first + before.size..]) == 0
   }
 }
 

@@ -11,18 +11,6 @@ proof fn narrower_than_a_repeat(totals: [Int], first: Int, last: Int, shade: Sha
     prove every at in 0..totals.size { is_past(totals, at, shade, limit) } by {
       spot = first + (at - first).floor_mod(totals.size)
       prove spot.floor_mod(totals.size) == at
-      prove is_past(totals, spot, shade, limit)
-    }
-
-    prove every at in 0..totals.size {
-      if shade is :light {
-        totals[at] * totals.size < totals.sum()
-      } else {
-        totals[at] * totals.size > totals.sum()
-      }
-    } by {
-      prove is_past(totals, at, shade, limit)
-      prove at.floor_mod(totals.size) == at
     }
 
     all_on_one_side(totals, totals.size, totals.sum())
@@ -67,13 +55,8 @@ proof fn span_is_a_stripe(
   require (spans[at].first + spans[at].last - (tray_count - 1)).abs() <= totals.size
   claim is_stripe(totals, spans[at].first, spans[at].last, shade, limit)
 
-  span = spans[at]
-  prove every spot in span.first..=span.last { is_past(totals, spot, shade, limit) } by {
-    prove covers(spans, spot)
-  }
-
-  narrower_than_a_repeat(totals, span.first, span.last, shade, limit)
-  prove not covers(spans, span.first - 1) and not covers(spans, span.last + 1)
+  // So it can't have been cut short by either end of the ground.
+  narrower_than_a_repeat(totals, spans[at].first, spans[at].last, shade, limit)
 }
 
 proof fn stripe_is_a_span(
@@ -94,12 +77,9 @@ proof fn stripe_is_a_span(
 
   narrower_than_a_repeat(totals, first, last, shade, limit)
   prove covers(spans, first)
-  prove not covers(spans, first - 1) and not covers(spans, last + 1)
   if spans.find_where(span => span.first <= first <= span.last) is some(at) {
     span = spans[at]
-    prove span.first == first and span.last <= last
     prove not covers(spans, span.last + 1)
-    prove span.last == last
   }
 }
 
@@ -114,10 +94,6 @@ proof fn shades_have_own_centres(
   require totals.sum() > 0 and totals.size > 0 and light.shade is :light and heavy.shade is :heavy
   require light.is_on(totals, tray_count, limit) and heavy.is_on(totals, tray_count, limit)
   claim light.centre != heavy.centre
-
-  middle = (light.centre + tray_count - 1).floor_div(2)
-  prove is_past(totals, middle, :light, limit)
-  prove not is_past(totals, middle, :heavy, limit)
 }
 
 proof fn stripe_is_seen_whole(
@@ -142,8 +118,6 @@ proof fn stripe_is_seen_whole(
   prove every seen in low..=high { is_past(totals, seen, shade, limit) } by {
     spot = if is_turned { last - (seen - low) } else { first + (seen - low) }
     shade_is_seen(route, pattern, totals, pass, spot, shade, limit)
-    prove route.seen_from(pass, pattern.size, spot) == seen
-    prove is_past(totals, spot, shade, limit)
   }
 
   shade_is_seen(route, pattern, totals, pass, first - 1, shade, limit)
@@ -165,14 +139,5 @@ proof fn shade_is_seen(
   claim is_past(totals, seen, shade, limit) == is_past(totals, spot, shade, limit)
 
   repeat_gives_every_spot(route, pattern, totals, spot)
-  repeat_gives_every_spot(route, pattern, totals, seen)
   looks_the_same_from_every_pass(route, pattern, pass, spot)
-}
-
-proof fn has_one_at(stripes: [Stripe], centre: Int) {
-  require stripes.all_distinct(stripe => stripe.centre)
-  claim stripes.count(stripe => stripe.centre == centre)
-    == Int(stripes.any(stripe => stripe.centre == centre))
-
-  if stripes.size > 0 { has_one_at(stripes[..stripes.size - 1], centre) }
 }
