@@ -31,6 +31,11 @@ test "a run with a blank or a slip isn't counted, and the page says why" {
   expect tab.texts(averages) == ["0", "5.0", "9.0", "6.0", "0.5"]
 }
 
+test "a run that caught nothing isn't counted" {
+  tab = small_test("0 0 x 0 0")
+  expect tab.texts(css(".flaws li")) == ["Run 1 isn't counted: no tray caught anything."]
+}
+
 test "a 0 under a wheel is estimated, and comes back if the wheel is taken away" {
   tab = small_test("0 0 10 4 1")
   tab.click("Wheel at 2 m left")
@@ -49,6 +54,14 @@ test "trays are added and removed at both ends" {
   expect tab.has_text(css(".toasts"), "2 entries went with the end trays.")
   tab.click("Undo")
   expect tab.value("Run 1, 4 m right") == "3"
+}
+
+test "the loss of even one entry is reported, and of a blank isn't" {
+  tab = small_test("1 2 10 4")
+  enter(tab, "Trays", "4")
+  expect not tab.has_text(css("body"), "went with the end trays")
+  enter(tab, "Trays", "3")
+  expect tab.has_text(css(".toasts"), "1 entry went with the end trays.")
 }
 
 test "a row that can't be is refused" {
@@ -94,6 +107,22 @@ test "a pasted column whose first cell is empty leaves that tray blank" {
   expect tab.value("Run 1, 4 m left") == "" and tab.count(css(".score")) == 0
   enter(tab, "Run 1, 4 m left", "1")
   expect tab.texts(averages) == ["1.0", "2.0", "3.0", "4.0", "5.0"]
+}
+
+test "a pasted column whose last cell is empty doesn't skip the wheel" {
+  tab = small_test("9 9 9 9 9")
+  tab.click("Wheel at 2 m left")
+  tab.paste("Run 1, 4 m left", "1\n0\n3\n4\n\n")
+  expect tab.value("Run 1, centre") == "3" and tab.value("Run 1, 4 m right") == ""
+}
+
+test "part of a run is pasted from the cursor's tray, in the cursor's run" {
+  tab = small_test("1 1 1 1 1")
+  tab.click("Add a run")
+  type_run(tab, 2, "3 3 3 3 3")
+  tab.paste("Run 2, centre", "5 7")
+  expect tab.texts(averages) == ["2.0", "2.0", "3.0", "4.0", "2.0"]
+  expect tab.value("Run 1, centre") == "1"
 }
 
 test "runs are pasted, added and removed in the setting that's showing" {

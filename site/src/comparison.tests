@@ -49,6 +49,13 @@ test "the chart draws each setting's CVs, and the widths that pass" {
   expect tab.texts(css(".width-chart .axis span")) == ["4 m", "6 m", "8 m", "10 m"]
 }
 
+test "the chart's band and bars follow the target" {
+  tab = two_settings()
+  enter(tab, "Target CV", "18")
+  expect tab.attribute(css(".plot rect"), "y") == "55"
+  expect tab.attribute(css(".lane.setting-1 div"), "style") == "left: 0%; width: 75%;"
+}
+
 test "dragging on the chart picks a width, until the button is let go" {
   tab = two_settings()
   tab.point_at(css(".plot"), 10, 50)

@@ -142,7 +142,9 @@ test "the averages, and their marks, are the model's" (trial: Trial, is_second: 
     return
   }
 
+  estimated = trial.trays().count(tray => runs.any(run => trial.is_left_out(run, tray)))
   expect tab.has_text(css(".basis"), "From {runs.size} run")
+  expect estimated == 0 or tab.has_text(css(".basis"), "with {estimated} tray")
   for tray, total in trial.totals(setting) {
     expect averages[tray].starts_with("≈") == runs.any(run => trial.is_left_out(run, tray))
     figure = averages[tray].replace("≈", "")

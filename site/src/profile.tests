@@ -1,5 +1,5 @@
 import test_tabs { BrowserTab, css }
-import ./helpers { small_test, type_run }
+import ./helpers { enter, small_test, type_run }
 
 with test_tabs
 
@@ -33,6 +33,15 @@ test "the curves show each pass and their total, with the neighbour mirrored" {
   // The band runs from 4.6 g down to 3.4 g.
   expect tab.attribute(css("rect.band"), "y") == "16.36"
   expect tab.attribute(css("rect.band"), "height") == "21.82"
+}
+
+// The drawing's top is 5.5 g, and the band runs from 5 g down to 3 g.
+test "the band follows the stripes' limit" {
+  tab = small_test("1 2 4 3 2")
+  tab.type("Pass width", "3")
+  enter(tab, "Stripes past", "25")
+  expect tab.attribute(css("rect.band"), "y") == "9.09"
+  expect tab.attribute(css("rect.band"), "height") == "36.36"
 }
 
 test "when circling, the neighbour has the same shape" {

@@ -1,4 +1,5 @@
 import test_tabs { css, open_tab }
+import ./helpers { enter, small_test }
 
 with test_tabs
 
@@ -10,6 +11,24 @@ test "a wheel's tray shows an estimate from its neighbours, and can't be typed i
   tab.press("enter")
   expect tab.texts(css(".run:first-child .estimate")) == ["≈12.0", "≈17.0"]
   expect not tab.is_visible("Run 1, 1 m left") and tab.is_visible("Run 1, 2 m left")
+}
+
+test "just the trays that are left out are hatched, and show no weight until there's an estimate" {
+  tab = small_test("1 2 4 x")
+  tab.click("Wheel at 2 m left")
+  expect tab.attribute("Wheel at 2 m left", "aria-pressed") == "true"
+  expect tab.attribute("Wheel at centre", "aria-pressed") == "false"
+  expect tab.texts(css(".run .estimated .estimate")) == ["≈?", "≈?"]
+  enter(tab, "Run 1, 4 m right", "2")
+  expect tab.texts(css(".run .estimated .estimate")) == ["≈2.5", "≈3.0"]
+  expect tab.texts(css(".averages .estimated")) == ["≈2.5", "≈3.0"]
+  expect tab.count(css(".run .estimated")) == 2 and tab.count(css(".level.estimated")) == 2
+}
+
+test "an estimate beside a trace doesn't show as zero" {
+  tab = small_test("0 x 0.01 4 0")
+  expect tab.texts(css(".estimate")) == ["≈0.01"]
+  expect tab.texts(css(".averages .estimated")) == ["≈0.01"]
 }
 
 test "Enter and the arrows move among the cells, and skip the wheels" {

@@ -59,6 +59,40 @@ test "the stripes follow their own limit" {
   expect tab.count(listed) == 0 and tab.count(css(".stripe-mark")) == 0
 }
 
+// When circling at 10 m, the totals are the catches themselves, and their average is 10.
+test "a limit that's lowered shows fainter stripes, each on its own side" {
+  tab = small_test("10 9 10 11 10")
+  tab.click("Circling")
+  tab.type("Pass width", "5")
+  expect tab.count(listed) == 0 and tab.count(css(".stripe-mark")) == 0
+  enter(tab, "Stripes past", "9")
+  expect tab.texts(css(".stripes li.thin")) == ["Light by up to 10%, 2 m wide, centred 2 m left"]
+  expect tab.texts(listed)[1..] == ["Heavy by up to 10%, 2 m wide, centred 2 m right"]
+
+  // The picture has the spots from -4 to 8. The light ones are -4, 1 and 6, and the heavy -2, 3
+  // and 8.
+  expect tab.texts(css(".stripe-mark")) == ["Light", "Light", "Light", "Heavy", "Heavy", "Heavy"]
+}
+
+// The two are equally glaring, so they're listed from left to right.
+test "when circling, a stripe on the join is listed once" {
+  tab = small_test("7 12 12 12 7")
+  tab.click("Circling")
+  tab.type("Pass width", "5")
+  expect tab.texts(listed) == [
+    "Heavy by up to 20%, 6 m wide, behind the tractor",
+    "Light by up to 30%, 4 m wide, where the passes join",
+  ]
+}
+
+test "a CV has the colour of a pass just when it meets the target" {
+  tab = small_test(lopsided)
+  tab.type("Pass width", "3")
+  expect tab.count(css(".evenness.met")) == 0 and tab.count(css(".tab-score .met")) == 0
+  enter(tab, "Target CV", "20.5")
+  expect tab.count(css(".evenness.met")) == 1 and tab.count(css(".tab-score .met")) == 1
+}
+
 test "a wheel's tray is scored by its estimate" {
   tab = small_test("1 2 0 2 1")
   tab.type("Pass width", "4")
