@@ -22,16 +22,25 @@ Tests are kept in the browser, and can be saved as files or printed. Ctrl+Z undo
 
 ## The rules that it keeps
 
-These are proved for every input, whenever the calculation finishes. That it never overflows is only tested, with the heaviest and longest rows.
+These are proved for every input, whenever the calculation finishes. Each proof stops at a value, such as a CV in tenths of a percent. That the page passes it the open test, and words and draws the answer properly, is only tested.
 
 - **Back-and-forth driving mirrors alternate passes, and circling mirrors none.** (overlap.stet)
 - **Every tray's catch counts exactly once.** Each spot of ground gets what every pass that reaches it drops there. The field repeats after one pass when circling and two when driving back and forth, and a repeat adds up to exactly the trays' catch for each of those passes. Adding runs together loses nothing either. (overlap.stet, pattern.stet)
-- **A tray that's left out is estimated, and never read as zero.** A wheel's tray is left out whatever was typed there. Just those trays and the spilled ones are marked as estimates. An estimate between two weighed trays lies between their catches, and any estimate is above zero if the nearest weighed tray on either side caught anything. (estimate.stet, run.stet)
-- **A blank or unreadable entry isn't a zero.** A run is complete just when it has none of those, and caught something. (run.stet)
-- **A width is reported just when it meets the target.** Evenness is the coefficient of variation (CV) of the overlapped totals. It's rounded up to 0.1%, so rounding never turns a miss into a pass, or the reverse. (evenness.stet, widths.stet)
-- **Ground is marked as striped just when it's further from the average than the limit.** (stripes.stet)
+- **A tray that's left out is estimated, and never read as zero.** A wheel's tray is left out whatever was typed there. Just those trays and the spilled ones are marked as estimates, and an average is marked just where one of its runs is. An estimate is on the straight line between its neighbours, or copies its only one, and is above zero if the nearest weighed tray on either side caught anything. (estimate.stet, run.stet, pattern.stet)
+- **A blank or unreadable entry isn't a zero.** A run is complete just when it has none of those, and caught something. A weight that's written like `12.50` is read as itself. Other spellings, and telling them from slips, are only tested. (entry.stet, run.stet)
+- **A setting's CV is that of its own complete runs, at the chosen width and way of driving.** It has one just when it has a complete run, and its count of runs is the number of those. The division that turns a total into average grams is only tested. (job.stet, standings.stet, sheet.stet)
+- **A width is reported just when it meets the target.** Evenness is the coefficient of variation (CV) of the overlapped totals. It's rounded up to 0.1%, so rounding never turns a miss into a pass, or the reverse. A setting is the most even just when another has a CV, and none has a lower one. (evenness.stet, widths.stet, standings.stet)
+- **Ground is marked as striped just when it's further from the average than the limit.** Every stripe, anywhere in the field, is listed once, at its place as seen from the cab. Each one in the list is a whole stripe, with its true shade, width and worst deviation. (stripes.stet)
+- **Wheels and catches move together when the number of trays changes.** Each keeps its place on the ground to within half a spacing, new trays are blank, and every entry that's cut off is counted. (sheet.stet, layout.stet)
+- **Each pasted value lands once, in its own tray, and no other cell changes.** A block is refused just when it doesn't fit, and then nothing changes. Empty cells in a column never move its values. Telling a column from rows, and splitting a row into values, are only tested. (paste.stet)
+- **Any other edit changes just the cell, wheel, spacing, run or setting that it's for.** (sheet.stet)
+- **A test is only deleted after a yes in a dialog.** This rests on Stet's experimental model of a page. That it's the test which the dialog named is only tested. (app.stet)
 
-The rest is only tested. That includes reading a typed weight, the exact value of an estimate, picking out the complete runs, looking up the chosen width's score, the list of stripes in words, which setting is most even, pasting, undo, saving, and all that's drawn, such as the ≈ and the hatching on an estimate. The page tests read figures and drawings back, and compare them with answers that were worked out by hand. The printed layout was only looked at.
+The balance of left and right, and when a row counts as too short, are proved too. (pattern.stet)
+
+**Checked as it runs.** A saved test or a file is refused unless each run has one cell for each tray, and its sizes are within the limits below. An overflow would stop the calculation, and not give a wrong figure.
+
+**Only tested.** The rest, which includes that the heaviest and longest rows never overflow, undo, saving, starting a new test, the keys, and all that's drawn, such as the ≈ and the hatching on an estimate. The page tests read figures and drawings back, and compare them with answers that were worked out by hand. model.tests also opens generated sheets, and compares the CVs and averages on the page with a slow, plain model. The printed layout was only looked at.
 
 ## What the brief left open
 
@@ -40,12 +49,15 @@ The rest is only tested. That includes reading a typed weight, the exact value o
 - The row is centred on the tractor's line, and all of a test's settings share it. A change to the number of trays adds or removes them at both ends. Going from an odd number to an even one, or back, moves each catch by half a spacing.
 - A setting's complete runs are averaged. The others are left out, and the page says why.
 - An estimate is on the straight line between its two neighbours, rounded up to 0.01 g. At the end of a row, it copies its one neighbour. Between two empty trays it's 0, and is still marked as an estimate.
+- A comma in a weight is its decimal point. `1,200` could mean 1.2 or 1200, so it's a slip.
+- A pasted row with a value for every tray, or for every tray but the wheels', is a whole run. Any other starts at the cursor and doesn't skip the wheels.
+- A pasted column is one run, even if it has a slip. Its empty cells keep their trays, but empty lines at its foot only count if they make up a whole run. A line such as `12,5` or `100,200` is one cell.
 - If an end tray catches over a tenth as much as the fullest, the page warns that the row is too short, but still scores it.
 - A test has 3 to 150 trays and up to 6 settings, each with up to 12 runs. A catch is up to 9,999.99 g.
 
 ## The code
 
-It's all in site/src.
+It's all in site/src. The longer proofs' lemmas are in site/src/proofs, and proofs/found has the searches that `stet prove` saved.
 
 | Part | Files |
 |-|-|
