@@ -31,14 +31,14 @@ These are proved for every input, whenever the calculation finishes. Each proof 
 - **A setting's CV is that of its own complete runs, at the chosen width and way of driving.** It has one just when it has a complete run, and its count of runs is the number of those. The division that turns a total into average grams is only tested. (job.stet, standings.stet, sheet.stet)
 - **A width is reported just when it meets the target.** Evenness is the coefficient of variation (CV) of the overlapped totals. It's rounded up to 0.1%, so rounding never turns a miss into a pass, or the reverse. A setting is the most even just when another has a CV, and none has a lower one. (evenness.stet, widths.stet, standings.stet)
 - **Ground is marked as striped just when it's further from the average than the limit.** Every stripe, anywhere in the field, is listed once, at its place as seen from the cab. Each one in the list is a whole stripe, with its true shade, width and worst deviation. (stripes.stet)
-- **Wheels and catches move together when the number of trays changes.** Each keeps its place on the ground to within half a spacing, new trays are blank, and every entry that's cut off is counted. (sheet.stet, layout.stet)
+- **Wheels and catches move together when the number of trays changes.** Each tray that stays keeps its place on the ground to within half a spacing, new trays are blank, and every entry that's cut off is counted. (sheet.stet, layout.stet)
 - **Each pasted value lands once, in its own tray, and no other cell changes.** A block is refused just when it doesn't fit, and then nothing changes. Empty cells in a column never move its values. Telling a column from rows, and splitting a row into values, are only tested. (paste.stet)
-- **Any other edit changes just the cell, wheel, spacing, run or setting that it's for.** (sheet.stet)
+- **Editing a cell, wheel, spacing, run or setting leaves the rest of the sheet alone.** (sheet.stet)
 - **A test is only deleted after a yes in a dialog.** This rests on Stet's experimental model of a page. That it's the test which the dialog named is only tested. (app.stet)
 
 The balance of left and right, and when a row counts as too short, are proved too. (pattern.stet)
 
-**Checked as it runs.** A saved test or a file is refused unless each run has one cell for each tray, and its sizes are within the limits below. An overflow would stop the calculation, and not give a wrong figure.
+**Checked as it runs.** A saved test or a file is refused unless each run has one cell for each tray, and its numbers of trays, runs and settings are within the limits below. An overflow would stop the calculation, and not give a wrong figure.
 
 **Only tested.** The rest, which includes that the heaviest and longest rows never overflow, undo, saving, starting a new test, the keys, and all that's drawn, such as the ≈ and the hatching on an estimate. The page tests read figures and drawings back, and compare them with answers that were worked out by hand. model.tests also opens generated sheets, and compares the CVs and averages on the page with a slow, plain model. The printed layout was only looked at.
 
