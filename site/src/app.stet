@@ -16,7 +16,7 @@ import ./toolbar { Toolbar }
 import ./verdict { Verdict }
 
 // A test can't be brought back, so no handler deletes one without asking.
-claim before Library.remove_open(_) { dialog.confirm returned true }
+claim before Library.remove_open(_, _) { dialog.confirm returned true }
 
 view Page() {
   <main on.keydown={keys.press(event)}>

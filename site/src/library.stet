@@ -11,10 +11,15 @@ pub fn Library.of(job: Job) -> Library { Library { jobs: [job], open: 0 } }
 
 pub fn Library.open_job(self) -> read Job { @jobs[@open] }
 
-pub fn Library.update(edit self, job: Job) {
-  claim @open == old @open and @jobs == (old @jobs).with_item_at(@open, job)
+// A tab may have missed what another saved. So a change says what the test `was` when it was made,
+// and is refused if that's out of date.
+pub fn Library.update(edit self, was: Job, job: Job) -> Bool {
+  claim result == (old @open_job() == was) and @open == old @open
+  claim @jobs == if result { (old @jobs).with_item_at(@open, job) } else { old @jobs }
 
+  if @open_job() != was { return false }
   @jobs[@open] = job
+  true
 }
 
 // The newest test comes first, and is opened.
@@ -31,11 +36,18 @@ pub fn Library.switch_to(edit self, position: Size) {
   if position < @jobs.size { @open = position }
 }
 
-// Removes the open test. If it was the only one, `blank` takes its place.
-pub fn Library.remove_open(edit self, blank: Job) {
-  claim @jobs == if old @jobs.size == 1 { [blank] } else { (old @jobs).without(old @open) }
+// Removes the open test, unless it's no longer `doomed`. If it was the only one, `blank` takes its
+// place.
+pub fn Library.remove_open(edit self, doomed: Job, blank: Job) -> Bool {
+  claim result == (old @open_job() == doomed)
+  claim result or identical(self, old self)
+  claim if result {
+    @jobs == if old @jobs.size == 1 { [blank] } else { (old @jobs).without(old @open) }
+  }
 
+  if @open_job() != doomed { return false }
   _ = @jobs.remove(@open)
   if @jobs.is_empty() { @jobs.push(blank) }
   @open = min(@open, @jobs.size - 1)
+  true
 }

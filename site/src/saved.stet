@@ -2,6 +2,7 @@
 import locale
 import storage
 import extra/undo
+import widgets/toasts
 import ./example { example_job }
 import ./job { Job }
 import ./library { Library }
@@ -18,17 +19,29 @@ pub live is_unreadable = @store.is_unreadable
 // another tab saves, so that Undo can't overwrite something else.
 pub var history = undo.History<Sheet>.new(max_steps: 200)
 
-pub fn change_job<E>(make_change: fn(edit Job) fails E) fails E {
-  var changed = copy @job
+// Returns whether the test changed.
+pub fn change_job<E>(make_change: fn(edit Job) fails E) -> ignorable Bool fails E {
+  was = copy @job
+  var changed = copy was
   make_change(edit changed)
-  @store.change(library => library.update(changed))
+  if changed == was { return false }
+  is_current = @store.change(library => library.update(was, changed))
+  if not is_current { report_clash() }
+  is_current
+}
+
+fn report_clash() {
+  toasts.show(
+    "Another tab had changed this test, so that wasn't done. This is how it stands now.",
+    kind: :warning,
+    duration: 10s,
+  )
 }
 
 // Makes a change that can be undone.
 pub fn change_sheet<E>(make_change: fn(edit Sheet) fails E) fails E {
   before = copy @job.sheet
-  change_job(job => make_change(edit job.sheet))
-  if @job.sheet != before { @history.record(before) }
+  if change_job(job => make_change(edit job.sheet)) { @history.record(before) }
 }
 
 pub fn undo_change() { change_job(job => _ = @history.undo(edit job.sheet)) }
@@ -45,9 +58,9 @@ pub fn switch_to(position: Size) {
   @history.clear()
 }
 
-pub fn remove_open() {
+pub fn remove_open(doomed: Job) {
   blank = blank_job()
-  @store.change(library => library.remove_open(blank))
+  if not @store.change(library => library.remove_open(doomed, blank)) { report_clash() }
   @history.clear()
 }
 

@@ -1,13 +1,28 @@
 // Several tabs share the saved tests, and none may undo or overwrite another's work.
 import json
 import test_tabs { BrowserTab, css, open_blank_tab }
-import ./helpers { enter, small_test }
+import ./helpers { enter }
 import ./library { Library }
 
 with test_tabs
 
 const key = "tray-tests"
-const example_name = "Example: twin-disc spreader, CAN"
+
+fn saved_test(name: Str, catches: Str) -> Text {
+  layout = `{"spacing":2,"wheels":[false,false,false,false,false]}`
+  setting = `{"name":"","runs":[` + json.encode(catches.words().map(typed => Text(typed))) + "]}"
+  `{"name":"` + name + `","sheet":{"layout":` + layout + `,"settings":[` + setting + `]},"plan":{}}`
+}
+
+// Opens Byrne's test, whose catches are 1 2 4 3 2, with one step to undo.
+fn two_tests() -> BrowserTab {
+  (byrne, walsh) = (saved_test("Byrne", "1 2 0 3 2"), saved_test("Walsh", "6 6 6 6 6"))
+  tab = open_blank_tab()
+  tab.store(:local, key, `{"jobs":[` + byrne + "," + walsh + `],"open":0}`)
+  tab.visit("/")
+  enter(tab, "Run 1, centre", "4")
+  tab
+}
 
 fn choose(tab: BrowserTab, item: Str) {
   tab.click("Tests")
@@ -24,14 +39,14 @@ fn while_frozen(tab: BrowserTab, steps: fn(BrowserTab)) {
 }
 
 test "a tab that was frozen doesn't save its test over one that was opened meanwhile" {
-  tab = small_test("1 2 4 3 2")
-  while_frozen(tab, other => choose(other, example_name))
+  tab = two_tests()
+  while_frozen(tab, other => choose(other, "Walsh"))
   tab.click("Circling")
   tab.click("Tests")
-  expect tab.texts(css("[role=menuitemradio]")).has(example_name)
+  expect tab.texts(css("[role=menuitemradio]")).has("Walsh")
 }
 
-type Step = type_a_catch | drive | undo | start_a_test | open_the_example | delete
+type Step = type_a_catch | drive | undo | start_a_test | open_another | delete
 
 fn take_step(tab: BrowserTab, step: Step, typed: Str) {
   match step {
@@ -39,7 +54,7 @@ fn take_step(tab: BrowserTab, step: Step, typed: Str) {
     :drive => tab.click("Circling")
     :undo => tab.press_in("Run 1, centre", "ctrl+z")
     :start_a_test => tab.click("New test")
-    :open_the_example => choose(tab, example_name)
+    :open_another => choose(tab, "Walsh")
     :delete => {
       choose(tab, "Delete this test")
       tab.click("Delete")
@@ -51,7 +66,7 @@ fn library_in(tab: BrowserTab) -> Library { json.decode<Library>(tab.stored(:loc
 
 test "a tab never changes or deletes anything that it hadn't shown" {
   set_time_limit(120s)
-  tab = small_test("1 2 4 3 2")
+  tab = two_tests()
   shown = library_in(tab).open_job()
   while_frozen(tab, other => take_step(other, each(Step.all), "8"))
   unseen = library_in(tab).jobs.filter(job => job != shown)
@@ -61,4 +76,14 @@ test "a tab never changes or deletes anything that it hadn't shown" {
   // Undo mustn't bring back what the other tab replaced, either.
   take_step(tab, :undo, "")
   expect unseen.all(job => library_in(tab).jobs.has(job))
+}
+
+test "a tab says so when it's too far behind to make a change, and can then make it" {
+  tab = two_tests()
+  while_frozen(tab, other => enter(other, "Run 1, 2 m left", "5"))
+  enter(tab, "Run 1, centre", "7")
+  expect tab.has_text(css(".toasts"), "Another tab had changed this test")
+  expect tab.value("Run 1, centre") == "4"
+  enter(tab, "Run 1, centre", "7")
+  expect tab.texts(css(".averages td")) == ["1.0", "5.0", "7.0", "3.0", "2.0"]
 }

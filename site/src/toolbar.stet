@@ -95,8 +95,7 @@ action delete_test() {
     is_destructive: true,
   )
 
-  // Another tab may have opened or changed a test while the question was showing.
-  if not is_sure or saved.job != doomed { return }
-  saved.remove_open()
+  if not is_sure { return }
+  saved.remove_open(doomed)
   state.select(0)
 }
