@@ -1,6 +1,6 @@
 // Several tabs share the saved tests, and none may undo or overwrite another's work.
 import json
-import test_tabs { BrowserTab, css, open_blank_tab }
+import test_tabs { BrowserTab, css, open_blank_tab, open_tab }
 import ./helpers { enter }
 import ./library { Library }
 
@@ -86,4 +86,14 @@ test "a tab says so when it's too far behind to make a change, and can then make
   expect tab.value("Run 1, centre") == "4"
   enter(tab, "Run 1, centre", "7")
   expect tab.texts(css(".averages td")) == ["1.0", "5.0", "7.0", "3.0", "2.0"]
+}
+
+test "a catch stays with its test when another tab opens a different one" {
+  first = two_tests()
+  first.type("Run 1, centre", "7")
+  second = open_tab("/")
+  choose(second, "Walsh")
+  first.press("enter")
+  expect second.value("Run 1, centre") == "6"
+  expect first.value("Name of this test") == "Byrne" and first.value("Run 1, centre") == "7"
 }
