@@ -97,3 +97,18 @@ test "a catch stays with its test when another tab opens a different one" {
   expect second.value("Run 1, centre") == "6"
   expect first.value("Name of this test") == "Byrne" and first.value("Run 1, centre") == "7"
 }
+
+test "whatever another tab does, what's typed goes into no test but the one that it was typed in" {
+  set_time_limit(120s)
+  tab = two_tests()
+  tab.type("Run 1, 2 m left", "77")
+  take_step(open_tab("/"), each(Step.all), "8")
+  tab.press("enter")
+  for job in library_in(tab).jobs {
+    expect job.sheet.settings[0].runs[0].has("77") == (job.name == "Byrne")
+  }
+
+  has_byrne = library_in(tab).jobs.any(job => job.name == "Byrne")
+  expect (tab.value("Name of this test") == "Byrne") == has_byrne
+  expect tab.has_text(css("body"), "was deleted in another tab") == not has_byrne
+}
