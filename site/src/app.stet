@@ -10,20 +10,21 @@ import ./figures { Figures }
 import ./keys
 import ./library { Library }
 import ./profile { Profile }
+import ./saved
 import ./setting_tabs { SettingTabs }
 import ./state
 import ./toolbar { Toolbar }
 import ./verdict { Verdict }
 
 // A test can't be brought back, so no handler deletes one without asking.
-claim before Library.remove_open(_, _) { dialog.confirm returned true }
+claim before Library.remove(_, _) { dialog.confirm returned true }
 
 view Page() {
   <main on.keydown={keys.press(event)}>
     <Toolbar/>
     <SettingTabs/>
     <tabs.Panel id="settings">
-      <div class="cards setting-{state.selected}">
+      <div key={saved.job.id} class="cards setting-{state.selected}">
         <OnTheField/>
         <Catches/>
       </div>

@@ -18,7 +18,8 @@ pub data Plan {
   stripe_limit: StripeLimit = 15,
 }
 
-pub data Job { name: Text, sheet: Sheet, plan: Plan }
+// A tab finds its test by `id`, since other tabs may add, remove or rename tests.
+pub data Job { id: Text = "", name: Text, sheet: Sheet, plan: Plan }
 pub Job is Json
 
 pub fn Job.title(self) -> Str {

@@ -1,5 +1,6 @@
 // Keeps the dealer's tests in the browser. Every change is saved as it's made.
 import locale
+import page
 import storage
 import extra/undo
 import widgets/toasts
@@ -8,16 +9,39 @@ import ./job { Job }
 import ./library { Library }
 import ./sheet { Sheet }
 
-live store =
-  storage.slot("tray-tests", Library.of(example_job()), on.outside_change: @history.clear())
+live store = storage.slot(
+  "tray-tests",
+  Library.of(example_job()),
+  from_text: Library.read,
+  on.outside_change: catch_up(),
+)
 
 pub live library = @store.value
-pub live job = @library.open_job()
 pub live is_unreadable = @store.is_unreadable
+
+// Each tab has its own test open, so that what's typed never goes into one that another tab opened.
+var open_id = @library.open_job().id
+pub live job = @library.jobs[@library.position_of(@open_id) else @library.open]
 
 // Earlier versions of the open test's sheet. They're forgotten when another test is opened or
 // another tab saves, so that Undo can't overwrite something else.
 pub var history = undo.History<Sheet>.new(max_steps: 200)
+
+fn catch_up() {
+  @history.clear()
+  if @library.position_of(@open_id) is not none { return }
+  toasts.show(
+    "The test that was open here was deleted in another tab.",
+    kind: :warning,
+    duration: 0s,
+  )
+  show(@library.open_job().id)
+}
+
+fn show(id: Text) {
+  @open_id = id
+  @history.clear()
+}
 
 // Returns whether the test changed.
 pub fn change_job<E>(make_change: fn(edit Job) fails E) -> ignorable Bool fails E {
@@ -48,26 +72,32 @@ pub fn undo_change() { change_job(job => _ = @history.undo(edit job.sheet)) }
 
 pub fn redo_change() { change_job(job => _ = @history.redo(edit job.sheet)) }
 
-pub fn add(added: Job) {
+// It gets a new id, since the same file may be opened twice.
+pub fn add(source: Job) {
+  added = Job { ..source, id: page.uuid() }
   @store.change(library => library.add(added))
-  @history.clear()
+  show(added.id)
 }
 
-pub fn switch_to(position: Size) {
-  @store.change(library => library.switch_to(position))
-  @history.clear()
+pub fn switch_to(id: Text) {
+  show(id)
+  @store.change(library => library.switch_to(id))
 }
 
-pub fn remove_open(doomed: Job) {
+pub fn remove(doomed: Job) {
   blank = blank_job()
-  if not @store.change(library => library.remove_open(doomed, blank)) { report_clash() }
-  @history.clear()
+  if @store.change(library => library.remove(doomed, blank)) {
+    show(@library.open_job().id)
+  } else {
+    report_clash()
+  }
 }
 
 // A dealer uses the same trays from one farm to the next, so a new test starts with this one's.
 pub fn blank_job() -> Job {
   today = locale.local_date(Clock.now())
   Job {
+    id: page.uuid(),
     name: today.map(day => "Test on {locale.date(day)}") else "",
     sheet: @job.sheet.emptied(),
     plan: @job.plan,

@@ -112,3 +112,11 @@ test "whatever another tab does, what's typed goes into no test but the one that
   expect (tab.value("Name of this test") == "Byrne") == has_byrne
   expect tab.has_text(css("body"), "was deleted in another tab") == not has_byrne
 }
+
+test "a reload goes back to the test that was last worked on" {
+  tab = two_tests()
+  choose(open_tab("/"), "Walsh")
+  enter(tab, "Run 1, centre", "7")
+  tab.reload()
+  expect tab.value("Name of this test") == "Byrne" and tab.value("Run 1, centre") == "7"
+}

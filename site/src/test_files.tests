@@ -28,3 +28,16 @@ test "a file that isn't a test changes nothing" {
   expect tab.has_text(css(".toasts"), "“notes.json” isn't a test that this page saved.")
   expect tab.value("Run 1, centre") == "4"
 }
+
+test "a file of a test that's already here becomes a test of its own" {
+  tab = small_test("1 2 4 3 2")
+  enter(tab, "Name of this test", "Byrne")
+  tab.click("Save as a file")
+  tab.add_file("byrne.json", "application/json", tab.downloads()[0].body)
+  tab.type(css("[type=file]"), "byrne.json")
+  enter(tab, "Name of this test", "Byrne again")
+  enter(tab, "Run 1, centre", "9")
+  tab.click("Tests")
+  tab.click("Byrne")
+  expect tab.value("Run 1, centre") == "4"
+}

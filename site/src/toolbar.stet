@@ -15,7 +15,7 @@ pub view Toolbar() {
     </hgroup>
     <input
       id="test-name"
-      key={saved.library.open}
+      key={saved.job.id}
       aria-label="Name of this test"
       placeholder="Farm, spreader and fertilizer"
       autocomplete="off"
@@ -60,8 +60,8 @@ view Tool(name: Str, children: view(), ...button) {
 view TestsMenu() {
   <menus.Menu class="ghost" popup_label="Tests">
     view label() { "Tests" <Icon name={icons.chevron_down}/> }
-    for position, job in saved.library.jobs key position {
-      <menus.RadioItem checked={position == saved.library.open} on.click={open_test(position)}>
+    for job in saved.library.jobs key job.id {
+      <menus.RadioItem checked={job.id == saved.job.id} on.click={open_test(job.id)}>
         {job.title()}
       </menus.RadioItem>
     }
@@ -72,9 +72,9 @@ view TestsMenu() {
   </menus.Menu>
 }
 
-fn open_test(position: Size) {
-  if position == saved.library.open { return }
-  saved.switch_to(position)
+fn open_test(id: Text) {
+  if id == saved.job.id { return }
+  saved.switch_to(id)
   state.select(0)
 }
 
@@ -96,6 +96,6 @@ action delete_test() {
   )
 
   if not is_sure { return }
-  saved.remove_open(doomed)
+  saved.remove(doomed)
   state.select(0)
 }

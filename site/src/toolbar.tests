@@ -74,6 +74,17 @@ test "Delete spares a test that another tab opened meanwhile" {
   choose(second, example)
   first.click("Delete")
   expect first.value("Name of this test") == example
+  second.click("Tests")
+  expect second.texts(css("[role=menuitemradio]")) == [example]
+}
+
+test "Delete spares a test that another tab changed meanwhile" {
+  first = small_test("1 2 4 3 2")
+  choose(first, "Delete this test")
+  enter(open_tab("/"), "Run 1, centre", "9")
+  first.click("Delete")
+  expect first.value("Run 1, centre") == "9"
+  expect first.has_text(css(".toasts"), "Another tab had changed this test")
 }
 
 test "damaged storage is reported" {
