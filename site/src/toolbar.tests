@@ -93,3 +93,10 @@ test "damaged storage is reported" {
   tab.reload()
   expect tab.has_text(css(".alert"), "can't be read") and tab.value("Name of this test") == example
 }
+
+test "a catch that wasn't finished with Enter is there after a reload" {
+  tab = small_test("1 2 4 3")
+  tab.type("Run 1, 4 m right", "7")
+  tab.reload()
+  expect tab.value("Run 1, 4 m right") == "7"
+}
