@@ -100,3 +100,27 @@ test "a catch that wasn't finished with Enter is there after a reload" {
   tab.reload()
   expect tab.value("Run 1, 4 m right") == "7"
 }
+
+type Leaving = reload | close | hide
+
+// A phone may discard a hidden tab with no warning.
+test "what's typed in any text field is saved, however the page is left" {
+  set_time_limit(120s)
+  field = each("Run 1, centre", "Name of setting A", "Name of this test")
+  tab = open_tab("/")
+  tab.type(field, "77")
+  match each(Leaving.all) {
+    :reload => tab.reload()
+    :close => tab.close()
+    :hide => tab.hide()
+  }
+
+  expect open_tab("/").value(field) == "77"
+}
+
+test "a half-typed number of trays doesn't cut the row when the page is left" {
+  tab = small_test("1 2 4 3 2")
+  tab.type("Trays", "3")
+  tab.reload()
+  expect tab.value("Run 1, 4 m right") == "2"
+}
