@@ -135,3 +135,11 @@ test "runs are pasted, added and removed in the setting that's showing" {
   tab.click(css("[role=tab]:first-child"))
   expect tab.count(css(".run")) == 1 and tab.texts(averages) == ["0", "2.0", "10.0", "4.0", "1.0"]
 }
+
+test "a pasted run replaces what was being typed in the cursor's cell" {
+  tab = small_test("0 2 4 3 2")
+  tab.type("Run 1, 4 m left", "7")
+  tab.paste("Run 1, 4 m left", "0 5 6 5 0")
+  tab.press("enter")
+  expect tab.texts(averages) == ["0", "5.0", "6.0", "5.0", "0"]
+}
