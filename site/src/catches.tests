@@ -143,3 +143,16 @@ test "a pasted run replaces what was being typed in the cursor's cell" {
   tab.press("enter")
   expect tab.texts(averages) == ["0", "5.0", "6.0", "5.0", "0"]
 }
+
+test "whatever was being typed, the cursor's cell ends with the paste's value unless that's refused" {
+  set_time_limit(120s)
+  tab = small_test("0 2 4 3 2")
+  typed = each("7", "")
+  values = each("0", "1") + " 5".repeat(each(1, 4, 5))
+  tab.type("Run 1, 4 m left", typed)
+  tab.paste("Run 1, 4 m left", values)
+  tab.press("enter")
+  tab.reload()
+  fits = values.words().list().size <= 5
+  expect tab.value("Run 1, 4 m left") == if fits { values[..1] } else { typed }
+}
