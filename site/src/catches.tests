@@ -140,6 +140,7 @@ test "a pasted run replaces what was being typed in the cursor's cell" {
   tab = small_test("0 2 4 3 2")
   tab.type("Run 1, 4 m left", "7")
   tab.paste("Run 1, 4 m left", "0 5 6 5 0")
+  expect tab.is_focused("Run 1, 4 m left")
   tab.press("enter")
   expect tab.texts(averages) == ["0", "5.0", "6.0", "5.0", "0"]
 }

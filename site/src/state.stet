@@ -46,10 +46,14 @@ pub fn set_cell(cell: Cell, typed: Str) {
   change_sheet(sheet => sheet.set_cell(@selected, cell, typed))
 }
 
-pub fn paste_runs(cursor: Cell, runs: [List<Text>]) {
+// Returns false if the runs don't fit.
+pub fn paste_runs(cursor: Cell, runs: [List<Text>]) -> Bool {
   change_sheet(sheet => paste(edit sheet, @selected, cursor, runs)) catch misfit {
     toasts.show(misfit_text(misfit), kind: :error, duration: 10s)
+    return false
   }
+
+  true
 }
 
 pub fn toggle_wheel(tray: Int) { change_sheet(sheet => sheet.toggle_wheel(tray)) }

@@ -15,10 +15,24 @@ pub view TrayCell(cell: Cell, typed: Str, tray: Tray?) {
   live is_wheel = state.layout.wheels[cell.tray]
   live place = state.layout.place_text(state.layout.offset(cell.tray))
 
+  // Each paste replaces the field, which might otherwise save unfinished typing over it.
+  var paste_count = 0
+
+  // A single value is left to the browser, which puts it at the caret.
+  fn paste_here(event: TextEvent) {
+    runs = runs_in(event.text, state.layout.wheels)
+    if runs.sum(cells => cells.size) <= 1 { return }
+    event.prevent_default()
+    if not state.paste_runs(cell, runs) { return }
+    @paste_count += 1
+    focus(cell)
+  }
+
   <td class.estimated={@is_wheel or @entry is :left_out}>
     if not @is_wheel {
       <input
         id="cell-{cell.run}-{cell.tray}"
+        key={@paste_count}
         aria-label="Run {cell.run + 1}, {@place}"
         aria-invalid={@entry is :unreadable}
         class.blank={@entry is :blank}
@@ -28,7 +42,7 @@ pub view TrayCell(cell: Cell, typed: Str, tray: Tray?) {
         value={typed}
         on.mount={select_on_focus(element)}
         on.change={state.set_cell(cell, value)}
-        on.paste={paste_at(cell, event)}
+        on.paste={paste_here(event)}
         on.keydown={
           if value == typed { keys.press_in_idle_cell(event) }
           press(cell, event, value)
@@ -47,14 +61,6 @@ fn select_on_focus(field: HTMLInputElement) { field.on_focus(_ => field.select()
 pub fn focus_run(run: Size) { focus(first_cell(state.layout.wheels, run) else return) }
 
 fn focus(cell: Cell) { Window.focus("cell-{cell.run}-{cell.tray}") }
-
-// A single value is left to the browser, which puts it at the caret.
-fn paste_at(cell: Cell, event: TextEvent) {
-  runs = runs_in(event.text, state.layout.wheels)
-  if runs.sum(cells => cells.size) <= 1 { return }
-  event.prevent_default()
-  state.paste_runs(cell, runs)
-}
 
 fn press(cell: Cell, event: KeyEvent, typed: Str) {
   move = move_for(event, typed) else return
