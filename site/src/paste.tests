@@ -48,6 +48,18 @@ test "a column with a slip in it is still one run" {
   expect pasted("1,5\n2\n{slip}\n4\n5\n", 0) == ["1,5|2|{slip}|4|5"]
 }
 
+test "a column is still one run if its slip looks like two values" {
+  expect pasted("1\n2\n3 g\n4\n5\n", 0) == ["1|2|3 g|4|5"]
+}
+
+test "a spreadsheet's empty row keeps its run" {
+  expect pasted("1\t2\n\t\n3\t4\n", 3) == ["9|9|9|1|2", "||||", "|||3|4"]
+}
+
+test "a row of one value isn't split at its decimal comma" {
+  expect pasted("1,5 2,5\n3,5", 3) == ["9|9|9|1,5|2,5", "|||3,5|"]
+}
+
 test "a row is split at its commas, unless they're decimal points" {
   expect pasted("1,5 2,5 3 4,25 5", 0) == ["1,5|2,5|3|4,25|5"]
   expect pasted("1, 2, 3, 4, 5", 0) == ["1|2|3|4|5"]
