@@ -103,6 +103,56 @@ test "a whole run that's copied from a spreadsheet reads back, whichever cells a
   expect pasted(text, each(0, 1, 4), wheels: wheels.list()) == [expected]
 }
 
+type Place = Int where 0 <= it < 5
+type Scrap = digit | point | comma | semicolon | space | letter
+
+table text_of_scrap(scrap: Scrap) -> Str {
+  :digit     => "3"
+  :point     => "."
+  :comma     => ","
+  :semicolon => ";"
+  :space     => " "
+  :letter    => "g"
+}
+
+test "a column reads back as one run, whatever is in one of its cells" (
+  tenths: [u8; 5],
+  at: Place,
+  slip: [Scrap; 4],
+  has_decimal_comma: Bool,
+) {
+  var typed =
+    tenths.map(weight => text_of(:tenths(weight), if has_decimal_comma { "," } else { "." }))
+  typed[at] = slip.map(scrap => Text(text_of_scrap(scrap))).join("").trim()
+  expect pasted(typed.join("\n") + "\n", 0) == [typed.join("|")]
+}
+
+test "a column whose weights all have a unit is one run" {
+  expect pasted("1 g\n2 g\n3 g\n4 g\n5 g", 0) == ["1 g|2 g|3 g|4 g|5 g"]
+}
+
+// A row that's none is empty all the way across.
+test "a block reads back row for row, whichever rows are empty" (
+  upper: [[Typed; 3]?; 3],
+  last: u8,
+  has_decimal_comma: Bool,
+) {
+  separator = each("\t", ";", ",")
+  point = if has_decimal_comma and separator != "," { "," } else { "." }
+  var rows = upper.map(row => (row else [:empty; 3]).map(cell => text_of(cell, point)))
+  rows.push(["", "{last}", ""])
+  text = rows.map(row => row.join(separator) + "\n").join("")
+  expect runs_in(text, no_wheels) == rows
+  expect runs_in(text + separator.repeat(2) + "\n\n", no_wheels) == rows
+}
+
+test "rows with decimal commas read back, even if one is short" (tenths: [[u8; 3]; 2]) {
+  separator = each(" ", ";", "\t")
+  var rows = tenths.map(row => row.map(weight => text_of(:tenths(weight), ",")))
+  rows[each(0, 1)].truncate(each(1, 2))
+  expect runs_in(rows.map(row => row.join(separator)).join("\n"), no_wheels) == rows
+}
+
 test "a block that doesn't fit is refused" {
   expect pasted("1 2 3", 3) fails Misfit.too_wide(3, 2)
   expect pasted("1 2\n".repeat(13), 0) fails Misfit.too_many_runs
