@@ -1,5 +1,6 @@
 // Pastes runs into the grid, from a spreadsheet or a message.
 import extra/data_table/clipboard_text
+import ./entry { Entry }
 import ./sheet { Cell, Sheet, max_runs }
 
 // To paste only part of a block would lose the rest unseen, so one that doesn't fit is refused.
@@ -7,7 +8,7 @@ pub type Misfit = too_wide(values: Int, room: Int) | too_many_runs
 
 // Splits pasted text into runs. A single column is taken as one run, even if it has a slip in it.
 pub fn runs_in(text: Str, wheels: [Bool]) -> List<List<Text>> {
-  spec is_column = not text.has('\t') and text.lines().all(is_one_cell)
+  spec is_column = not text.has('\t') and is_one_column(text.lines())
 
   // Each value of a column is as far along the run as it was down the column, whatever is empty
   // above it.
@@ -23,18 +24,31 @@ pub fn runs_in(text: Str, wheels: [Bool]) -> List<List<Text>> {
   }
 
   lines = text.lines()
-  rows: List<List<Text>> = if text.has('\t') {
-    clipboard_text.read(text)
-  } else if lines.all(is_one_cell) {
-    [column_in(lines, wheels)]
-  } else {
-    lines.map(cells_in)
-  }
+  if text.has('\t') { return runs_among(clipboard_text.read(text)) }
+  if not is_one_column(lines) { return runs_among(rows_in(lines)) }
+  column = column_in(lines, wheels)
+  if is_blank(column) { [] } else { [column] }
+}
 
-  rows.filter(row => not is_blank(row))
+// A row of empty cells keeps its place, or the ones below it would move to other runs. An empty
+// line is only a gap in a message.
+fn runs_among(rows: [List<Text>]) -> List<List<Text>> {
+  last = rows.find_last_where(row => not is_blank(row)) else return []
+  rows[..last + 1].filter(row => row.size > 1 or not is_blank(row))
 }
 
 fn is_blank(row: [Text]) -> Bool { row.all(cell => cell.is_blank()) }
+
+// A slip such as "3 5" looks like a row, so it's most of the lines that decide.
+fn is_one_column(lines: [Str]) -> Bool {
+  rows = lines.count(is_row)
+  rows == 0 or 2 * rows < lines.count(line => not line.is_blank())
+}
+
+// A weight and its unit, as in "3 g", aren't a row.
+fn is_row(line: Str) -> Bool {
+  not is_one_cell(line) and cells_in(line).count(cell => Entry.parse(cell) is not :unreadable) > 1
+}
 
 // A comma that's the only mark in a number is its decimal point.
 fn is_one_cell(line: Str) -> Bool {
@@ -60,15 +74,28 @@ fn is_whole_run(count: Int, wheels: [Bool]) -> Bool {
   count == wheels.size or count == wheels.count(is_wheel => not is_wheel)
 }
 
+// A line such as "3,5" is one value, unless commas separate the values in another line.
+fn rows_in(lines: [Str]) -> List<List<Text>> {
+  has_comma_rows = lines.any(line => is_row(line) and is_split_at_commas(line))
+  lines.map(line => if is_one_cell(line) and not has_comma_rows {
+    [Text(line)]
+  } else {
+    cells_in(line)
+  })
+}
+
 fn cells_in(line: Str) -> List<Text> {
   if line.has(';') { return line.split(';').map(cell => Text(cell)) }
-  words = line.words().map(cell => Text(cell))
-  if not line.has(',') or has_decimal_commas(words) { return words }
-  line.split(',').map(cell => Text(cell))
+  if is_split_at_commas(line) { return line.split(',').map(cell => Text(cell)) }
+  line.words().map(cell => Text(cell))
+}
+
+fn is_split_at_commas(line: Str) -> Bool {
+  line.has(',') and not line.has(';') and not has_decimal_commas(line.words().list())
 }
 
 // As in "1,5 2,5", and not in "1, 5".
-fn has_decimal_commas(words: [Text]) -> Bool {
+fn has_decimal_commas(words: [Str]) -> Bool {
   words.size > 1
     and words.all(
       word => is_one_cell(word) and not word.starts_with(",") and not word.ends_with(",")
