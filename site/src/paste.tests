@@ -22,6 +22,10 @@ test "a run that has no values for the wheels goes round them" {
   expect pasted("1 3  4 5", 0) == ["1|9|3|4|5"]
 }
 
+test "part of a run stays at the cursor, even if it's as long as a run without its wheels" {
+  expect pasted("4\t0\t4\t1", 1, wheels: [false, false, true, false, false]) == ["9|4|0|4|1"]
+}
+
 test "a column with decimal commas isn't split at them" {
   expect pasted("1,5\n2,5\n\n", 2) == ["9|9|1,5|2,5|9"]
 }
