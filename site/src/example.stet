@@ -5,7 +5,12 @@ import ./layout { Layout }
 import ./sheet { Setting, Sheet }
 
 pub fn example_job() -> Job {
-  Job { id: "example", name: "Example: twin-disc spreader, CAN", sheet: example_sheet(), plan: Plan {} }
+  Job {
+    id: "example",
+    name: "Example: twin-disc spreader, CAN",
+    sheet: example_sheet(),
+    plan: Plan {},
+  }
 }
 
 fn example_sheet() -> Sheet {

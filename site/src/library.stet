@@ -30,7 +30,9 @@ pub fn Library.position_of(self, id: Str) -> Size? { @jobs.find_where(job => job
 pub fn Library.update(edit self, was: Job, job: Job) -> Bool {
   claim result == (old @jobs).has(was)
   claim result or identical(self, old self)
-  claim if result { (old @jobs)[@open] == was and @jobs == (old @jobs).with_item_at(@open, job) }
+  claim if result {
+    (old @jobs)[@open] == was and @jobs == (old @jobs).with_item_at(@open, job)
+  }
 
   @open = @jobs.find(was) else return false
   @jobs[@open] = job
