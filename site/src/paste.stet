@@ -134,6 +134,11 @@ fn trays_for(count: Size, wheels: [Bool], cursor: Size) -> List<Size> {
   claim succeeds == has_room(count, wheels, cursor)
   claim if succeeds { are_places(result, count, wheels, cursor) }
 
+  // Values that fit where the dealer put the cursor never go over the catches to its left.
+  claim if succeeds and cursor + count <= wheels.size {
+    every tray in result { tray >= cursor }
+  }
+
   all = List.filled_by(wheels.size, tray => Size(tray))
   open = open_trays(wheels)
   if count == all.size { return all }
