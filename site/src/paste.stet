@@ -103,11 +103,14 @@ fn has_decimal_commas(words: [Str]) -> Bool {
 }
 
 // Which of a row's `count` values belongs in a tray, if any does. A whole run is recognised by its
-// length, with or without the wheels' trays, and anything else starts at the cursor.
+// length, with or without the wheels' trays. Anything else starts at the cursor, and so does a row
+// that fits there when the cursor is partway along.
 spec fn value_for(tray: Int, count: Int, wheels: [Bool], cursor: Int) -> Int? {
   if not 0 <= tray < wheels.size { return none }
   if count == wheels.size { return tray }
-  if count == wheels.count(is_wheel => not is_wheel) {
+  is_partway = any earlier, is_wheel in wheels { earlier < cursor and not is_wheel }
+  if count == wheels.count(is_wheel => not is_wheel)
+      and not (is_partway and cursor + count <= wheels.size) {
     return if wheels[tray] { none } else { wheels[..tray].count(is_wheel => not is_wheel) }
   }
 
@@ -142,8 +145,9 @@ fn trays_for(count: Size, wheels: [Bool], cursor: Size) -> List<Size> {
   all = List.filled_by(wheels.size, tray => Size(tray))
   open = open_trays(wheels)
   if count == all.size { return all }
-  if count == open.size { return open }
   room = all.size - cursor
+  is_partway = open.first() is some(first) and first < cursor
+  if count == open.size and not (is_partway and count <= room) { return open }
   if count > room { fail Misfit.too_wide(count, room) }
   all[cursor..cursor + count].list()
 }

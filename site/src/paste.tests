@@ -19,7 +19,7 @@ test "a whole run fills the row, however it's separated and wherever the cursor 
 }
 
 test "a run that has no values for the wheels goes round them" {
-  expect pasted("1 3  4 5", 0) == ["1|9|3|4|5"]
+  expect pasted("1 3  4 5", each(0, 2, 4)) == ["1|9|3|4|5"]
 }
 
 test "part of a run stays at the cursor, even if it's as long as a run without its wheels" {
