@@ -157,3 +157,10 @@ test "whatever was being typed, the cursor's cell ends with the paste's value un
   fits = values.words().list().size <= 5
   expect tab.value("Run 1, 4 m left") == if fits { values[..1] } else { typed }
 }
+
+test "the dealer is told when a pasted catch goes under a wheel" {
+  tab = small_test("0 2 4 3 2")
+  tab.click("Wheel at 2 m left")
+  tab.paste("Run 1, 4 m left", "1 5 6")
+  expect tab.has_text(css("body"), "under a wheel")
+}
