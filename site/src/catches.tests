@@ -164,3 +164,18 @@ test "the dealer is told when a pasted catch goes under a wheel" {
   tab.paste("Run 1, 4 m left", "1 5 6")
   expect tab.has_text(css("body"), "under a wheel")
 }
+
+test "there's a warning just when a pasted catch can't be seen" {
+  set_time_limit(120s)
+  tab = small_test("")
+  tab.click(each("Wheel at 2 m left", "Wheel at centre"))
+  text = each("11 12", "11 12 13 14", "11 0 x 14 15", "11 0 0 14 15\n21 22 0 24 25")
+  tab.paste("Run 1, 4 m left", text)
+  fields = tab.count(css(".run")) * 5
+  shown = List
+    .filled_by(fields, at => css("#cell-{at / 5}-{at % 5}"))
+    .filter(field => tab.count(field) == 1)
+    .map(field => tab.value(field))
+  is_all_shown = text.words().list().all(typed => typed is "0" | "x" or shown.has(typed))
+  expect tab.has_text(css("body"), "under a wheel") == not is_all_shown
+}
