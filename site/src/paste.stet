@@ -172,6 +172,23 @@ fn open_trays(wheels: [Bool]) -> List<Size> {
   open
 }
 
+// Whether pasting these values puts a weighed catch under a wheel, where it isn't shown or counted.
+pub fn hides_a_catch(values: [Text], wheels: [Bool], cursor: Size) -> Bool {
+  claim if succeeds {
+    result == any tray, is_wheel in wheels {
+      is_wheel and value_for(tray, values.size, wheels, cursor) is some(at) and is_catch(values[at])
+    }
+  }
+
+  for at, tray in trays_for(values.size, wheels, cursor) {
+    if wheels[tray] and is_catch(values[at]) { return true }
+  }
+
+  false
+}
+
+fn is_catch(typed: Str) -> Bool { Entry.parse(typed) is :caught(weight) and weight > 0 }
+
 // Whether each tray has its own value, if there's one for it, and is otherwise as it was.
 spec fn has_landed(
   after: [Text],

@@ -3,7 +3,7 @@ import widgets/toasts
 import ./job { StripeLimit, Target }
 import ./layout { Spacing, TrayCount }
 import ./overlap { Driving }
-import ./paste { paste }
+import ./paste { hides_a_catch, paste }
 import ./saved { change_job, change_sheet }
 import ./sheet { Cell, Sheet }
 import ./standings { outcomes_of, variations_of }
@@ -48,7 +48,17 @@ pub fn set_cell(cell: Cell, typed: Str) {
 
 // Returns false if the runs don't fit.
 pub fn paste_runs(cursor: Cell, runs: [List<Text>]) -> Bool {
-  change_sheet(sheet => paste(edit sheet, @selected, cursor, runs)) catch misfit {
+  {
+    is_hidden = runs.any(values => hides_a_catch(values, @layout.wheels, cursor.tray))
+    change_sheet(sheet => paste(edit sheet, @selected, cursor, runs))
+    if is_hidden {
+      toasts.show(
+        "A pasted catch is under a wheel, so it isn't counted. Check the wheels, and the trays beside them.",
+        kind: :warning,
+        duration: 10s,
+      )
+    }
+  } catch misfit {
     toasts.show(misfit_text(misfit), kind: :error, duration: 10s)
     return false
   }
