@@ -1,4 +1,4 @@
-import test_tabs { css }
+import test_tabs { css, open_tab }
 import ./helpers { enter, small_test, type_run }
 
 with test_tabs
@@ -62,6 +62,14 @@ test "the loss of even one entry is reported, and of a blank isn't" {
   expect not tab.has_text(css("body"), "went with the end trays")
   enter(tab, "Trays", "3")
   expect tab.has_text(css(".toasts"), "1 entry went with the end trays.")
+}
+
+test "the dealer is told when taking off one tray moves the rest, and so changes the CV" {
+  tab = open_tab("/")
+  expect tab.texts(css(".tab-score"))[2] == "2.9% ✓"
+  enter(tab, "Trays", "30")
+  expect tab.texts(css(".tab-score"))[2] == "8.5% ✓"
+  expect tab.has_text(css(".toasts"), "moved by half a spacing")
 }
 
 test "a row that can't be is refused" {
