@@ -72,6 +72,21 @@ test "the dealer is told when taking off one tray moves the rest, and so changes
   expect tab.has_text(css(".toasts"), "moved by half a spacing")
 }
 
+test "a new number of trays brings a warning just when it moves a catch" {
+  set_time_limit(120s)
+  tab = small_test(each("1 2 77 4 3", ""))
+  places_of_77 = [tab.value("Trays"), each("3", "4", "6", "7", "8")].map(count => {
+    enter(tab, "Trays", count)
+    List
+      .filled_by(tab.count(css(".run input")), tray => css("#cell-0-{tray}"))
+      .filter(field => tab.value(field) == "77")
+      .map(field => tab.name_of(field))
+  })
+
+  expect tab.has_text(css("body"), "moved by half a spacing")
+    == (places_of_77[0] != places_of_77[1])
+}
+
 test "a row that can't be is refused" {
   tab = small_test("0 2 10 4 1")
   enter(tab, "Trays", each("2", "151", "", "many"))
