@@ -62,10 +62,12 @@ fn report_clash() {
   )
 }
 
-// Makes a change that can be undone.
-pub fn change_sheet<E>(make_change: fn(edit Sheet) fails E) fails E {
+// Makes a change that can be undone, and returns whether the sheet changed.
+pub fn change_sheet<E>(make_change: fn(edit Sheet) fails E) -> ignorable Bool fails E {
   before = copy @job.sheet
-  if change_job(job => make_change(edit job.sheet)) { @history.record(before) }
+  has_changed = change_job(job => make_change(edit job.sheet))
+  if has_changed { @history.record(before) }
+  has_changed
 }
 
 pub fn undo_change() { change_job(job => _ = @history.undo(edit job.sheet)) }

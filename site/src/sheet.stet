@@ -157,7 +157,7 @@ spec fn entries_cut(cells: [Text], size: Size) -> Int {
 
 spec fn entries_in(cells: [Text]) -> Int { cells.count(cell => not cell.is_empty()) }
 
-fn Sheet.entry_count(self) -> Int {
+pub fn Sheet.entry_count(self) -> Int {
   claim result == @settings.sum(setting => setting.runs.sum(cells => entries_in(cells)))
 
   @settings.sum(setting => setting.runs.sum(cells => cells.count(cell => not cell.is_empty())))

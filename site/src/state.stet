@@ -71,8 +71,17 @@ pub fn toggle_wheel(tray: Int) { change_sheet(sheet => sheet.toggle_wheel(tray))
 pub fn set_spacing(spacing: Spacing) { change_sheet(sheet => sheet.set_spacing(spacing)) }
 
 pub fn resize(tray_count: TrayCount) {
+  is_shifted = tray_count % 2 != @layout.tray_count() % 2
   var lost = 0
-  change_sheet(sheet => lost = sheet.resize(tray_count))
+  if not change_sheet(sheet => lost = sheet.resize(tray_count)) { return }
+  if is_shifted and @sheet.entry_count() > 0 {
+    toasts.show(
+      "To keep the row centred, every catch has moved by half a spacing, which can change the scores. Add or remove trays in pairs to leave the catches in place.",
+      kind: :warning,
+      duration: 15s,
+    )
+  }
+
   if lost > 0 {
     toasts.show(
       "{lost.with_noun("entry", "entries")} went with the end trays. Undo will restore the row.",
