@@ -75,3 +75,12 @@ test "the chart and the tabs follow the way of driving" {
   tab.click("Circling")
   expect tab.texts(css(".tab-score")) == ["0.0% ✓", "17.7% ✗"]
 }
+
+test "a setting that wins on a row that's too short for it is marked, while another is showing" {
+  tab = small_test("0 2 4 3 0")
+  tab.click("Add a setting")
+  type_run(tab, 1, "5 6 7 6 5")
+  tab.click(css("[role=tab]:first-child"))
+  expect row(tab, 2)[1] == "Most even 13.0% ✓"
+  expect tab.has_text(css(".standings tbody tr:nth-child(2)"), "Row too short")
+}
