@@ -84,3 +84,17 @@ test "a setting that wins on a row that's too short for it is marked, while anot
   expect row(tab, 2)[1] == "Most even 13.0% ✓"
   expect tab.has_text(css(".standings tbody tr:nth-child(2)"), "Row too short")
 }
+
+test "each setting's row of the table is marked just when its own tab warns of a short row" {
+  set_time_limit(120s)
+  tab = small_test(each("0 2 4 3 0", "1 2 4 3 0"))
+  tab.click("Add a setting")
+  type_run(tab, 1, each("1 5 10 5 1", "1 5 10 5 1.01", "5 5"))
+  marks = [1, 2].map(
+    number => tab.has_text(css(".standings tbody tr:nth-child({number})"), "Row too short")
+  )
+  for at, is_marked in marks {
+    tab.click(css("[role=tab]:nth-child({at + 1})"))
+    expect is_marked == tab.has_text(css(".cards"), "throws beyond the row")
+  }
+}
