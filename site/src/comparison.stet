@@ -57,7 +57,7 @@ pub view Comparison() {
     <data_table.Table table={@table} label="Settings compared" class="standings">
       view cell(standing, field) {
         match field {
-          "letter" => <SettingName setting={standing.setting}/>
+          "letter" => <Heading setting={standing.setting}/>
           "left_percent" => "{balance_text(standing)}"
           "back_and_forth" => <Score setting={standing.setting} driving={:back_and_forth}/>
           "back_and_forth_widths" => "{widths_text(standing.setting, :back_and_forth)}"
@@ -67,6 +67,15 @@ pub view Comparison() {
       }
     </data_table.Table>
   </section>
+}
+
+// A setting that throws beyond the trays may seem more even than it is.
+view Heading(setting: Int) {
+  <SettingName setting={setting}/>
+  if state.outcomes[setting] is some(outcome) and outcome.pattern.is_cut_off() {
+    " "
+    <span class="badge warning">"Row too short"</span>
+  }
 }
 
 fn balance_text(standing: Standing) -> Text {
