@@ -73,8 +73,7 @@ pub view Comparison() {
 view Heading(setting: Int) {
   <SettingName setting={setting}/>
   if state.outcomes[setting] is some(outcome) and outcome.pattern.is_cut_off() {
-    " "
-    <span class="badge warning">"Row too short"</span>
+    <div><span class="badge warning">"Row too short"</span></div>
   }
 }
 
