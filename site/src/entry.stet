@@ -13,6 +13,11 @@ pub fn Entry.parse(typed: Str) -> Entry {
   claim (result is :blank) == typed.trim().is_empty()
   claim (result is :left_out) == (typed.trim() is "x" | "X" | "-")
 
+  // Nothing with a letter, a sign or a gap in it is taken for a weight.
+  claim if result is :caught(_) {
+    every byte in typed.trim().bytes { byte is '0'..='9' | '.' | ',' }
+  }
+
   text = typed.trim()
   if text.is_empty() { return :blank }
   if text is "x" | "X" | "-" { return :left_out }
