@@ -120,3 +120,13 @@ test "a reload goes back to the test that was last worked on" {
   tab.reload()
   expect tab.value("Name of this test") == "Byrne" and tab.value("Run 1, centre") == "7"
 }
+
+test "a catch doesn't go into the next setting when another tab removes the one before" {
+  tab = open_tab("/")
+  tab.click(css("[role=tab]:nth-child(2)"))
+  tab.type("Run 1, centre", "77")
+  open_tab("/").click("Remove setting")
+  tab.press("enter")
+  expect tab.value("Name of setting B") == "Vanes out one notch"
+  expect tab.value("Run 1, centre") == "11.8"
+}
