@@ -130,3 +130,25 @@ test "a catch doesn't go into the next setting when another tab removes the one 
   expect tab.value("Name of setting B") == "Vanes out one notch"
   expect tab.value("Run 1, centre") == "11.8"
 }
+
+test "however another tab rearranges the test, what's typed goes into no other tray" {
+  set_time_limit(120s)
+  tab = two_tests()
+  tab.click("Add a run")
+  tab.type("Run 1, 2 m left", "77")
+  other = open_tab("/")
+  match each("Remove run 1", "Remove setting", "Trays") {
+    "Trays" => enter(other, "Trays", each("3", "7"))
+    "Remove setting" => {
+      other.click("Add a setting")
+      other.click(css("[role=tab]:first-child"))
+      other.click("Remove setting")
+    }
+    else => other.click("Remove run 1")
+  }
+
+  before = library_in(tab)
+  tab.press("enter")
+  expect library_in(tab) == before
+  expect tab.has_text(css("body"), "Another tab has added or removed")
+}
