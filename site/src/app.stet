@@ -33,7 +33,7 @@ view Page() {
     <Toolbar/>
     <SettingTabs/>
     <tabs.Panel id="settings">
-      <div key={saved.job.id} class="cards setting-{state.selected}">
+      <div key={saved.edition} class="cards setting-{state.selected}">
         <OnTheField/>
         <Catches/>
       </div>

@@ -27,20 +27,34 @@ pub live job = @library.jobs[@library.position_of(@open_id) else @library.open]
 // another tab saves, so that Undo can't overwrite something else.
 pub var history = undo.History<Sheet>.new(max_steps: 200)
 
+// The open test's shape, as this tab last knew it.
+var shape = @job.sheet.shape()
+
+// The fields are drawn afresh whenever this changes, so that the cursor is never left in one that
+// has come to stand for something else.
+pub var edition = 0
+
 fn catch_up() {
   @history.clear()
-  if @library.position_of(@open_id) is not none { return }
-  toasts.show(
-    "The test that was open here was deleted in another tab.",
-    kind: :warning,
-    duration: 0s,
-  )
-  show(@library.open_job().id)
+  if @library.position_of(@open_id) is none {
+    // This one stays until it's dismissed, since the tab may be out of sight.
+    warn("The test that was open here was deleted in another tab.", duration: 0s)
+    show(@library.open_job().id)
+  } else if @job.sheet.shape() != @shape {
+    warn("Another tab has added or removed trays, runs or settings in this test.")
+    show(@open_id)
+  }
 }
 
 fn show(id: Text) {
   @open_id = id
+  @shape = @job.sheet.shape()
+  @edition += 1
   @history.clear()
+}
+
+fn warn(text: Str, duration: Duration = 10s) {
+  toasts.show(text, kind: :warning, duration: duration)
 }
 
 // Returns whether the test changed.
@@ -49,17 +63,14 @@ pub fn change_job<E>(make_change: fn(edit Job) fails E) -> ignorable Bool fails 
   var changed = copy was
   make_change(edit changed)
   if changed == was { return false }
+  @shape = changed.sheet.shape()
   is_current = @store.change(library => library.update(was, changed))
   if not is_current { report_clash() }
   is_current
 }
 
 fn report_clash() {
-  toasts.show(
-    "Another tab had changed this test, so that wasn't done. This is how it stands now.",
-    kind: :warning,
-    duration: 10s,
-  )
+  warn("Another tab had changed this test, so that wasn't done. This is how it stands now.")
 }
 
 // Makes a change that can be undone, and returns whether the sheet changed.

@@ -152,3 +152,10 @@ test "however another tab rearranges the test, what's typed goes into no other t
   expect library_in(tab) == before
   expect tab.has_text(css("body"), "Another tab has added or removed")
 }
+
+test "a tab isn't warned of its own new run when another tab saves" {
+  tab = two_tests()
+  tab.click("Add a run")
+  enter(open_tab("/"), "Run 1, centre", "8")
+  expect tab.is_focused("Run 2, 4 m left") and not tab.has_text(css("body"), "Another tab")
+}

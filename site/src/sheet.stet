@@ -81,6 +81,17 @@ pub fn Sheet.pattern(self, setting: Int) -> Pattern? {
 // A cell of one setting's grid.
 pub data Cell { run: Size, tray: Size }
 
+// The number of trays, and of each setting's runs. If these change, a cell may no longer be where
+// it was.
+pub data Shape { tray_count: Int, run_counts: List<Int> }
+
+pub fn Sheet.shape(self) -> Shape {
+  Shape {
+    tray_count: @layout.tray_count(),
+    run_counts: @settings.map(setting => Int(setting.runs.size)),
+  }
+}
+
 // Whether this sheet is the earlier one, but for the runs of one setting.
 pub spec fn Sheet.differs_only_in_runs(self, earlier: Sheet, setting: Int) -> Bool {
   @layout == earlier.layout

@@ -15,7 +15,7 @@ pub view Toolbar() {
     </hgroup>
     <input
       id="test-name"
-      key={saved.job.id}
+      key={saved.edition}
       aria-label="Name of this test"
       placeholder="Farm, spreader and fertilizer"
       autocomplete="off"
