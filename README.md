@@ -9,6 +9,19 @@ It's written in Stet, whose pages are experimental. It has only been tried in Ch
     stet prove          # proves the claims
     stet release        # writes the site to site/dist
 
+## Questions for the owner
+
+The brief doesn't settle these, and each can change what a dealer is told.
+
+1. **Should the CV divide by one fewer?** It divides by the number of spots, since one repeat is the whole field. Software that divides by one fewer is a little higher: with 18 spots, 14.8% here is 15.2% there, and misses a target of 15%.
+2. **How many trays may be estimated?** There's no limit. `x x 5 x x` scores 0.0% and meets the target, with a note that four trays are estimated and that the row looks too short. The run could be refused instead.
+3. **May an estimate be 0?** Between two empty trays it's shown as ≈0. If "never read as zero" is meant to the letter, it needs a least value, or the run has to be refused.
+4. **Is `-` a spilled tray?** It's read as `x` is. A spreadsheet that shows a zero as `-` would have its empty trays estimated, and marked so. It could be a slip instead.
+5. **Should an odd change in the number of trays be refused once there are catches?** It moves each by half a spacing, which is right if the trays were miscounted and wrong if one was added at an end. The page makes the change and warns. On the example, 31 to 30 trays turns 2.9% into 8.5%.
+6. **Are widths between two tray spacings needed?** With trays 2 m apart, 21 m can't be scored. It would mean splitting a catch between two spots.
+7. **Must a long row be legible on paper?** The grid shrinks to fit the page, and at 97 trays it can't be read. It could be wrapped.
+8. **Is the browser's storage safe enough?** A browser that's killed may lose the last minute. If the saved text is ever damaged, none of its tests can be opened, though it's kept under the key `tray-tests.unread`. Storing each test by itself would mend both, and means moving the saved ones.
+
 ## Using it
 
 The first visit shows a made-up example. For a real spreader, press **New test**.
@@ -18,7 +31,7 @@ The first visit shows a made-up example. For a real spreader, press **New test**
 3. Choose back and forth or circling, set your target, and slide the pass width.
 4. After adjusting the machine, **Add a setting** and run again to compare.
 
-Tests are kept in the browser, and can be saved as files or printed. Ctrl+Z undoes a change to the trays, runs or settings.
+Tests are kept in the browser, and can be saved as files or printed. Ctrl+Z undoes a change to the trays, runs or settings, until you open another test or another tab saves. Each tab has its own test open. A catch or a name that's still being typed is saved when the page is left.
 
 ## The rules that it keeps
 
@@ -27,13 +40,14 @@ These are proved for every input, whenever the calculation finishes. Each proof 
 - **Back-and-forth driving mirrors alternate passes, and circling mirrors none.** (overlap.stet)
 - **Every tray's catch counts exactly once.** Each spot of ground gets what every pass that reaches it drops there. The field repeats after one pass when circling and two when driving back and forth, and a repeat adds up to exactly the trays' catch for each of those passes. Adding runs together loses nothing either. (overlap.stet, pattern.stet)
 - **A tray that's left out is estimated, and never read as zero.** A wheel's tray is left out whatever was typed there. Just those trays and the spilled ones are marked as estimates, and an average is marked just where one of its runs is. An estimate is on the straight line between its neighbours, or copies its only one, and is above zero if the nearest weighed tray on either side caught anything. (estimate.stet, run.stet, pattern.stet)
-- **A blank or unreadable entry isn't a zero.** A run is complete just when it has none of those, and caught something. A weight that's written like `12.50` is read as itself. Other spellings, and telling them from slips, are only tested. (entry.stet, run.stet)
+- **A blank or unreadable entry isn't a zero.** A run is complete just when it has none of those, and caught something. A weight that's written like `12.50` is read as itself, and nothing with a letter or a sign is read as a weight. Other spellings, and slips such as `1.2.3`, are only tested. (entry.stet, run.stet)
 - **A setting's CV is that of its own complete runs, at the chosen width and way of driving.** It has one just when it has a complete run, and its count of runs is the number of those. The division that turns a total into average grams is only tested. (job.stet, standings.stet, sheet.stet)
 - **A width is reported just when it meets the target.** Evenness is the coefficient of variation (CV) of the overlapped totals. It's rounded up to 0.1%, so rounding never turns a miss into a pass, or the reverse. A setting is the most even just when another has a CV, and none has a lower one. (evenness.stet, widths.stet, standings.stet)
 - **Ground is marked as striped just when it's further from the average than the limit.** Every stripe, anywhere in the field, is listed once, at its place as seen from the cab. Each one in the list is a whole stripe, with its true shade, width and worst deviation. (stripes.stet)
 - **Wheels and catches move together when the number of trays changes.** Each tray that stays keeps its place on the ground to within half a spacing, new trays are blank, and every entry that's cut off is counted. (sheet.stet, layout.stet)
-- **Each pasted value lands once, in its own tray, and no other cell changes.** A block is refused just when it doesn't fit, and then nothing changes. Empty cells in a column never move its values. Telling a column from rows, and splitting a row into values, are only tested. (paste.stet)
+- **Each pasted value lands once, in its own tray, and no other cell changes.** A block is refused just when it doesn't fit, and then nothing changes. A row that fits from the cursor on never lands to the left of it. A column's empty cells keep their places among its values. A weighed catch that lands under a wheel is found, for the page to warn of. Telling a column from rows, splitting the text into rows and values, and how many empty lines at a column's foot count, are only tested. (paste.stet)
 - **Editing a cell, wheel, spacing, run or setting leaves the rest of the sheet alone.** (sheet.stet)
+- **A change or a deletion touches one test, and only if that's still saved as the tab knew it.** Otherwise nothing changes. Keeping each tab on its own test is only tested. A browser has no lock, so two saves within a few milliseconds can still lose one. (library.stet)
 - **A test is only deleted after a yes in a dialog.** This rests on Stet's experimental model of a page. That it's the test which the dialog named is only tested. (app.stet)
 
 The balance of left and right, and when a row counts as too short, are proved too. (pattern.stet)
@@ -44,15 +58,17 @@ The balance of left and right, and when a row counts as too short, are proved to
 
 ## What the brief left open
 
-- The CV divides by the number of spots, since one repeat is the whole field. Software that divides by one fewer will give a slightly higher figure. The target and the stripe limit both start at 15%, and can be changed.
+- The target and the stripe limit both start at 15%, and can be changed.
 - Widths are whole numbers of tray spacings, from two up to the length of the row, so no catch is ever split. To score 21 m, space the trays 0.5, 1 or 1.5 m apart, and not 2 m.
-- The row is centred on the tractor's line, and all of a test's settings share it. A change to the number of trays adds or removes them at both ends. Going from an odd number to an even one, or back, moves each catch by half a spacing.
+- The row is centred on the tractor's line, and all of a test's settings share it. A change to the number of trays adds or removes them at both ends. Going from an odd number to an even one, or back, moves each catch by half a spacing, and the page says so.
 - A setting's complete runs are averaged. The others are left out, and the page says why.
 - An estimate is on the straight line between its two neighbours, rounded up to 0.01 g. At the end of a row, it copies its one neighbour. Between two empty trays it's 0, and is still marked as an estimate.
 - A comma in a weight is its decimal point. `1,200` could mean 1.2 or 1200, so it's a slip.
-- A pasted row with a value for every tray, or for every tray but the wheels', is a whole run. Any other starts at the cursor and doesn't skip the wheels.
-- A pasted column is one run, even if it has a slip. Its empty cells keep their trays, but empty lines at its foot only count if they make up a whole run. A line such as `12,5` or `100,200` is one cell.
-- If an end tray catches over a tenth as much as the fullest, the page warns that the row is too short, but still scores it.
+- A pasted row with a value for every tray, or for every tray but the wheels', is a whole run. Any other starts at the cursor and doesn't skip the wheels, and so does one that fits there when the cursor is past the first cell. The page warns if a catch lands under a wheel.
+- A pasted row of empty cells blanks its run's, unless it's at the foot of the block. An empty line between rows is passed over.
+- A paste with no tabs is a column if most of its lines are one cell. It's one run, even if it has a slip. Its empty cells keep their trays, but empty lines at its foot only count if they make up a whole run. A line such as `12,5` or `100,200` is one cell, except among rows that are separated by commas.
+- If an end tray catches over a tenth as much as the fullest, the page warns that the row is too short, in the comparison too, but still scores it.
+- If another tab deletes the open test, or adds or removes its trays, runs or settings, the page says so and drops the cursor, with anything half typed.
 - A test has 3 to 150 trays and up to 6 settings, each with up to 12 runs. A catch is up to 9,999.99 g.
 
 ## The code
