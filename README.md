@@ -13,7 +13,7 @@ It's written in Stet, whose pages are experimental. It has only been tried in Ch
 
 The brief doesn't settle these, and each can change what a dealer is told.
 
-1. **Should the CV divide by one fewer?** It divides by the number of spots, since one repeat is the whole field. Software that divides by one fewer is a little higher: with 18 spots, 14.8% here is 15.2% there, and misses a target of 15%.
+1. **Should the CV divide by one fewer?** It divides by the number of spots, since one repeat is the whole field. Software that divides by one fewer is a little higher: with 18 spots, 14.8% here is about 15.2% there, and misses a target of 15%.
 2. **How many trays may be estimated?** There's no limit. `x x 5 x x` scores 0.0% and meets the target, with a note that four trays are estimated and that the row looks too short. The run could be refused instead.
 3. **May an estimate be 0?** Between two empty trays it's shown as ≈0. If "never read as zero" is meant to the letter, it needs a least value, or the run has to be refused.
 4. **Is `-` a spilled tray?** It's read as `x` is. A spreadsheet that shows a zero as `-` would have its empty trays estimated, and marked so. It could be a slip instead.
