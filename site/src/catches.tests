@@ -36,6 +36,34 @@ test "a run that caught nothing isn't counted" {
   expect tab.texts(css(".flaws li")) == ["Run 1 isn't counted: no tray caught anything."]
 }
 
+test "a run that's mostly guesses isn't counted, and the page says how much was weighed" {
+  tab = small_test("0 4 10 4 0")
+  tab.click("Add a run")
+  type_run(tab, 2, "x x 5 x x")
+  expect tab.texts(css(".score")) == ["101.9%"] and tab.texts(css(".widths p")) == ["4 m"]
+  expect tab.texts(averages) == ["0", "4.0", "10.0", "4.0", "0"]
+  expect tab.texts(css(".flaws li"))
+    == ["Run 2 isn't counted: 1 of 5 trays weighed. It takes at least half."]
+}
+
+test "wheels and spills together can leave too few trays weighed" {
+  tab = small_test("1 9 5 9 1")
+  tab.click("Wheel at 2 m left")
+  tab.click("Wheel at 2 m right")
+  tab.type("Pass width", "3")
+  expect tab.texts(css(".score")) == ["10.9%"]
+  enter(tab, "Run 1, centre", "x")
+  expect tab.count(css(".score")) == 0
+  expect tab.has_text(css(".flaws"), "Run 1 isn't counted: 2 of 5 trays weighed.")
+}
+
+test "a run with exactly half of its trays weighed counts" {
+  tab = small_test("1 x x 4")
+  enter(tab, "Trays", "4")
+  expect tab.texts(averages) == ["1.0", "≈2.0", "≈3.0", "4.0"]
+  expect tab.texts(css(".evenness > *")) == ["Variation (CV) at 8 m", "44.8%", "Misses the target"]
+}
+
 test "a 0 under a wheel is estimated, and comes back if the wheel is taken away" {
   tab = small_test("0 0 10 4 1")
   tab.click("Wheel at 2 m left")

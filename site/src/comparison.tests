@@ -35,6 +35,14 @@ test "a setting with no complete run has no score, and doesn't win" {
   expect tab.count(css(".standings tbody tr")) == 1
 }
 
+test "a setting whose only run is mostly guesses has no score, and doesn't win" {
+  tab = small_test("0 4 10 4 0")
+  tab.click("Add a setting")
+  type_run(tab, 1, "x x 5 x x")
+  expect row(tab, 2) == ["No complete run", "", "", "", ""]
+  expect not tab.has_text(css(".standings"), "Most even")
+}
+
 // The chart has four widths across it, and its top is 40%.
 test "the chart draws each setting's CVs, and the widths that pass" {
   tab = two_settings()
