@@ -11,7 +11,7 @@ import ./sheet { Setting, Sheet }
 with test_tabs
 
 type Place = Int where 0 <= it < 7
-type Mishap = spilled(Place) | forgotten(Place) | mistyped(Place)
+type Mishap = spilled(Place) | upset(spills: [Bool; 7]) | forgotten(Place) | mistyped(Place)
 
 // The catches are in tenths of a gram. A shorter row uses just the first of them.
 data ModelRun { catches: [u8; 7], mishap: Mishap? }
@@ -25,6 +25,7 @@ fn Trial.is_wheel(self, tray: Int) -> Bool { tray == @wheel or @other_wheel == t
 fn typed(run: ModelRun, tray: Int) -> Text {
   match run.mishap {
     some(:spilled(at)) if at == tray => "x"
+    some(:upset(spills)) if spills[tray] => "x"
     some(:forgotten(at)) if at == tray => ""
     some(:mistyped(at)) if at == tray => "1o"
     else => "{run.catches[tray] / 10}.{run.catches[tray] % 10}"
@@ -45,6 +46,7 @@ fn Trial.counted_runs(self, setting: Int) -> List<ModelRun> {
   @settings[setting].filter(run => {
     weighed = @weighed(run)
     weighed.all(tray => typed(run, tray) is not ("" | "1o"))
+      and weighed.size >= @tray_count - weighed.size
       and weighed.any(tray => run.catches[tray] > 0)
   })
 }

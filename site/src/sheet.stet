@@ -71,6 +71,12 @@ pub fn Sheet.pattern(self, setting: Int) -> Pattern? {
     }
   }
 
+  // Every score, width, stripe and average comes from the pattern, so none rests on a run in which
+  // most trays were estimated.
+  claim every run in @complete_runs(setting) {
+    2 * run.count(tray => tray.is_estimated) <= run.size
+  }
+
   spec runs = @complete_runs(setting)
   prove every run in runs { run.sum(tray => tray.weight) > 0 }
   prove runs.sum(run => run.sum(tray => tray.weight)) >= runs.size
