@@ -20,5 +20,11 @@ test "a run with a blank, a slip or no catch isn't complete" {
   expect reading(["4", "", ""], no_wheels) == :flawed(:blank(2))
   expect reading(["4", "", "8o"], no_wheels) == :flawed(:unreadable(1))
   expect reading(["0", "x", "0"], no_wheels) == :flawed(:nothing_caught)
-  expect reading(["1", "2", "3"], [true, true, true]) == :flawed(:nothing_caught)
+  expect reading(["1", "2", "3"], [true, true, true]) == :flawed(:too_few_weighed(0, 3))
+}
+
+test "too few weighed trays are reported after a slip or a blank, and before an empty run" {
+  expect reading(["x", "8o", "x"], no_wheels) == :flawed(:unreadable(1))
+  expect reading(["x", "", "x"], no_wheels) == :flawed(:blank(1))
+  expect reading(["x", each("0", "8"), "x"], no_wheels) == :flawed(:too_few_weighed(1, 3))
 }

@@ -73,8 +73,10 @@ pub fn Sheet.pattern(self, setting: Int) -> Pattern? {
 
   // Every score, width, stripe and average comes from the pattern, so none rests on a run in which
   // most trays were estimated.
-  claim every run in @complete_runs(setting) {
-    2 * run.count(tray => tray.is_estimated) <= run.size
+  claim if result is some(pattern) {
+    counted = @complete_runs(setting)
+    pattern.is_of(counted)
+      and every run in counted { 2 * run.count(tray => tray.is_estimated) <= run.size }
   }
 
   spec runs = @complete_runs(setting)

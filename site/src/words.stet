@@ -24,6 +24,8 @@ pub fn flaw_text(flaw: Flaw) -> Text {
   match flaw {
     :unreadable(count) => "{count.with_noun("entry isn't", "entries aren't")} a weight from 0 to 9999.99 g, with at most two decimals."
     :blank(count) => "{count.with_noun("tray is", "trays are")} still blank. Type 0 for an empty tray, or x for a spilled one."
+    :too_few_weighed(weighed, trays) =>
+      "{weighed} of {trays} trays weighed. It takes at least half."
     :nothing_caught => "no tray caught anything."
   }
 }
