@@ -31,6 +31,17 @@ test "a run with a blank or a slip isn't counted, and the page says why" {
   expect tab.texts(averages) == ["0", "5.0", "9.0", "6.0", "0.5"]
 }
 
+test "a dash is a slip, whether it's typed or pasted, and the page says to type 0 or x" {
+  is_typed = each(true, false)
+  tab = small_test(if is_typed { "- 4 10 4 -" } else { "" })
+  if not is_typed { tab.paste("Run 1, 4 m left", "-\t4\t10\t4\t-") }
+  expect tab.count(css(".score")) == 0 and tab.count(css(".run [aria-invalid=true]")) == 2
+  expect tab.has_text(css(".flaws"), "Run 1 isn't counted: 2 entries aren't a weight")
+  expect tab.has_text(css(".flaws"), "Type 0 for an empty tray, or x for a spilled one.")
+  type_run(tab, 1, "0 4 10 4 0")
+  expect tab.texts(css(".score")) == ["101.9%"]
+}
+
 test "a run that caught nothing isn't counted" {
   tab = small_test("0 0 x 0 0")
   expect tab.texts(css(".flaws li")) == ["Run 1 isn't counted: no tray caught anything."]

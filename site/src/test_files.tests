@@ -1,4 +1,4 @@
-import test_tabs { css, open_tab }
+import test_tabs { css, open_blank_tab, open_tab }
 import ./helpers { enter, small_test }
 
 with test_tabs
@@ -40,4 +40,24 @@ test "a file of a test that's already here becomes a test of its own" {
   tab.click("Tests")
   tab.click("Byrne")
   expect tab.value("Run 1, centre") == "4"
+}
+
+test "a file or a saved test with dashes in it opens, and shows them as slips" {
+  layout = `{"spacing":2,"wheels":[false,false,false,false,false]}`
+  setting = `{"name":"","runs":[["-","4","10","4","-"]]}`
+  job = `{"name":"Old","sheet":{"layout":` + layout + `,"settings":[` + setting + `]},"plan":{}}`
+  tab = open_blank_tab()
+  is_saved = each(true, false)
+  if is_saved {
+    tab.store(:local, "tray-tests", `{"jobs":[` + job + `],"open":0}`)
+  }
+
+  tab.visit("/")
+  if not is_saved {
+    tab.add_file("old.json", "application/json", job.bytes)
+    tab.type(css("[type=file]"), "old.json")
+  }
+
+  expect tab.value("Name of this test") == "Old" and tab.value("Run 1, 4 m left") == "-"
+  expect tab.count(css(".score")) == 0 and tab.count(css(".run [aria-invalid=true]")) == 2
 }
