@@ -11,7 +11,9 @@ type Grams = Decimal(2)
 
 pub fn Entry.parse(typed: Str) -> Entry {
   claim (result is :blank) == typed.trim().is_empty()
-  claim (result is :left_out) == (typed.trim() is "x" | "X" | "-")
+
+  // Only an x has a tray estimated. Any other mark, such as a dash, could have meant zero.
+  claim (result is :left_out) == (typed.trim() is "x" | "X")
 
   // Nothing with a letter, a sign or a gap in it is taken for a weight.
   claim if result is :caught(_) {
