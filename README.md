@@ -40,7 +40,7 @@ These are proved for every input, whenever the calculation finishes. Each proof 
 - **Back-and-forth driving mirrors alternate passes, and circling mirrors none.** (overlap.stet)
 - **Every tray's catch counts exactly once.** Each spot of ground gets what every pass that reaches it drops there. The field repeats after one pass when circling and two when driving back and forth, and a repeat adds up to exactly the trays' catch for each of those passes. Adding runs together loses nothing either. (overlap.stet, pattern.stet)
 - **A tray that's left out is estimated, and never read as zero.** A wheel's tray is left out whatever was typed there. Just those trays and the spilled ones are marked as estimates, and an average is marked just where one of its runs is. An estimate is on the straight line between its neighbours, or copies its only one, and is above zero if the nearest weighed tray on either side caught anything. (estimate.stet, run.stet, pattern.stet)
-- **A blank or unreadable entry isn't a zero.** A run is complete just when it has none of those, has at least half of its trays weighed, and caught something. A weight that's written like `12.50` is read as itself, and nothing with a letter or a sign is read as a weight. Other spellings, and slips such as `1.2.3`, are only tested. (entry.stet, run.stet)
+- **A blank or unreadable entry isn't a zero.** A run is complete just when it has none of those, has at least half of its trays weighed, and caught something. A weight that's written like `12.50` is read as itself, and nothing with a letter or a sign is read as a weight. Only `x` or `X` is a spill. `-` is a slip, since a spreadsheet may show 0 that way. Other spellings, and slips such as `1.2.3`, are only tested. (entry.stet, run.stet)
 - **No score, width, stripe or average rests on a run in which most trays were estimated.** Wheels and spills count together, and exactly half is allowed. Such a run is reported with the number of its trays that were weighed, unless it has a slip or a blank. (run.stet, sheet.stet)
 - **A setting's CV is that of its own complete runs, at the chosen width and way of driving.** It has one just when it has a complete run, and its count of runs is the number of those. The division that turns a total into average grams is only tested. (job.stet, standings.stet, sheet.stet)
 - **A width is reported just when it meets the target.** Evenness is the coefficient of variation (CV) of the overlapped totals. It's rounded up to 0.1%, so rounding never turns a miss into a pass, or the reverse. A setting is the most even just when another has a CV, and none has a lower one. (evenness.stet, widths.stet, standings.stet)

@@ -22,7 +22,7 @@ pub fn Entry.parse(typed: Str) -> Entry {
 
   text = typed.trim()
   if text.is_empty() { return :blank }
-  if text is "x" | "X" | "-" { return :left_out }
+  if text is "x" | "X" { return :left_out }
   :caught(parse_catch(text) else return :unreadable)
 }
 

@@ -11,11 +11,10 @@ test "an empty tray, a blank and a tray that's left out are all different" {
   expect Entry.parse("0") == :caught(0)
   expect Entry.parse("  ") == :blank
   expect Entry.parse("x") == :left_out and Entry.parse("X") == :left_out
-  expect Entry.parse("-") == :left_out
 }
 
 test "a slip isn't taken for a weight" {
-  slip = each("-3", "1.2.3", "12g", "1o", ".", "1,234", "0.001", "10000", "1 2", "1e2", "5..")
+  slip = each("-", "-3", "1.2.3", "12g", "1o", ".", "1,234", "0.001", "10000", "1 2", "1e2", "5..")
   expect Entry.parse(slip) == :unreadable
 }
 

@@ -45,9 +45,10 @@ fn is_one_column(lines: [Str]) -> Bool {
   rows == 0 or 2 * rows < lines.count(line => not line.is_blank())
 }
 
-// A weight and its unit, as in "3 g", aren't a row.
+// A weight and its unit, as in "3 g", aren't a row. A dash is a slip, but it does stand for a tray.
 fn is_row(line: Str) -> Bool {
-  not is_one_cell(line) and cells_in(line).count(cell => Entry.parse(cell) is not :unreadable) > 1
+  not is_one_cell(line)
+    and cells_in(line).count(cell => cell.trim() == "-" or Entry.parse(cell) is not :unreadable) > 1
 }
 
 // A comma that's the only mark in a number is its decimal point.

@@ -56,6 +56,12 @@ test "a column is still one run if its slip looks like two values" {
   expect pasted("1\n2\n3 g\n4\n5\n", 0) == ["1|2|3 g|4|5"]
 }
 
+test "a row of dashes is still a row, with each in its own tray" {
+  text = ["-", "-", "5", "-", "-"].join(each(" ", ",", ", ", ";", "\t"))
+  expect pasted(text, 0) == ["-|-|5|-|-"]
+  expect pasted("{text}\n{text}", 0) == ["-|-|5|-|-", "-|-|5|-|-"]
+}
+
 test "a spreadsheet's empty row keeps its run" {
   expect pasted("1\t2\n\t\n3\t4\n", 3) == ["9|9|9|1|2", "||||", "|||3|4"]
 }

@@ -20,10 +20,12 @@ pub fn fine_grams(weight: F64) -> Text {
 
 pub fn catch_text(weight: Catch) -> Text { grams(F64(weight) / 100.0) }
 
+const zero_or_x = "Type 0 for an empty tray, or x for a spilled one."
+
 pub fn flaw_text(flaw: Flaw) -> Text {
   match flaw {
-    :unreadable(count) => "{count.with_noun("entry isn't", "entries aren't")} a weight from 0 to 9999.99 g, with at most two decimals."
-    :blank(count) => "{count.with_noun("tray is", "trays are")} still blank. Type 0 for an empty tray, or x for a spilled one."
+    :unreadable(count) => "{count.with_noun("entry isn't", "entries aren't")} a weight from 0 to 9999.99 g, with at most two decimals. {zero_or_x}"
+    :blank(count) => "{count.with_noun("tray is", "trays are")} still blank. {zero_or_x}"
     :too_few_weighed(weighed, trays) =>
       "{weighed} of {trays} trays weighed. It takes at least half."
     :nothing_caught => "no tray caught anything."
