@@ -27,7 +27,7 @@ The brief doesn't settle these, and each can change what a dealer is told.
 The first visit shows a made-up example. For a real spreader, press **New test**.
 
 1. Give the number of trays and their spacing, and click the wheel above each tray that you left out.
-2. Type each run's catches in grams, from left to right as the driver sees them, or paste them from a spreadsheet. Type `0` for an empty tray, and `x` for a spilled one.
+2. Type each run's catches in grams, from left to right as the driver sees them, or paste them from a spreadsheet. Type `0` for an empty tray, and `x` for a spilled one. If your keypad has no x, tap the cell and then **Mark as spilled**.
 3. Choose back and forth or circling, set your target, and slide the pass width.
 4. After adjusting the machine, **Add a setting** and run again to compare.
 

@@ -1,6 +1,7 @@
 // The card in which the dealer lays out his trays and types their catches.
 import icons { Icon }
 import ./sheet { letter, max_runs }
+import ./spill { SpillButton }
 import ./state
 import ./tray_cell
 import ./tray_grid { TrayGrid }
@@ -19,6 +20,7 @@ pub view Catches() {
       <div class="fields"><SettingField/><RowFields/></div>
     </header>
     <TrayGrid key={state.selected}/>
+    <SpillButton/>
     <footer>
       <button
         class="screen-only"

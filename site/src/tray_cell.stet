@@ -6,6 +6,7 @@ import ./estimate { Tray }
 import ./keys
 import ./paste { runs_in }
 import ./sheet { Cell }
+import ./spill
 import ./state
 import ./words { catch_text }
 
@@ -41,6 +42,7 @@ pub view TrayCell(cell: Cell, typed: Str, tray: Tray?) {
         autocomplete="off"
         value={typed}
         on.mount={select_on_focus(element)}
+        on.focus={spill.aim_at(cell)}
         on.change={state.set_cell(cell, value)}
         on.paste={paste_here(event)}
         on.keydown={
