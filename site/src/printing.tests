@@ -1,8 +1,9 @@
 // The farmer's copy, on upright A4.
 import json
 import test_tabs { BrowserTab, css, open_blank_tab }
+import ./example { example_job }
 import ./job { Job, Plan }
-import ./layout { Layout }
+import ./layout { Layout, Spacing }
 import ./library { Library }
 import ./sheet { Setting, Sheet }
 
@@ -37,4 +38,93 @@ test "with 97 trays, a run's label can be read on paper" {
   for label in tab.bounding_boxes(css("th span", text: "Run 1")) {
     expect label.height >= seven_points
   }
+}
+
+fn band(at: Int, part: Str) -> Text { css(".bands table:nth-child({at + 1}) {part}") }
+
+// One row of the grid, read through the bands in order. Each must have its label, and a cell under
+// each of its places.
+fn read_row(tab: BrowserTab, row: Str, label: Str) -> List<Text> {
+  var cells = List<Text>()
+  for at in 0..tab.count(css(".bands table")) {
+    texts = tab.texts(band(at, "{row} > *"))
+    expect texts[0] == label and texts.size == tab.count(band(at, ".places > *"))
+    cells.extend(texts[1..])
+  }
+
+  cells
+}
+
+fn read_run(tab: BrowserTab, run: Int) -> List<Text> {
+  read_row(tab, "tbody tr:nth-child({run + 1})", "Run {run + 1}")
+}
+
+// A browser shrinks a page that's too wide, or cuts it off, so the rest of it has to fit too.
+fn expect_legible_copy(sheet: Sheet) {
+  tab = printed(sheet)
+  (wheels, runs) = (sheet.layout.wheels, sheet.settings[0].runs)
+  expect read_row(tab, ".places", "Metres") == List.filled_by(wheels.size, tray => {
+    metres = F64((2 * tray + 1 - wheels.size) * sheet.layout.spacing.units) / 200.0
+    if metres < 0.0 { "{-metres}L" } else if metres > 0.0 { "{metres}R" } else { "0" }
+  })
+
+  expect tab.count(css(".bands tbody td")) == runs.size * wheels.size
+  for run, cells in runs {
+    for tray, shown in read_run(tab, run) {
+      expect if wheels[tray] or cells[tray] == "x" {
+        shown.starts_with("≈")
+      } else {
+        shown == cells[tray]
+      }
+    }
+  }
+
+  // Each figure is large enough, and is on one line.
+  for figure in tab.bounding_boxes(css(".bands :is(span, small):not(:empty)")) {
+    expect seven_points <= figure.height < 2.0 * seven_points
+  }
+
+  expect not tab.overflows_horizontally(css("html, .bands, .bands th, .bands td"))
+  expect tab.texts(css(".run")).is_empty()
+}
+
+test "the bands of the example give back every run" {
+  set_time_limit(120s)
+  expect_legible_copy(example_job().sheet)
+}
+
+test "the bands give back every run, however long the row" {
+  set_time_limit(120s)
+  expect_legible_copy(sheet_of(numbered_runs(each(3, 16, 17, 48, 97, 150), 3)))
+}
+
+test "the bands give back every run, however long its catches, estimates and places" {
+  set_time_limit(120s)
+  var sheet = sheet_of([List.filled(150, each("8", "888", "9999.99", "0008888.880000"))])
+  sheet.set_spacing(each(Spacing(2), Spacing(4.99)))
+  sheet.toggle_wheel(74)
+  expect_legible_copy(sheet)
+}
+
+test "the bands of the largest test give back every run" {
+  set_time_limit(120s)
+  expect_legible_copy(sheet_of(List.filled(12, List.filled(150, "9999.99"))))
+}
+
+test "the printed averages and estimates are those on the screen, which shows no bands" {
+  set_time_limit(120s)
+  tab = printed(example_job().sheet)
+  averages = read_row(tab, "tfoot tr", "Average")
+  expect read_run(tab, 0)[13..18] == ["12.5", "≈12.4", "12.3", "≈12.6", "12.9"]
+  tab.set_printing(false)
+  expect averages == tab.texts(css(".averages td")) and not tab.is_visible(css(".bands"))
+}
+
+test "a run that isn't counted is printed as it stands, even with a long slip" {
+  set_time_limit(120s)
+  slip = "spilled".repeat(30)
+  tab = printed(sheet_of([["1", "x", "", "-", slip]]))
+  expect read_run(tab, 0) == ["1", "≈?", "", "-", slip]
+  expect read_row(tab, "tfoot tr", "Average") == List.filled(5, "")
+  expect not tab.overflows_horizontally(css("html, .bands td"))
 }
