@@ -64,7 +64,7 @@ main > footer { max-width: 56rem; }
   .outlook { grid-template-columns: minmax(0, 1fr); }
 }
 
-@page { size: landscape; margin: 10mm; }
+@page { margin: 10mm; }
 
 @media print {
   html, body { background: none; }
@@ -72,4 +72,8 @@ main > footer { max-width: 56rem; }
   main > * + * { margin-top: 0.75rem; }
   .card { break-inside: avoid; }
   .screen-only { display: none !important; }
+
+  /* A table that's wider than upright A4 would have the browser shrink every page. */
+  main :is(.standings, .workings) table { min-width: 0 !important; table-layout: auto; }
+  main :is(.standings, .workings) :is(th, td, button) { white-space: normal; }
 }

@@ -128,3 +128,20 @@ test "a run that isn't counted is printed as it stands, even with a long slip" {
   expect read_row(tab, "tfoot tr", "Average") == List.filled(5, "")
   expect not tab.overflows_horizontally(css("html, .bands td"))
 }
+
+test "the settings' tabs and the tables of results fit the paper too" {
+  set_time_limit(120s)
+  var sheet = example_job().sheet
+  for setting in 3..6 {
+    sheet.add_setting()
+    sheet.rename_setting(setting, "Vanes out two notches, linkage levelled, 540 rpm")
+  }
+
+  tab = printed(sheet)
+  tab.set_printing(false)
+  tab.click("The CV at every width")
+  tab.click("How the overlap adds up")
+  tab.set_printing(true)
+  expect not tab.overflows_horizontally(css("html, [role=tablist], .card, .standings, .workings"))
+  expect not tab.overflows_horizontally(css(":is(.standings, .workings) :is(th, td)"))
+}

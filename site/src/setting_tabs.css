@@ -25,3 +25,8 @@
   .setting-tabs .title { max-width: 7rem; }
   .tab-score { display: none; }
 }
+
+@media print {
+  .setting-tabs :global([role="tablist"]) { flex-wrap: wrap; }
+  .title { white-space: normal; overflow-wrap: anywhere; }
+}
