@@ -47,6 +47,7 @@ These are proved for every input, whenever the calculation finishes. Each proof 
 - **Ground is marked as striped just when it's further from the average than the limit.** Every stripe, anywhere in the field, is listed once, at its place as seen from the cab. Each one in the list is a whole stripe, with its true shade, width and worst deviation. (stripes.stet)
 - **Wheels and catches move together when the number of trays changes.** Each tray that stays keeps its place on the ground to within half a spacing, new trays are blank, and every entry that's cut off is counted. (sheet.stet, layout.stet)
 - **Each pasted value lands once, in its own tray, and no other cell changes.** A block is refused just when it doesn't fit, and then nothing changes. A row that fits from the cursor on never lands to the left of it. A column's empty cells keep their places among its values. A weighed catch that lands under a wheel is found, for the page to warn of. Telling a column from rows, splitting the text into rows and values, and how many empty lines at a column's foot count, are only tested. (paste.stet)
+- **The printed bands have every tray exactly once, from left to right.** That each band shows its own places, runs and averages, whole and at 7 points or more on upright A4, is only tested. (bands.stet)
 - **Editing a cell, wheel, spacing, run or setting leaves the rest of the sheet alone.** (sheet.stet)
 - **A change or a deletion touches one test, and only if that's still saved as the tab knew it.** Otherwise nothing changes. Keeping each tab on its own test is only tested. A browser has no lock, so two saves within a few milliseconds can still lose one. (library.stet)
 - **A test is only deleted after a yes in a dialog.** This rests on Stet's experimental model of a page. That it's the test which the dialog named is only tested. (app.stet)
@@ -55,7 +56,7 @@ The balance of left and right, and when a row counts as too short, are proved to
 
 **Checked as it runs.** A saved test or a file is refused unless each run has one cell for each tray, and its numbers of trays, runs and settings are within the limits below. An overflow would stop the calculation, and not give a wrong figure.
 
-**Only tested.** The rest, which includes that the heaviest and longest rows never overflow, undo, saving, starting a new test, the keys, and all that's drawn, such as the ≈ and the hatching on an estimate. The page tests read figures and drawings back, and compare them with answers that were worked out by hand. model.tests also opens generated sheets, and compares the CVs and averages on the page with a slow, plain model. The printed layout was only looked at.
+**Only tested.** The rest, which includes that the heaviest and longest rows never overflow, undo, saving, starting a new test, the keys, and all that's drawn, such as the ≈ and the hatching on an estimate. The page tests read figures and drawings back, and compare them with answers that were worked out by hand. model.tests also opens generated sheets, and compares the CVs and averages on the page with a slow, plain model. printing.tests reads the bands back and measures them at the paper's width. How they fall on the sheets was only looked at.
 
 ## What the brief left open
 

@@ -19,11 +19,11 @@ import ./verdict { Verdict }
 // A test can't be brought back, so no handler deletes one without asking.
 claim before Library.remove(_, _) { dialog.confirm returned true }
 
-// A field is saved when the dealer leaves it, but he may leave the page first. The fields for
-// numbers have no id, and are passed over, since half of a number of trays would cut the row.
+// A field is saved when the dealer leaves it, but he may leave or print the page first. The fields
+// for numbers have no id, and are passed over, since half of a number of trays would cut the row.
 task finish_typing {
   loop {
-    await Window.wait_for(["visibilitychange", "pagehide"])
+    await Window.wait_for(["visibilitychange", "pagehide", "beforeprint"])
     for (id, _) in Window.find("input[id]:not([type]):focus", "id") { Window.report_change(id) }
   }
 }

@@ -1,5 +1,6 @@
 // The card in which the dealer lays out his trays and types their catches.
 import icons { Icon }
+import ./printed_grid { PrintedGrid }
 import ./sheet { letter, max_runs }
 import ./spill { SpillButton }
 import ./state
@@ -20,6 +21,7 @@ pub view Catches() {
       <div class="fields"><SettingField/><RowFields/></div>
     </header>
     <TrayGrid key={state.selected}/>
+    <PrintedGrid/>
     <SpillButton/>
     <footer>
       <button

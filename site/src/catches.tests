@@ -12,7 +12,7 @@ test "the average and the tubes follow the runs" {
   type_run(tab, 2, "0 3 30 x 0")
   expect tab.texts(averages) == ["0", "2.5", "20.0", "≈9.5", "0.5"]
   expect tab.texts(css(".estimate")) == ["≈15.0"]
-  expect tab.attribute(css(".level.estimated"), "style") == "top: 52.5%;"
+  expect tab.attribute(css(".bars .level.estimated"), "style") == "top: 52.5%;"
   tab.click("Remove run 1")
   expect tab.texts(averages) == ["0", "3.0", "30.0", "≈15.0", "0"]
 }

@@ -145,3 +145,12 @@ test "the settings' tabs and the tables of results fit the paper too" {
   expect not tab.overflows_horizontally(css("html, [role=tablist], .card, .standings, .workings"))
   expect not tab.overflows_horizontally(css(":is(.standings, .workings) :is(th, td)"))
 }
+
+test "a catch that's still being typed is printed" {
+  set_time_limit(120s)
+  tab = printed(sheet_of([["1", "2", "3"]]))
+  tab.set_printing(false)
+  tab.type("Run 1, centre", "7")
+  tab.set_printing(true)
+  expect read_run(tab, 0) == ["1", "7", "3"]
+}

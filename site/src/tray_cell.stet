@@ -8,7 +8,7 @@ import ./paste { runs_in }
 import ./sheet { Cell }
 import ./spill
 import ./state
-import ./words { catch_text }
+import ./words { estimate_text }
 
 // `tray` is none until the run is complete.
 pub view TrayCell(cell: Cell, typed: Str, tray: Tray?) {
@@ -52,7 +52,7 @@ pub view TrayCell(cell: Cell, typed: Str, tray: Tray?) {
       />
     }
     if @is_wheel or @entry is :left_out {
-      <span class="estimate">"≈{tray.map(known => catch_text(known.weight)) else "?"}"</span>
+      <span class="estimate">{estimate_text(tray)}</span>
     }
   </td>
 }

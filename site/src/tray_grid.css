@@ -66,12 +66,7 @@ table .run th { border-right: 1px solid var(--border); }
   table { font-size: 1rem; }
 }
 
-/* Paper can't scroll, so the figures shrink until the whole row fits. */
+/* Each printed band has its own tubes. */
 @media print {
-  .scroller { container-type: inline-size; overflow: visible; }
-
-  table {
-    min-width: 0;
-    font-size: min(0.78rem, (100cqw - 5rem) / var(--trays) / (var(--characters) * 0.6 + 0.4));
-  }
+  .tube { height: 28pt; }
 }

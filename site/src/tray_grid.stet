@@ -5,7 +5,7 @@ import ./run { Reading }
 import ./sheet { Cell }
 import ./state
 import ./tray_cell { TrayCell }
-import ./words { grams }
+import ./words { average_text, grams }
 
 live tray_count = state.layout.tray_count()
 
@@ -13,14 +13,14 @@ live tray_count = state.layout.tray_count()
 live characters = max(@longest_entry, max(@longest_average, @longest_position)).clamp(4, 8)
 live longest_entry = state.setting.runs.flatten().map(typed => typed.size).max() else 0
 
-live longest_average =
+pub live longest_average =
   state.pattern.map(pattern => grams(pattern.average(pattern.peak())).size) else 0
 
-live longest_position =
+pub live longest_position =
   [1, 3].map(inward => state.layout.halves_text(@tray_count - inward).size + 1).max() else 0
 
 pub view TrayGrid() {
-  <div class="scroller">
+  <div class="scroller screen-only">
     <table
       aria-label="Tray catches in grams"
       style.--trays="{@tray_count}"
@@ -46,36 +46,43 @@ view Bars() {
   <tr class="bars" aria-hidden="true">
     <th>"Pattern"</th>
     for tray in 0..@tray_count {
-      <td>
-        <div class="tube">
-          if state.pattern is some(pattern) {
-            <div
-              class="level"
-              class.estimated={pattern.has_estimate[tray]}
-              style.top="{down(F64(pattern.totals[tray]), F64(pattern.peak()))}%"
-            ></div>
-          }
-        </div>
-      </td>
+      <td><Tube tray={tray}/></td>
     }
   </tr>
+}
+
+pub view Tube(tray: Int) {
+  <div class="tube">
+    if state.pattern is some(pattern) {
+      <div
+        class="level"
+        class.estimated={pattern.has_estimate[tray]}
+        style.top="{down(F64(pattern.totals[tray]), F64(pattern.peak()))}%"
+      ></div>
+    }
+  </div>
 }
 
 view Positions() {
   <tr class="positions">
     <th scope="row">"Metres"</th>
     for tray in 0..@tray_count {
-      offset = state.layout.offset(tray)
-      <th scope="col" aria-label={state.layout.place_text(offset)}>
-        {state.layout.halves_text(offset)}
-        if offset != 0 {
-          <small>
-            if offset < 0 { "L" } else { "R" }
-          </small>
-        }
+      <th scope="col" aria-label={state.layout.place_text(state.layout.offset(tray))}>
+        <Position tray={tray}/>
       </th>
     }
   </tr>
+}
+
+pub view Position(tray: Int) {
+  live offset = state.layout.offset(tray)
+
+  {state.layout.halves_text(@offset)}
+  if @offset != 0 {
+    <small>
+      if @offset < 0 { "L" } else { "R" }
+    </small>
+  }
 }
 
 view Wheels() {
@@ -121,10 +128,7 @@ view Averages() {
     <th scope="row">"Average"</th>
     for tray in 0..@tray_count {
       if state.pattern is some(pattern) {
-        <td class.estimated={pattern.has_estimate[tray]}>
-          if pattern.has_estimate[tray] { "≈" }
-          {grams(pattern.average(pattern.totals[tray]))}
-        </td>
+        <td class.estimated={pattern.has_estimate[tray]}>{average_text(pattern, tray)}</td>
       } else {
         <td></td>
       }

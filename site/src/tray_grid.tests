@@ -22,7 +22,7 @@ test "just the trays that are left out are hatched, and show no weight until the
   enter(tab, "Run 1, 4 m right", "2")
   expect tab.texts(css(".run .estimated .estimate")) == ["≈2.5", "≈3.0"]
   expect tab.texts(css(".averages .estimated")) == ["≈2.5", "≈3.0"]
-  expect tab.count(css(".run .estimated")) == 2 and tab.count(css(".level.estimated")) == 2
+  expect tab.count(css(".run .estimated")) == 2 and tab.count(css(".bars .level.estimated")) == 2
 }
 
 test "an estimate beside a trace doesn't show as zero" {

@@ -1,9 +1,10 @@
 // How the page words its figures.
-import ./entry { Catch }
+import ./estimate { Tray }
 import ./evenness { Tenths }
 import ./layout { Layout }
 import ./overlap { Route }
 import ./paste { Misfit }
+import ./pattern { Pattern }
 import ./run { Flaw }
 import ./sheet { max_runs }
 import ./spans { Span }
@@ -18,7 +19,15 @@ pub fn fine_grams(weight: F64) -> Text {
   if weight == 0.0 { "0" } else if weight < 0.01 { "<0.01" } else { weight.to_fixed(2) }
 }
 
-pub fn catch_text(weight: Catch) -> Text { grams(F64(weight) / 100.0) }
+// There's no estimate until the run is complete.
+pub fn estimate_text(tray: Tray?) -> Text {
+  "≈{tray.map(known => grams(F64(known.weight) / 100.0)) else "?"}"
+}
+
+pub fn average_text(pattern: Pattern, tray: Int) -> Text {
+  mark = if pattern.has_estimate[tray] { "≈" } else { "" }
+  "{mark}{grams(pattern.average(pattern.totals[tray]))}"
+}
 
 const zero_or_x = "Type 0 for an empty tray, or x for a spilled one."
 
