@@ -28,5 +28,5 @@
 
 @media print {
   .setting-tabs :global([role="tablist"]) { flex-wrap: wrap; }
-  .title { white-space: normal; overflow-wrap: anywhere; }
+  .title { min-width: 5.5rem; white-space: normal; overflow-wrap: anywhere; }
 }
