@@ -11,7 +11,10 @@ pub fn bands_of(tray_count: Size, most: Int) -> List<Span> {
   claim every at in 1..result.size { result[at].first == result[at - 1].last + 1 }
 
   size = tray_count.ceil_div(tray_count.ceil_div(most))
-  List.filled_by(tray_count.ceil_div(size), at => Span { first: at * size, last: min((at + 1) * size, tray_count) - 1 })
+  List.filled_by(tray_count.ceil_div(size), at => Span {
+    first: at * size,
+    last: min((at + 1) * size, tray_count) - 1,
+  })
 }
 
 expect bands_of(3, 4) == [Span { first: 0, last: 2 }]

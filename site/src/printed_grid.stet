@@ -23,11 +23,11 @@ live runs = List.filled_by(state.setting.runs.size, run => {
 })
 
 // A slip can be any length, so it wraps in its cell, and doesn't widen the columns.
-live longest_catch = @runs
-  .flatten()
-  .filter(figure => figure.entry is not :unreadable)
-  .map(figure => figure.text.char_count())
-  .max() else 0
+live longest_catch = @runs.flatten()
+    .filter(figure => figure.entry is not :unreadable)
+    .map(figure => figure.text.char_count())
+    .max()
+  else 0
 
 // An average may have a ≈ before it, and each column has a digit's room to spare.
 live column_digits =
@@ -50,11 +50,17 @@ view Band(band: Span) {
       </tr>
       <tr class="places">
         <Label text="Metres"/>
-        for tray in band.first..=band.last { <th scope="col"><span><Position tray={tray}/></span></th> }
+        for tray in band.first..=band.last {
+          <th scope="col"><span><Position tray={tray}/></span></th>
+        }
       </tr>
       <tr class="tyres">
         <Label text="Wheels"/>
-        for tray in band.first..=band.last { <td>if state.layout.wheels[tray] { "■" }</td> }
+        for tray in band.first..=band.last {
+          <td>
+            if state.layout.wheels[tray] { "■" }
+          </td>
+        }
       </tr>
     </thead>
     <tbody>
@@ -63,7 +69,10 @@ view Band(band: Span) {
           <Label text="Run {run + 1}"/>
           for tray in band.first..=band.last {
             figure = figures[tray]
-            <td class.estimated={figure.entry is :left_out} class.slip={figure.entry is :unreadable}>
+            <td
+              class.estimated={figure.entry is :left_out}
+              class.slip={figure.entry is :unreadable}
+            >
               <span>{figure.text}</span>
             </td>
           }
@@ -79,7 +88,9 @@ view Averages(band: Span) {
     <Label text="Average"/>
     for tray in band.first..=band.last {
       if state.pattern is some(pattern) {
-        <td class.estimated={pattern.has_estimate[tray]}><span>{average_text(pattern, tray)}</span></td>
+        <td class.estimated={pattern.has_estimate[tray]}>
+          <span>{average_text(pattern, tray)}</span>
+        </td>
       } else {
         <td></td>
       }
