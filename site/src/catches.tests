@@ -241,3 +241,26 @@ test "there's a warning just when a pasted catch can't be seen" {
   is_all_shown = text.words().list().all(typed => typed is "0" | "x" or shown.has(typed))
   expect tab.has_text(css("body"), "under a wheel") == not is_all_shown
 }
+
+test "runs that are pasted side by side are refused, and nothing changes" {
+  tab = small_test("0 2 10 4 1")
+  before = tab.stored(:local, "tray-tests")
+  tab.paste(each("Run 1, 4 m left", "Run 1, 4 m right"), "1\t2\n2\t3\n6\t7\n3\t4\n1\t2\n")
+  tab.press("enter")
+  expect tab.count(css(".run")) == 1 and tab.texts(css(".score")) == ["104.6%"]
+  expect tab.stored(:local, "tray-tests") == before
+  expect tab.has_text(css(".toasts"), "Paste one column at a time.")
+}
+
+test "runs side by side aren't taken for too many runs, with or without the wheels' lines" {
+  tab = open_tab("/")
+  tab.paste("Run 1, 15 m left", "1\t2\t3\n".repeat(each(31, 29)))
+  expect tab.has_text(css(".toasts"), "Paste one column at a time.")
+  expect not tab.has_text(css(".toasts"), "up to 12 runs") and tab.is_disabled("Undo")
+}
+
+test "five whole runs on five trays aren't taken for runs side by side" {
+  tab = small_test("0 2 10 4 1")
+  tab.paste("Run 1, 4 m left", "1\t2\t6\t3\t1\n".repeat(5))
+  expect tab.count(css(".run")) == 5 and tab.texts(averages) == ["1.0", "2.0", "6.0", "3.0", "1.0"]
+}
