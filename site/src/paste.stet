@@ -23,11 +23,23 @@ pub fn runs_in(text: Str, wheels: [Bool]) -> List<List<Text>> {
     every cells in result { cells.size == wheels.size }
   }
 
+  // Runs that stand side by side are never cut across, into a short run for each tray.
+  claim if succeeds { not stand_side_by_side(result, wheels) }
+
   lines = text.lines()
   if text.has('\t') { return runs_among(clipboard_text.read(text)) }
   if not is_one_column(lines) { return runs_among(rows_in(lines)) }
   column = column_in(lines, wheels)
   if is_blank(column) { [] } else { [column] }
+}
+
+// Whether a block has two or more columns, a line for every tray or for every tray but the wheels',
+// and no line that's a whole run.
+spec fn stand_side_by_side(lines: [List<Text>], wheels: [Bool]) -> Bool {
+  open = wheels.count(is_wheel => not is_wheel)
+  (any line in lines { line.size >= 2 })
+    and (lines.size == wheels.size or lines.size == open)
+    and every line in lines { line.size != wheels.size and line.size != open }
 }
 
 // A row of empty cells keeps its place, or the ones below it would move to other runs. An empty

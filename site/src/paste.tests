@@ -168,3 +168,14 @@ test "a block that doesn't fit is refused" {
   expect pasted("1 2\n".repeat(13), 0) fails Misfit.too_many_runs
   expect pasted("1 2\n".repeat(12), 0).size == 12
 }
+
+test "a block is refused just when its columns could be whole runs, and its lines couldn't" {
+  (lines, columns) = (each(1..=7), each(1..=5))
+  (wheels, whole) = if each(true, false) { (one_wheel, [4, 5]) } else { (no_wheels, [5, 5]) }
+  text = (List.filled(columns, "1.5").join(each("\t", " ", ";", ",")) + "\n").repeat(lines)
+  if columns >= 2 and whole.has(lines) and not whole.has(columns) {
+    expect pasted(text, 0, wheels: wheels.list()) fails _
+  } else {
+    expect runs_in(text, wheels).flatten().size == lines * columns
+  }
+}
