@@ -46,7 +46,8 @@ These are proved for every input, whenever the calculation finishes. Each proof 
 - **A width is reported just when it meets the target.** Evenness is the coefficient of variation (CV) of the overlapped totals. It's rounded up to 0.1%, so rounding never turns a miss into a pass, or the reverse. A setting is the most even just when another has a CV, and none has a lower one. (evenness.stet, widths.stet, standings.stet)
 - **Ground is marked as striped just when it's further from the average than the limit.** Every stripe, anywhere in the field, is listed once, at its place as seen from the cab. Each one in the list is a whole stripe, with its true shade, width and worst deviation. (stripes.stet)
 - **Wheels and catches move together when the number of trays changes.** Each tray that stays keeps its place on the ground to within half a spacing, new trays are blank, and every entry that's cut off is counted. (sheet.stet, layout.stet)
-- **Each pasted value lands once, in its own tray, and no other cell changes.** A block is refused just when it doesn't fit, and then nothing changes. A row that fits from the cursor on never lands to the left of it. A column's empty cells keep their places among its values. A weighed catch that lands under a wheel is found, for the page to warn of. Telling a column from rows, splitting the text into rows and values, and how many empty lines at a column's foot count, are only tested. (paste.stet)
+- **Each pasted value lands once, in its own tray, and no other cell changes.** A block's rows are refused just when they don't fit, and then nothing changes. A row that fits from the cursor on never lands to the left of it. A column's empty cells keep their places among its values. A weighed catch that lands under a wheel is found, for the page to warn of. Telling a column from rows, splitting the text into rows and values, and how many empty lines at a column's foot count, are only tested. (paste.stet)
+- **Runs side by side are never pasted as rows.** That's a block of two or more columns with a line for every tray, or for every tray but the wheels', and no line that's a whole run. That the page then changes nothing and says to paste one column at a time, and that it refuses no other block that way, is only tested. (paste.stet)
 - **The printed bands have every tray exactly once, from left to right.** That each band shows its own places, runs and averages, whole and at 7 points or more on upright A4, is only tested. (bands.stet)
 - **Editing a cell, wheel, spacing, run or setting leaves the rest of the sheet alone.** (sheet.stet)
 - **A change or a deletion touches one test, and only if that's still saved as the tab knew it.** Otherwise nothing changes. Keeping each tab on its own test is only tested. A browser has no lock, so two saves within a few milliseconds can still lose one. (library.stet)
@@ -67,7 +68,7 @@ The balance of left and right, and when a row counts as too short, are proved to
 - An estimate is on the straight line between its two neighbours, rounded up to 0.01 g. At the end of a row, it copies its one neighbour. Between two empty trays it's 0, and is still marked as an estimate.
 - A comma in a weight is its decimal point. `1,200` could mean 1.2 or 1200, so it's a slip.
 - A pasted row with a value for every tray, or for every tray but the wheels', is a whole run. Any other starts at the cursor and doesn't skip the wheels, and so does one that fits there when the cursor is past the first cell. The page warns if a catch lands under a wheel.
-- A pasted row of empty cells blanks its run's, unless it's at the foot of the block. An empty line between rows is passed over.
+- A pasted row of empty cells blanks its run's, unless it's at the foot of the block. An empty line between rows is passed over. To find runs side by side, a block's lines are counted both with and without the empty rows at its foot.
 - A paste with no tabs is a column if most of its lines are one cell. It's one run, even if it has a slip. Its empty cells keep their trays, but empty lines at its foot only count if they make up a whole run. A line such as `12,5` or `100,200` is one cell, except among rows that are separated by commas.
 - If an end tray catches over a tenth as much as the fullest, the page warns that the row is too short, in the comparison too, but still scores it.
 - If another tab deletes the open test, or adds or removes its trays, runs or settings, the page says so and drops the cursor, with anything half typed.

@@ -3,8 +3,9 @@ import extra/data_table/clipboard_text
 import ./entry { Entry }
 import ./sheet { Cell, Sheet, max_runs }
 
-// To paste only part of a block would lose the rest unseen, so one that doesn't fit is refused.
-pub type Misfit = too_wide(values: Int, room: Int) | too_many_runs
+// To paste only part of a block would lose the rest unseen, so one that doesn't fit is refused. So
+// is one whose runs stand `side_by_side`, as its columns.
+pub type Misfit = too_wide(values: Int, room: Int) | too_many_runs | side_by_side
 
 // Splits pasted text into runs. A single column is taken as one run, even if it has a slip in it.
 pub fn runs_in(text: Str, wheels: [Bool]) -> List<List<Text>> {
@@ -13,22 +14,22 @@ pub fn runs_in(text: Str, wheels: [Bool]) -> List<List<Text>> {
   // Each value of a column is as far along the run as it was down the column, whatever is empty
   // above it.
   claim if is_column {
-    every at, line in text.lines() {
+    succeeds and every at, line in text.lines() {
       line.is_blank() or (result.size == 1 and result[0].get(at) == line)
     }
   }
 
   // A column with a line for each tray is a whole run, whatever is empty at its foot.
   claim if is_column and text.lines().size == wheels.size {
-    every cells in result { cells.size == wheels.size }
+    succeeds and every cells in result { cells.size == wheels.size }
   }
 
   // Runs that stand side by side are never cut across, into a short run for each tray.
-  claim if succeeds { not stand_side_by_side(result, wheels) }
+  claim if succeeds and not is_column { not stand_side_by_side(result, wheels) }
 
   lines = text.lines()
-  if text.has('\t') { return runs_among(clipboard_text.read(text)) }
-  if not is_one_column(lines) { return runs_among(rows_in(lines)) }
+  if text.has('\t') { return runs_among(clipboard_text.read(text), wheels) }
+  if not is_one_column(lines) { return runs_among(rows_in(lines), wheels) }
   column = column_in(lines, wheels)
   if is_blank(column) { [] } else { [column] }
 }
@@ -44,9 +45,24 @@ spec fn stand_side_by_side(lines: [List<Text>], wheels: [Bool]) -> Bool {
 
 // A row of empty cells keeps its place, or the ones below it would move to other runs. An empty
 // line is only a gap in a message.
-fn runs_among(rows: [List<Text>]) -> List<List<Text>> {
-  last = rows.find_last_where(row => not is_blank(row)) else return []
-  rows[..last + 1].filter(row => row.size > 1 or not is_blank(row))
+fn runs_among(rows: [List<Text>], wheels: [Bool]) -> List<List<Text>> {
+  lines = rows.filter(row => row.size > 1 or not is_blank(row))
+
+  // Empty rows at the foot may be trays that are still blank, or may have been copied by mistake.
+  refuse_side_by_side(lines, wheels)
+  last = lines.find_last_where(line => not is_blank(line)) else return []
+  refuse_side_by_side(lines[..last + 1], wheels)
+  lines[..last + 1].list()
+}
+
+fn refuse_side_by_side(lines: [List<Text>], wheels: [Bool]) {
+  claim fails == stand_side_by_side(lines, wheels)
+
+  if lines.all(line => line.size < 2) or lines.any(line => is_whole_run(line.size, wheels)) {
+    return
+  }
+
+  if is_whole_run(lines.size, wheels) { fail Misfit.side_by_side }
 }
 
 fn is_blank(row: [Text]) -> Bool { row.all(cell => cell.is_blank()) }

@@ -153,7 +153,11 @@ test "a block reads back row for row, whichever rows are empty" (
   rows.push(["", "{last}", ""])
   text = rows.map(row => row.join(separator) + "\n").join("")
   expect runs_in(text, no_wheels) == rows
-  expect runs_in(text + separator.repeat(2) + "\n\n", no_wheels) == rows
+
+  // An empty row at the foot is dropped, unless it gives the block a line for every tray.
+  with_foot = text + separator.repeat(2) + "\n\n"
+  expect runs_in(with_foot, [false; 6]) == rows
+  expect runs_in(with_foot, no_wheels) fails Misfit.side_by_side
 }
 
 test "rows with decimal commas read back, even if one is short" (tenths: [[u8; 3]; 2]) {
@@ -174,8 +178,22 @@ test "a block is refused just when its columns could be whole runs, and its line
   (wheels, whole) = if each(true, false) { (one_wheel, [4, 5]) } else { (no_wheels, [5, 5]) }
   text = (List.filled(columns, "1.5").join(each("\t", " ", ";", ",")) + "\n").repeat(lines)
   if columns >= 2 and whole.has(lines) and not whole.has(columns) {
-    expect pasted(text, 0, wheels: wheels.list()) fails _
+    expect pasted(text, 0, wheels: wheels.list()) fails Misfit.side_by_side
   } else {
     expect runs_in(text, wheels).flatten().size == lines * columns
   }
+}
+
+test "runs side by side are refused, even with empty cells, gaps or a short line" {
+  text = each(
+    "\t\n2\t3\n\t\n3\t4\n1\t2\n",
+    "1\t2\r\n2\t3\r\n6\t7\r\n\t\r\n\t\r\n",
+    "1\t2\n2\t3\n6\t7\n3\t4\n1\t2\n\t\n\n",
+    "1 2\n2 3\n\n6 7\n3 4\n1",
+  )
+  expect pasted(text, 0, wheels: no_wheels) fails Misfit.side_by_side
+}
+
+test "a block with one whole run among its lines isn't taken for runs side by side" {
+  expect pasted("1 2\n2 3\n1 2 3 4 5\n3 4\n1 2", 0)[2] == "1|2|3|4|5"
 }

@@ -3,7 +3,7 @@ import widgets/toasts
 import ./job { StripeLimit, Target }
 import ./layout { Spacing, TrayCount }
 import ./overlap { Driving }
-import ./paste { hides_a_catch, paste }
+import ./paste { Misfit, hides_a_catch, paste }
 import ./saved { change_job, change_sheet }
 import ./sheet { Cell, Sheet }
 import ./standings { outcomes_of, variations_of }
@@ -59,11 +59,15 @@ pub fn paste_runs(cursor: Cell, runs: [List<Text>]) -> Bool {
       )
     }
   } catch misfit {
-    toasts.show(misfit_text(misfit), kind: :error, duration: 10s)
+    report_misfit(misfit)
     return false
   }
 
   true
+}
+
+pub fn report_misfit(misfit: Misfit) {
+  toasts.show(misfit_text(misfit), kind: :error, duration: 10s)
 }
 
 pub fn toggle_wheel(tray: Int) { change_sheet(sheet => sheet.toggle_wheel(tray)) }

@@ -21,7 +21,12 @@ pub view TrayCell(cell: Cell, typed: Str, tray: Tray?) {
 
   // A single value is left to the browser, which puts it at the caret.
   fn paste_here(event: TextEvent) {
-    runs = runs_in(event.text, state.layout.wheels)
+    runs = runs_in(event.text, state.layout.wheels) catch misfit {
+      event.prevent_default()
+      state.report_misfit(misfit)
+      return
+    }
+
     if runs.sum(cells => cells.size) <= 1 { return }
     event.prevent_default()
     if not state.paste_runs(cell, runs) { return }

@@ -71,5 +71,7 @@ pub fn misfit_text(misfit: Misfit) -> Text {
   match misfit {
     :too_wide(values, room) => "Nothing was pasted. A row has {values} values, and there's room for {room} from this tray on."
     :too_many_runs => "Nothing was pasted. A setting can have up to {max_runs} runs."
+    :side_by_side =>
+      "Nothing was pasted. These look like runs side by side. Paste one column at a time."
   }
 }
