@@ -1,5 +1,5 @@
 // The spacing and the target, which may be typed with a decimal comma.
-import test_tabs { css }
+import test_tabs { css, open_blank_tab }
 import ./helpers { enter, small_test }
 
 with test_tabs
@@ -13,4 +13,44 @@ test "the spacing and the target take a decimal comma" {
   expect tab.texts(css(".score")) == ["11.2%"]
   enter(tab, "Spacing, m", "5,5")
   expect tab.has_text(css("body"), "This isn't valid") and tab.texts(css(".widths p")) == ["1 m"]
+}
+
+// Every field that offers a decimal pad, but for the grid's cells, which are kept as they're typed.
+const decimal_fields = ["Spacing, m", "Target CV"]
+
+test "a comma does just what a point does, in every such field, up to and past its limits" {
+  set_time_limit(120s)
+  (field, language) = (each(decimal_fields), each("en-IE", "de"))
+  for number, (typed, is_spacing, is_target) in [
+    ("0.09", false, false),
+    ("0.1", true, false),
+    (".9", true, false),
+    ("1.25", true, false),
+    ("1.0", true, true),
+    ("2.", true, true),
+    ("5.0", true, true),
+    ("5.01", false, false),
+    (" 50.0 ", false, true),
+    ("50.1", false, false),
+    ("1.200", false, false),
+    ("1.2.3", false, false),
+    ("-2.5", false, false),
+    (".", false, false),
+  ] {
+    saved = [".", ","].map(mark => {
+      tab = open_blank_tab(browser: "{number}{mark}")
+      tab.set_language(language)
+      tab.visit("/")
+      enter(tab, field, "3")
+      before = tab.stored(:local, "tray-tests")
+      enter(tab, field, typed.replace(".", mark))
+      after = tab.stored(:local, "tray-tests")
+      expect (after != before) == if field == "Target CV" { is_target } else { is_spacing }
+      expect tab.count(css("[inputmode=decimal]:not(.run *)")) == decimal_fields.size
+      tab.close()
+      after
+    })
+
+    expect saved[0] == saved[1]
+  }
 }
