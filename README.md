@@ -66,7 +66,7 @@ The balance of left and right, and when a row counts as too short, are proved to
 - The row is centred on the tractor's line, and all of a test's settings share it. A change to the number of trays adds or removes them at both ends. Going from an odd number to an even one, or back, moves each catch by half a spacing, and the page says so.
 - A setting's complete runs are averaged. The others are left out, and the page says why.
 - An estimate is on the straight line between its two neighbours, rounded up to 0.01 g. At the end of a row, it copies its one neighbour. Between two empty trays it's 0, and is still marked as an estimate.
-- A comma in a weight is its decimal point. `1,200` could mean 1.2 or 1200, so it's a slip.
+- A comma in a weight, the spacing or the target is its decimal point. `1,200` could mean 1.2 or 1200, so it's a slip in the grid, and is refused elsewhere. The spacing is from 0.1 to 5 m, to two places, and the target from 1 to 50%, to one.
 - A pasted row with a value for every tray, or for every tray but the wheels', is a whole run. Any other starts at the cursor and doesn't skip the wheels, and so does one that fits there when the cursor is past the first cell. The page warns if a catch lands under a wheel.
 - A pasted row of empty cells blanks its run's, unless it's at the foot of the block. An empty line between rows is passed over. To find runs side by side, a block's lines are counted both with and without the empty rows at its foot.
 - A paste with no tabs is a column if most of its lines are one cell. It's one run, even if it has a slip. Its empty cells keep their trays, but empty lines at its foot only count if they make up a whole run. A line such as `12,5` or `100,200` is one cell, except among rows that are separated by commas.

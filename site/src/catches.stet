@@ -1,5 +1,6 @@
 // The card in which the dealer lays out his trays and types their catches.
 import icons { Icon }
+import ./decimal_fields { TypedSpacing }
 import ./printed_grid { PrintedGrid }
 import ./sheet { letter, max_runs }
 import ./spill { SpillButton }
@@ -94,6 +95,6 @@ view RowFields() {
   </label>
   <label>
     "Spacing, m"
-    <input inputmode="decimal" value={state.layout.spacing} on.change={state.set_spacing(value)}/>
+    <input inputmode="decimal" value={TypedSpacing { spacing: state.layout.spacing }} on.change={state.set_spacing(value.spacing)}/>
   </label>
 }

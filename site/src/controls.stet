@@ -1,5 +1,6 @@
 // The controls for how the field is driven.
 import icons { Icon }
+import ./decimal_fields { TypedTarget }
 import ./overlap { Driving }
 import ./state
 import ./widths { narrowest }
@@ -50,8 +51,8 @@ view Limits() {
         <input
           aria-label="Target CV"
           inputmode="decimal"
-          value={state.plan.target}
-          on.change={state.set_target(value)}
+          value={TypedTarget { target: state.plan.target }}
+          on.change={state.set_target(value.target)}
         />
         <span>"%"</span>
       </span>

@@ -1,4 +1,3 @@
-// The spacing and the target, which may be typed with a decimal comma.
 import test_tabs { css, open_blank_tab }
 import ./helpers { enter, small_test }
 
@@ -21,7 +20,11 @@ const decimal_fields = ["Spacing, m", "Target CV"]
 test "a comma does just what a point does, in every such field, up to and past its limits" {
   set_time_limit(120s)
   (field, language) = (each(decimal_fields), each("en-IE", "de"))
-  for number, (typed, is_spacing, is_target) in [
+  tab = open_blank_tab()
+  tab.set_language(language)
+  tab.visit("/")
+  expect tab.count(css("[inputmode=decimal]:not(.run *)")) == decimal_fields.size
+  for (typed, is_spacing, is_target) in [
     ("0.09", false, false),
     ("0.1", true, false),
     (".9", true, false),
@@ -38,19 +41,23 @@ test "a comma does just what a point does, in every such field, up to and past i
     (".", false, false),
   ] {
     saved = [".", ","].map(mark => {
-      tab = open_blank_tab(browser: "{number}{mark}")
-      tab.set_language(language)
-      tab.visit("/")
       enter(tab, field, "3")
       before = tab.stored(:local, "tray-tests")
       enter(tab, field, typed.replace(".", mark))
       after = tab.stored(:local, "tray-tests")
       expect (after != before) == if field == "Target CV" { is_target } else { is_spacing }
-      expect tab.count(css("[inputmode=decimal]:not(.run *)")) == decimal_fields.size
-      tab.close()
       after
     })
 
     expect saved[0] == saved[1]
   }
 }
+
+test "every spacing and target is read as itself, with either mark" {
+  (units, mark) = (each(10..=500), each(".", ","))
+  expect TypedSpacing.read("{units / 100}{mark}{(units % 100).zero_pad(2)}")?.spacing
+    == Metres.units(units)
+  expect TypedTarget.read("{units / 10}{mark}{units % 10}")?.target == Percent.units(units)
+}
+
+test "a number pad in another script works too" { expect read_units("٢٫٥", 2) == 250 }
