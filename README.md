@@ -9,19 +9,6 @@ It's written in Stet, whose pages are experimental. It has only been tried in Ch
     stet prove          # proves the claims
     stet release        # writes the site to site/dist
 
-## Questions for the owner
-
-The brief doesn't settle these, and each can change what a dealer is told.
-
-1. **Should the CV divide by one fewer?** It divides by the number of spots, since one repeat is the whole field. Software that divides by one fewer is a little higher: with 18 spots, 14.8% here is about 15.2% there, and misses a target of 15%.
-2. **How many trays may be estimated?** There's no limit. `x x 5 x x` scores 0.0% and meets the target, with a note that four trays are estimated and that the row looks too short. The run could be refused instead.
-3. **May an estimate be 0?** Between two empty trays it's shown as ≈0. If "never read as zero" is meant to the letter, it needs a least value, or the run has to be refused.
-4. **Is `-` a spilled tray?** It's read as `x` is. A spreadsheet that shows a zero as `-` would have its empty trays estimated, and marked so. It could be a slip instead.
-5. **Should an odd change in the number of trays be refused once there are catches?** It moves each by half a spacing, which is right if the trays were miscounted and wrong if one was added at an end. The page makes the change and warns. On the example, 31 to 30 trays turns 2.9% into 8.5%.
-6. **Are widths between two tray spacings needed?** With trays 2 m apart, 21 m can't be scored. It would mean splitting a catch between two spots.
-7. **Must a long row be legible on paper?** The grid shrinks to fit the page, and at 97 trays it can't be read. It could be wrapped.
-8. **Is the browser's storage safe enough?** A browser that's killed may lose the last minute. If the saved text is ever damaged, none of its tests can be opened, though it's kept under the key `tray-tests.unread`. Storing each test by itself would mend both, and means moving the saved ones.
-
 ## Using it
 
 The first visit shows a made-up example. For a real spreader, press **New test**.
@@ -31,7 +18,7 @@ The first visit shows a made-up example. For a real spreader, press **New test**
 3. Choose back and forth or circling, set your target, and slide the pass width.
 4. After adjusting the machine, **Add a setting** and run again to compare.
 
-Tests are kept in the browser, and can be saved as files or printed. Ctrl+Z undoes a change to the trays, runs or settings, until you open another test or another tab saves. Each tab has its own test open. A catch or a name that's still being typed is saved when the page is left.
+Tests are kept in the browser, and can be saved as files or printed. Ctrl+Z undoes a change to the trays, runs or settings, until you open another test or another tab saves. Each tab has its own test open. A catch or a name that's still being typed is saved when the page is left or printed.
 
 ## The rules that it keeps
 
@@ -57,21 +44,26 @@ The balance of left and right, and when a row counts as too short, are proved to
 
 **Checked as it runs.** A saved test or a file is refused unless each run has one cell for each tray, and its numbers of trays, runs and settings are within the limits below. An overflow would stop the calculation, and not give a wrong figure.
 
-**Only tested.** The rest, which includes that the heaviest and longest rows never overflow, undo, saving, starting a new test, the keys, and all that's drawn, such as the ≈ and the hatching on an estimate. The page tests read figures and drawings back, and compare them with answers that were worked out by hand. model.tests also opens generated sheets, and compares the CVs and averages on the page with a slow, plain model. printing.tests reads the bands back and measures them at the paper's width. How they fall on the sheets was only looked at.
+**Only tested.** The rest, which includes that the heaviest and longest rows never overflow, undo, saving, starting a new test, the keys, marking a spill by touch, reading the spacing and the target, and all that's drawn, such as the ≈ and the hatching on an estimate. The page tests read figures and drawings back, and compare them with answers that were worked out by hand. model.tests also opens generated sheets, and compares the CVs and averages on the page with a slow, plain model. printing.tests reads the bands back and measures them at the paper's width. How they fall on the sheets was only looked at.
 
-## What the brief left open
+## The rules that the brief left open
 
+- The CV divides by the number of spots, since one repeat is the whole field. Software that divides by one fewer is a little higher: with 18 spots, 14.8% here is about 15.2% there, and misses a target of 15%.
 - The target and the stripe limit both start at 15%, and can be changed.
 - Widths are whole numbers of tray spacings, from two up to the length of the row, so no catch is ever split. To score 21 m, space the trays 0.5, 1 or 1.5 m apart, and not 2 m.
-- The row is centred on the tractor's line, and all of a test's settings share it. A change to the number of trays adds or removes them at both ends. Going from an odd number to an even one, or back, moves each catch by half a spacing, and the page says so.
+- The row is centred on the tractor's line, and all of a test's settings share it. A change to the number of trays adds or removes them at both ends. Going from an odd number to an even one, or back, moves each catch by half a spacing. The page makes the change, and warns of it. That's right if the trays were miscounted, and wrong if one was added at an end: on the example, 31 to 30 trays turns 2.9% into 8.5%.
 - A setting's complete runs are averaged. The others are left out, and the page says why.
-- An estimate is on the straight line between its two neighbours, rounded up to 0.01 g. At the end of a row, it copies its one neighbour. Between two empty trays it's 0, and is still marked as an estimate.
+- An estimate is on the straight line between its two neighbours, rounded up to 0.01 g. At the end of a row, it copies its one neighbour. Between two empty trays it's 0, and is shown as ≈0.
+- **Mark as spilled** puts an `x` in the cell where the cursor last was, which is named beside it. After a change to the number of trays, runs or settings, a cell has to be picked again.
+- A saved test or a file with a `-` in it still opens, and shows that slip.
 - A comma in a weight, the spacing or the target is its decimal point. `1,200` could mean 1.2 or 1200, so it's a slip in the grid, and is refused elsewhere. The spacing is from 0.1 to 5 m, to two places, and the target from 1 to 50%, to one.
 - A pasted row with a value for every tray, or for every tray but the wheels', is a whole run. Any other starts at the cursor and doesn't skip the wheels, and so does one that fits there when the cursor is past the first cell. The page warns if a catch lands under a wheel.
 - A pasted row of empty cells blanks its run's, unless it's at the foot of the block. An empty line between rows is passed over. To find runs side by side, a block's lines are counted both with and without the empty rows at its foot.
-- A paste with no tabs is a column if most of its lines are one cell. It's one run, even if it has a slip. Its empty cells keep their trays, but empty lines at its foot only count if they make up a whole run. A line such as `12,5` or `100,200` is one cell, except among rows that are separated by commas.
+- A paste with no tabs is a column if most of its lines are one cell, and a `-` counts as a cell. It's one run, even if it has a slip. Its empty cells keep their trays, but empty lines at its foot only count if they make up a whole run. A line such as `12,5` or `100,200` is one cell, except among rows that are separated by commas.
 - If an end tray catches over a tenth as much as the fullest, the page warns that the row is too short, in the comparison too, but still scores it.
 - If another tab deletes the open test, or adds or removes its trays, runs or settings, the page says so and drops the cursor, with anything half typed.
+- The printed grid is that of the setting that's showing, at 9 points. Its bands are sized for upright A4, and have fewer trays when the figures are longer. A long slip wraps in its cell. Scaling the page down in the print dialog makes it all smaller.
+- The tests are stored together in the browser. One that's killed may lose the last minute. If the saved text is ever damaged, none of its tests can be opened, though it's kept under the key `tray-tests.unread`.
 - A test has 3 to 150 trays and up to 6 settings, each with up to 12 runs. A catch is up to 9,999.99 g.
 
 ## The code
@@ -84,7 +76,7 @@ It's all in site/src. The longer proofs' lemmas are in site/src/proofs, and proo
 | From a pattern to a verdict | overlap, evenness, spans, widths, stripes, standings |
 | What's saved, and how it's edited | layout, sheet, job, library, cursor, paste, example |
 | State | saved, state, keys, test_files |
-| Wording and geometry | words, plot |
+| Wording and geometry | words, decimal_fields, plot, bands |
 | Views | app, and the rest |
 
-The page uses Stet's look, icons, tabs, menus, dialog, toasts, tooltips, shortcuts, uploads and undo, and extra/data_table for its three tables of results. The grid of catches is its own markup, because extra/data_table's grid edits a record's fixed fields and never a list, and a run has as many cells as there are trays. It does use that package's clipboard reader. The width slider is the browser's, since widgets/range_slider has two thumbs.
+The page uses Stet's look, icons, tabs, menus, dialog, toasts, tooltips, shortcuts, uploads and undo, and extra/data_table for its three tables of results. The grid of catches is its own markup, because extra/data_table's grid edits a record's fixed fields and never a list, and a run has as many cells as there are trays. It does use that package's clipboard reader. Its printed bands are plain tables, with the same rows. The width slider is the browser's, since widgets/range_slider has two thumbs.

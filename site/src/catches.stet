@@ -95,6 +95,10 @@ view RowFields() {
   </label>
   <label>
     "Spacing, m"
-    <input inputmode="decimal" value={TypedSpacing { spacing: state.layout.spacing }} on.change={state.set_spacing(value.spacing)}/>
+    <input
+      inputmode="decimal"
+      value={TypedSpacing { spacing: state.layout.spacing }}
+      on.change={state.set_spacing(value.spacing)}
+    />
   </label>
 }
