@@ -46,13 +46,28 @@ The balance of left and right, and when a row counts as too short, are proved to
 
 **Only tested.** The rest, which includes that the heaviest and longest rows never overflow, undo, saving, starting a new test, the keys, marking a spill by touch, reading the spacing and the target, and all that's drawn, such as the ≈ and the hatching on an estimate. The page tests read figures and drawings back, and compare them with answers that were worked out by hand. model.tests also opens generated sheets, and compares the CVs and averages on the page with a slow, plain model. printing.tests reads the bands back and measures them at the paper's width. How they fall on the sheets was only looked at.
 
+## Checking the runs against each other
+
+A run is *counted* when it's complete and isn't set aside.
+
+- **Each complete run has its own figures:** its CV at the chosen width and way of driving, whether that meets the target, and its left : right balance, as if it were the setting's only run. Its total includes its estimates, and has a ≈ if there are any.
+- **The runs disagree** when a counted run meets the target and its setting misses it, or the reverse. The verdict then says how many meet it on their own, and the comparison marks that CV, for each way of driving.
+- **A weighed catch in a counted run is odd** when it differs from its tray's median by more than a third of the row's largest median. The median is that of the tray's weighed catches in the counted runs, and is halfway between the middle two of an even number. Nothing is rounded. An estimate is never odd, and is in no median.
+- An odd catch is marked ◆ in the grid, and the first five are listed, by run and then from the left. The verdict and the comparison say how many there are. They're still scored as typed.
+- **With one run nothing is odd. With two, the page can't tell which is wrong, so both catches are odd, or neither.** The same goes for a tray that was only weighed in one or two of the runs.
+- **Only the dealer sets a run aside.** The setting's figures and warnings are then what they'd be without it, and the verdict and the comparison say how many are set aside. With no counted run there's no CV.
+- A run that's set aside keeps its number, its entries and its own figures, can be edited, and is one of the 12. If it's incomplete, it's reported only as set aside, though a slip is still marked in its cell.
+- The mark stays with its run when another is removed, the trays change or something is pasted over it. It can be undone, and is saved. A new run isn't set aside, and nor is the blank one that's left when the only run is removed, or any run of an older test or file.
+- The printed copy has the runs' figures, the warnings and both kinds of mark, at 7 points or more.
+- One tap on **Add a run**, **Set aside** or **Bring back** keeps what was being typed, and does its job.
+
 ## The rules that the brief left open
 
 - The CV divides by the number of spots, since one repeat is the whole field. Software that divides by one fewer is a little higher: with 18 spots, 14.8% here is about 15.2% there, and misses a target of 15%.
 - The target and the stripe limit both start at 15%, and can be changed.
 - Widths are whole numbers of tray spacings, from two up to the length of the row, so no catch is ever split. To score 21 m, space the trays 0.5, 1 or 1.5 m apart, and not 2 m.
 - The row is centred on the tractor's line, and all of a test's settings share it. A change to the number of trays adds or removes them at both ends. Going from an odd number to an even one, or back, moves each catch by half a spacing. The page makes the change, and warns of it. That's right if the trays were miscounted, and wrong if one was added at an end: on the example, 31 to 30 trays turns 2.9% into 8.5%.
-- A setting's complete runs are averaged. The others are left out, and the page says why.
+- A setting's counted runs are averaged. The others are left out, and the page says why.
 - An estimate is on the straight line between its two neighbours, rounded up to 0.01 g. At the end of a row, it copies its one neighbour. Between two empty trays it's 0, and is shown as ≈0.
 - **Mark as spilled** puts an `x` in the cell where the cursor last was, which is named beside it. After a change to the number of trays, runs or settings, a cell has to be picked again.
 - A saved test or a file with a `-` in it still opens, and shows that slip.
