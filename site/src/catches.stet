@@ -5,6 +5,7 @@ import ./printed_grid { PrintedGrid }
 import ./sheet { letter, max_runs }
 import ./spill { SpillButton }
 import ./state
+import ./steady_button { SteadyButton }
 import ./tray_cell
 import ./tray_grid { TrayGrid }
 import ./words { flaw_text }
@@ -25,13 +26,13 @@ pub view Catches() {
     <PrintedGrid/>
     <SpillButton/>
     <footer>
-      <button
+      <SteadyButton
         class="screen-only"
         disabled={state.setting.runs.size == max_runs}
-        on.click={add_run()}
+        on.press={add_run()}
       >
         <Icon name={icons.plus}/>"Add a run"
-      </button>
+      </SteadyButton>
       <p class="key">
         <span class="estimated">"≈"</span>
         " Estimated from the neighbouring trays."

@@ -264,3 +264,17 @@ test "five whole runs on five trays aren't taken for runs side by side" {
   tab.paste("Run 1, 4 m left", "1\t2\t6\t3\t1\n".repeat(5))
   expect tab.count(css(".run")) == 5 and tab.texts(averages) == ["1.0", "2.0", "6.0", "3.0", "1.0"]
 }
+
+// Finishing the run fills in the verdict, which is above the grid on a phone.
+test "one tap on Add a run keeps the catch that's being typed, and adds the run" {
+  set_time_limit(120s)
+  tab = small_test("0 2 10 4", is_phone: true)
+  tab.type("Run 1, 4 m right", "1")
+  tab.tap("Add a run")
+  expect tab.count(css(".run")) == 2 and tab.is_focused("Run 2, 4 m left")
+  expect tab.texts(averages) == ["0", "2.0", "10.0", "4.0", "1.0"]
+
+  // The catch was saved first, so Undo takes back only the new run.
+  tab.tap("Undo")
+  expect tab.count(css(".run")) == 1 and tab.value("Run 1, 4 m right") == "1"
+}

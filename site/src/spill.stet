@@ -1,8 +1,8 @@
 // Marks a tray as spilled by touch, since a phone's number pad may have no x.
-import browser
 import ./saved
 import ./sheet { Cell, Shape }
 import ./state
+import ./steady_button { SteadyButton }
 
 // A cell only stands for the same tray of the same run while all of these stay as they are.
 data Grid { edition: Int, setting: Int, shape: Shape }
@@ -22,26 +22,15 @@ live target: Cell? = if @aimed is some((within, cell))
 
 pub fn aim_at(cell: Cell) { @aimed = (@grid, cell) }
 
-// The cell is left first, so that it shows its estimate and can't save its typing over the x.
-action mark_spilled() {
-  skip if running
+// The button has the focus by now, so the cell shows its estimate and can't save its typing over
+// the x.
+fn mark_spilled() { state.set_cell(@target else return, "x") }
 
-  document.element("button#mark-spilled").focus()
-  await next_draw()
-  state.set_cell(@target else return, "x")
-}
-
-// A press doesn't take the focus, since finishing an entry could move the button from under it.
 pub view SpillButton() {
   <div class="row spill screen-only">
-    <button
-      id="mark-spilled"
-      disabled={@target is none}
-      on.mousedown={event.prevent_default()}
-      on.click={mark_spilled()}
-    >
+    <SteadyButton disabled={@target is none} on.press={mark_spilled()}>
       "Mark as spilled"
-    </button>
+    </SteadyButton>
     <span class="key">
       if @target is some(cell) {
         "Run {cell.run + 1} at {state.layout.place_text(state.layout.offset(cell.tray))}"
