@@ -10,7 +10,7 @@ import ./variation { Variation }
 import ./width_chart { WidthChart }
 import ./words { spans_text }
 
-// A row of the table. The figures are none for a setting that has no complete run.
+// A row of the table. The figures are none for a setting that has no counted run.
 pub data Standing {
   setting: Int,
   letter: Text,

@@ -33,17 +33,19 @@ pub fn Job.route(self) -> Route {
   Route { driving: @plan.driving, width: @sheet.layout.width_near(@plan.width) }
 }
 
-// From the typed cells to the figure. A setting has a CV just when it has a complete run. It's then
-// the CV of that setting's complete runs and no others, at the chosen width and way of driving.
-pub proof fn shows_the_cv_of_complete_runs(job: Job, setting: Size) {
+// From the typed cells to the figure. A setting has a CV just when it has a counted run. It's then
+// the CV of that setting's counted runs and no others, at the chosen width and way of driving.
+pub proof fn shows_the_cv_of_counted_runs(job: Job, setting: Size) {
   require setting < job.sheet.settings.size
 
   claim if outcomes_of(job.sheet) returns outcomes {
     if variations_of(outcomes, job.route()) returns shown {
       match shown[setting] {
-        none => every reading in job.sheet.readings(setting) { reading is :flawed(_) }
+        none => every run in 0..job.sheet.settings[setting].runs.size {
+          not job.sheet.is_counted(setting, run)
+        }
         some(figure) => outcomes[setting] is some(outcome)
-          and outcome.pattern.is_of(job.sheet.complete_runs(setting))
+          and outcome.pattern.is_of(job.sheet.counted_runs(setting))
           and is_cv_of(figure, job.route().overlap(outcome.pattern.totals))
       }
     }

@@ -1,4 +1,4 @@
-// A machine setting's spread pattern, which is all its complete runs put together.
+// A machine setting's spread pattern, which is all its counted runs put together.
 import ./estimate { Tray }
 
 // The runs are added and not averaged, so that nothing is rounded. Evenness only depends on the

@@ -13,8 +13,9 @@ pub const max_runs = 12
 // Each setting has a letter and a colour of its own.
 pub const max_settings = 6
 
-// A run is kept as it was typed, so that a slip stays in its cell to be put right.
-pub data Setting { name: Text, runs: List<List<Text>> }
+// A run is kept as it was typed, so that a slip stays in its cell to be put right. `set_aside`
+// has the positions of the runs that the dealer doesn't want counted.
+pub data Setting { name: Text, runs: List<List<Text>>, set_aside: Set<Int> = Set() }
 pub Setting is Json
 
 pub type Sheet { pub readonly layout: Layout, pub readonly settings: List<Setting> }
@@ -23,9 +24,12 @@ pub type Sheet { pub readonly layout: Layout, pub readonly settings: List<Settin
 
 pub Sheet is Json
 
-// Whether a setting has runs, and each has exactly one cell for each tray.
+// Whether a setting has runs, each has exactly one cell for each tray, and only those are set
+// aside.
 fn fits(setting: Setting, tray_count: Int) -> Bool {
-  1 <= setting.runs.size <= max_runs and setting.runs.all(cells => cells.size == tray_count)
+  1 <= setting.runs.size <= max_runs
+    and setting.runs.all(cells => cells.size == tray_count)
+    and setting.set_aside.all(run => 0 <= run < setting.runs.size)
 }
 
 pub fn Sheet.of(layout: Layout, settings: List<Setting>) -> Sheet? {
@@ -51,17 +55,41 @@ pub fn Sheet.readings(self, setting: Int) -> List<Reading> {
   @settings[setting].runs.map(cells => read_run(entries_of(cells, @layout.wheels)))
 }
 
-// The trays of each of a setting's complete runs, in order.
-pub spec fn Sheet.complete_runs(self, setting: Int) -> [List<Tray>] {
-  @readings(setting)
-    .filter_map(reading => if reading is :complete(trays) { some(trays) } else { none })
+// A run is counted when it's complete and isn't set aside.
+pub spec fn Sheet.is_counted(self, setting: Int, run: Int) -> Bool {
+  @readings(setting)[run] is :complete(_) and not @settings[setting].set_aside.has(run)
 }
 
-// It's none until the setting has a complete run.
+// The trays of each of a setting's runs, which are none unless it's counted.
+pub fn Sheet.counted(self, setting: Int) -> List<List<Tray>?> {
+  claim result.size == @settings[setting].runs.size
+  claim every run, known in result {
+    match known {
+      some(trays) => @is_counted(setting, run) and @readings(setting)[run] == :complete(trays)
+      none => not @is_counted(setting, run)
+    }
+  }
+
+  readings = @readings(setting)
+  set_aside = @settings[setting].set_aside
+  List.filled_by(readings.size, run => if set_aside.has(run) {
+    none
+  } else {
+    readings[run].trays()
+  })
+}
+
+// The trays of each of a setting's counted runs, in order.
+pub spec fn Sheet.counted_runs(self, setting: Int) -> [List<Tray>] {
+  @counted(setting).filter_map(known => known)
+}
+
+// It's none unless the setting has a counted run.
 pub fn Sheet.pattern(self, setting: Int) -> Pattern? {
-  claim (result is none) == every reading in @readings(setting) { reading is :flawed(_) }
+  claim (result is none)
+    == every run in 0..@settings[setting].runs.size { not @is_counted(setting, run) }
   claim if result is some(pattern) {
-    pattern.is_of(@complete_runs(setting)) and pattern.totals.size == @layout.wheels.size
+    pattern.is_of(@counted_runs(setting)) and pattern.totals.size == @layout.wheels.size
   }
 
   // A wheel's tray is never shown as if it had been weighed.
@@ -74,16 +102,16 @@ pub fn Sheet.pattern(self, setting: Int) -> Pattern? {
   // Every score, width, stripe and average comes from the pattern, so none rests on a run in which
   // most trays were estimated.
   claim if result is some(pattern) {
-    counted = @complete_runs(setting)
+    counted = @counted_runs(setting)
     pattern.is_of(counted)
       and every run in counted { 2 * run.count(tray => tray.is_estimated) <= run.size }
   }
 
-  spec runs = @complete_runs(setting)
+  spec runs = @counted_runs(setting)
   prove every run in runs { run.sum(tray => tray.weight) > 0 }
   prove runs.sum(run => run.sum(tray => tray.weight)) >= runs.size
-  prove every reading in @readings(setting) { reading is :flawed(_) or runs.size > 0 }
-  Pattern.of(@readings(setting).filter_map(reading => reading.trays()), @layout.tray_count())
+  prove every known in @counted(setting) { known is none or runs.size > 0 }
+  Pattern.of(@counted(setting).filter_map(known => known), @layout.tray_count())
 }
 
 // A cell of one setting's grid.
@@ -100,14 +128,19 @@ pub fn Sheet.shape(self) -> Shape {
   }
 }
 
-// Whether this sheet is the earlier one, but for the runs of one setting.
-pub spec fn Sheet.differs_only_in_runs(self, earlier: Sheet, setting: Int) -> Bool {
+// Whether this sheet is the earlier one, but for the runs of one setting and which are set aside.
+spec fn Sheet.differs_only_in(self, earlier: Sheet, setting: Int) -> Bool {
   @layout == earlier.layout
     and @settings.size == earlier.settings.size
     and every at, own in @settings {
-      own.name == earlier.settings[at].name
-        and (at == setting or own.runs == earlier.settings[at].runs)
+      own.name == earlier.settings[at].name and (at == setting or own == earlier.settings[at])
     }
+}
+
+// The same, with no run set aside or brought back.
+pub spec fn Sheet.differs_only_in_runs(self, earlier: Sheet, setting: Int) -> Bool {
+  @differs_only_in(earlier, setting)
+    and @settings[setting].set_aside == earlier.settings[setting].set_aside
 }
 
 pub fn Sheet.set_cell(edit self, setting: Int, cell: Cell, typed: Str) {
@@ -141,7 +174,9 @@ pub fn Sheet.resize(edit self, tray_count: TrayCount) -> Int {
   claim @layout.wheels.size == tray_count and @layout.spacing == was.layout.spacing
   claim @settings.size == was.settings.size
   claim every at, setting in @settings {
-    setting.name == was.settings[at].name and setting.runs.size == was.settings[at].runs.size
+    setting.name == was.settings[at].name
+      and setting.runs.size == was.settings[at].runs.size
+      and setting.set_aside == was.settings[at].set_aside
   }
 
   // The wheels and every run move together, so a wheel keeps the same catches beside it. A new tray
@@ -158,7 +193,7 @@ pub fn Sheet.resize(edit self, tray_count: TrayCount) -> Int {
   before = @entry_count()
   layout = Layout { spacing: @layout.spacing, wheels: recentred(@layout.wheels, tray_count, false) }
   settings = @settings.map(setting => Setting {
-    name: setting.name,
+    ..setting,
     runs: setting.runs.map(cells => recentred(cells, tray_count, Text(""))),
   })
 
@@ -198,6 +233,7 @@ pub fn Sheet.add_run(edit self, setting: Int) {
   spec runs = old @settings[setting].runs
   claim @differs_only_in_runs(old self, setting)
   claim @settings[setting].runs == if runs.size < max_runs { runs + [@blank_run()] } else { runs }
+  claim not @settings[setting].set_aside.has(runs.size)
 
   blank = @blank_run()
   if @settings[setting].runs.size < max_runs { @settings[setting].runs.push(blank) }
@@ -206,12 +242,37 @@ pub fn Sheet.add_run(edit self, setting: Int) {
 // A setting always has a row to type in, so its only run is emptied instead.
 pub fn Sheet.remove_run(edit self, setting: Int, run: Int) {
   spec was = old @settings[setting].runs
-  claim @differs_only_in_runs(old self, setting)
+  claim @differs_only_in(old self, setting)
   claim @settings[setting].runs == if was.size == 1 { [@blank_run()] } else { was.without(run) }
 
+  // The runs below it move up, and each takes its mark along.
+  claim every at in 0..@settings[setting].runs.size {
+    @settings[setting].set_aside.has(at)
+      == (old @settings[setting].set_aside).has(if at < run { at } else { at + 1 })
+  }
+
   blank = @blank_run()
-  edit runs = @settings[setting].runs
-  if runs.size == 1 { runs[run] = blank } else { _ = runs.remove(run) }
+  edit own = @settings[setting]
+  if own.runs.size == 1 { own.runs[run] = blank } else { _ = own.runs.remove(run) }
+  var set_aside = Set<Int>()
+  for at in 0..own.runs.size {
+    if own.set_aside.has(if at < run { at } else { at + 1 }) { set_aside.add(at) }
+  }
+
+  own.set_aside = set_aside
+}
+
+// Sets a run aside, or brings it back. Nothing else changes, so nothing is lost.
+pub fn Sheet.toggle_set_aside(edit self, setting: Int, run: Int) {
+  require 0 <= run < @settings[setting].runs.size
+  spec was = old @settings[setting]
+  claim @differs_only_in(old self, setting) and @settings[setting].runs == was.runs
+  claim every at: Int {
+    (@settings[setting].set_aside.has(at) == was.set_aside.has(at)) == (at != run)
+  }
+
+  edit set_aside = @settings[setting].set_aside
+  if set_aside.has(run) { _ = set_aside.swap_remove(run) } else { set_aside.add(run) }
 }
 
 pub fn Sheet.add_setting(edit self) {
@@ -227,7 +288,9 @@ pub fn Sheet.rename_setting(edit self, setting: Int, name: Str) {
   spec was = old @settings
   claim @layout == old @layout and @settings.size == was.size
   claim every at, own in @settings {
-    own.runs == was[at].runs and own.name == if at == setting { name.trim() } else { was[at].name }
+    own.runs == was[at].runs
+      and own.set_aside == was[at].set_aside
+      and own.name == if at == setting { name.trim() } else { was[at].name }
   }
 
   @settings[setting].name = name.trim()

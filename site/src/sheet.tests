@@ -25,3 +25,44 @@ test "a saved sheet whose run has lost a cell isn't read" {
   expect json.try_decode<Sheet>(saved) is not none
   expect json.try_decode<Sheet>(saved.replace(`"3",`, "")) is none
 }
+
+fn three_runs() -> Sheet {
+  sheet_of([["1", "", "3", "4"], ["9", "", "9", "x"], ["3", "0", "5", "0"]])
+}
+
+test "a run that's set aside is no part of the pattern, until it's brought back" {
+  var sheet = three_runs()
+  sheet.toggle_set_aside(0, 1)
+  expect sheet.pattern(0)?.totals == [400, 600, 800, 400]
+  expect sheet.pattern(0)?.has_estimate == [false, true, false, false]
+  sheet.toggle_set_aside(0, 1)
+  expect sheet == three_runs()
+  for run in 0..3 { sheet.toggle_set_aside(0, run) }
+  expect sheet.pattern(0) is none
+}
+
+test "a mark stays with its run, and goes when the run does" {
+  var sheet = three_runs()
+  sheet.toggle_set_aside(0, 1)
+  _ = sheet.resize(6)
+  sheet.add_run(0)
+  (removed, left) = each((0, Set.of([0])), (1, Set<Int>()), (2, Set.of([1])))
+  sheet.remove_run(0, removed)
+  expect sheet.settings[0].set_aside == left
+}
+
+test "the blank run that takes the place of the only one isn't set aside" {
+  var sheet = sheet_of([["1", "", "3", "4"]])
+  sheet.toggle_set_aside(0, 0)
+  sheet.remove_run(0, 0)
+  expect sheet == sheet_of([["", "", "", ""]])
+}
+
+test "a saved sheet keeps its marks, and isn't read if one has no run" {
+  var sheet = three_runs()
+  sheet.toggle_set_aside(0, 2)
+  saved = json.encode(sheet)
+  expect json.try_decode<Sheet>(saved) == sheet
+  expect json.try_decode<Sheet>(saved.replace(`,"set_aside":[2]`, "")) == three_runs()
+  expect json.try_decode<Sheet>(saved.replace("[2]", each("[3]", "[-1]"))) is none
+}

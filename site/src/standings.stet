@@ -38,7 +38,7 @@ pub fn Outcome.variation(self, route: Route) -> Tenths {
   @scores(route.driving).at(route.width)
 }
 
-// Each setting's outcome, which is none until it has a complete run.
+// Each setting's outcome, which is none unless it has a counted run.
 pub fn outcomes_of(sheet: Sheet) -> List<Outcome?> {
   claim result.size == sheet.settings.size
   claim every setting, known in result { known?.pattern == sheet.pattern(setting) }

@@ -24,8 +24,8 @@ pub live selected = min(@picked, @sheet.settings.size - 1)
 pub live setting = @sheet.settings[@selected]
 pub live readings = @sheet.readings(@selected)
 
-// Each setting's pattern and scores, and its CV as the field is driven. They're none until it has a
-// complete run.
+// Each setting's pattern and scores, and its CV as the field is driven. They're none unless it has
+// a counted run.
 pub live outcomes = outcomes_of(@sheet)
 pub live variations = variations_of(@outcomes, @route)
 
