@@ -53,6 +53,8 @@ span.estimated { padding-inline: 0.5em; }
 
 .outlook { display: grid; grid-template-columns: minmax(0, 1fr) 16.5rem; gap: 1rem 1.5rem; }
 
+main .own-figures table { min-width: 0 !important; table-layout: auto; }
+
 main > footer { max-width: 56rem; }
 
 @media (width < 40rem) {

@@ -2,6 +2,7 @@
 import icons { Icon }
 import ./decimal_fields { TypedSpacing }
 import ./printed_grid { PrintedGrid }
+import ./run_table { RunTable }
 import ./sheet { letter, max_runs }
 import ./spill { SpillButton }
 import ./state
@@ -48,7 +49,10 @@ pub view Catches() {
         <Icon name={icons.trash}/>"Remove setting"
       </button>
     </footer>
-    <Notices/>
+    <div class="checks">
+      <RunTable/>
+      <div class="stack"><Notices/></div>
+    </div>
   </section>
 }
 

@@ -8,7 +8,7 @@ import ./standings { is_most_even, variations_of }
 import ./state
 import ./variation { Variation }
 import ./width_chart { WidthChart }
-import ./words { spans_text }
+import ./words { balance_text, spans_text }
 
 // A row of the table. The figures are none for a setting that has no counted run.
 pub data Standing {
@@ -58,7 +58,7 @@ pub view Comparison() {
       view cell(standing, field) {
         match field {
           "letter" => <Heading setting={standing.setting}/>
-          "left_percent" => "{balance_text(standing)}"
+          "left_percent" => "{balance_or_reason(standing)}"
           "back_and_forth" => <Score setting={standing.setting} driving={:back_and_forth}/>
           "back_and_forth_widths" => "{widths_text(standing.setting, :back_and_forth)}"
           "circling" => <Score setting={standing.setting} driving={:circling}/>
@@ -77,9 +77,8 @@ view Heading(setting: Int) {
   }
 }
 
-fn balance_text(standing: Standing) -> Text {
-  left = standing.left_percent else return "No complete run"
-  "{left} : {100 - left}"
+fn balance_or_reason(standing: Standing) -> Text {
+  balance_text(standing.left_percent else return "No complete run")
 }
 
 fn widths_text(setting: Int, driving: Driving) -> Text {

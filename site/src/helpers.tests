@@ -1,4 +1,4 @@
-import test_tabs { BrowserTab, css, open_blank_tab }
+import test_tabs { BrowserTab, css, open_blank_tab, open_tab }
 
 // The trays of `small_test`, which are 2 m apart.
 const places = ["4 m left", "2 m left", "centre", "2 m right", "4 m right"]
@@ -28,4 +28,34 @@ pub fn small_test(catches: Str, is_phone: Bool = false) -> BrowserTab {
   enter(tab, "Spacing, m", "2")
   type_run(tab, 1, catches)
   tab
+}
+
+// A small test with several runs, which is driven back and forth at 4 m.
+pub fn with_runs(runs: [Str], is_phone: Bool = false) -> BrowserTab {
+  tab = small_test("", is_phone: is_phone)
+  tab.paste("Run 1, 4 m left", runs.join("\n"))
+  tab.type("Pass width", "2")
+  tab
+}
+
+// Opens the example's third setting, in a browser of its own.
+pub fn setting_c(browser: Str = "example") -> BrowserTab {
+  tab = open_tab("/", browser: browser)
+  tab.click(css("[role=tab]:nth-child(3)"))
+  tab
+}
+
+// The same, with 48 typed for 4.8.
+pub fn mistyped_example() -> BrowserTab {
+  tab = setting_c(browser: "mistyped")
+  enter(tab, "Run 2, 10 m left", "48")
+  tab
+}
+
+// Each run's CV, balance and total.
+pub fn own_figures(tab: BrowserTab) -> List<List<Text>> {
+  List.filled_by(
+    tab.count(css(".own-figures tbody tr")),
+    run => tab.texts(css(".own-figures tbody tr:nth-child({run + 1}) > *"))[1..4].list(),
+  )
 }

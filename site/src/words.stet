@@ -29,6 +29,14 @@ pub fn average_text(pattern: Pattern, tray: Int) -> Text {
   "{mark}{grams(pattern.average(pattern.totals[tray]))}"
 }
 
+// All that one run's trays hold.
+pub fn total_text(run: Pattern) -> Text {
+  mark = if run.has_estimate.has(true) { "≈" } else { "" }
+  "{mark}{grams(run.average(run.totals.sum()))} g"
+}
+
+pub fn balance_text(left_percent: Int) -> Text { "{left_percent} : {100 - left_percent}" }
+
 const zero_or_x = "Type 0 for an empty tray, or x for a spilled one."
 
 pub fn flaw_text(flaw: Flaw) -> Text {

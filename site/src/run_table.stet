@@ -1,0 +1,44 @@
+// Each run's own figures, for the setting that's showing.
+import fields
+import extra/data_table { column }
+import ./agreement { pattern_alone, variation_alone }
+import ./state
+import ./variation { Variation }
+import ./words { balance_text, total_text }
+
+// The figures are none for a run that isn't complete.
+pub data RunRow { run: Int, name: Text, variation: Int?, balance: Text?, total: Text? }
+pub RunRow is fields.Fields
+
+live rows = List.filled_by(state.readings.size, run => {
+  trays = state.readings[run].trays()
+  pattern = trays.map(known => pattern_alone(known))
+  RunRow {
+    run,
+    name: "Run {run + 1}",
+    variation: trays.map(known => variation_alone(known, state.route)),
+    balance: pattern.map(known => balance_text(known.left_percent())),
+    total: pattern.map(known => total_text(known)),
+  }
+})
+
+pub view RunTable() {
+  live columns = [
+    column("name", "On its own", sortable: false),
+    column("variation", "CV at {state.layout.width_text(state.route.width)} m", sortable: false),
+    column("balance", "Left : right", sortable: false, numeric: true),
+    column("total", "Total", sortable: false, numeric: true),
+  ]
+  live table = data_table.table(@rows, row => row.name, @columns)
+
+  <data_table.Table table={@table} label="Each run on its own" cards={false} class="own-figures">
+    view cell(row, field) {
+      match field {
+        "name" => "{row.name}"
+        "variation" => if row.variation is some(variation) { <Variation variation={variation}/> }
+        "balance" => "{row.balance else ""}"
+        else => "{row.total else ""}"
+      }
+    }
+  </data_table.Table>
+}

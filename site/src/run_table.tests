@@ -1,0 +1,33 @@
+import test_tabs { css }
+import ./helpers { enter, mistyped_example, own_figures, setting_c, with_runs }
+
+with test_tabs
+
+test "each of the example's runs has its own figures, which follow a slip of the finger" {
+  expect own_figures(setting_c()) == [
+    ["4.3% ✓", "50 : 50", "≈216.5 g"],
+    ["4.0% ✓", "50 : 50", "≈217.8 g"],
+    ["3.7% ✓", "50 : 50", "≈217.0 g"],
+  ]
+
+  tab = mistyped_example()
+  expect own_figures(tab)[1] == ["69.0% ✗", "58 : 42", "≈261.0 g"]
+  expect tab.texts(css(".score")) == ["26.2%"]
+}
+
+test "a run's figures follow the width, the way of driving and the target" {
+  tab = with_runs(["3 6 6 3 0", "0 3 6 6 3"])
+  tab.type("Pass width", "3")
+  expect tab.has_text(css(".own-figures thead"), "CV at 6 m")
+  expect own_figures(tab) == [["40.9% ✗", "67 : 33", "18.0 g"], ["40.9% ✗", "33 : 67", "18.0 g"]]
+  enter(tab, "Target CV", "40.9")
+  expect own_figures(tab).map(row => row[0]) == ["40.9% ✓", "40.9% ✓"]
+  tab.click("Circling")
+  expect own_figures(tab).map(row => row[0]) == ["0.0% ✓", "0.0% ✓"]
+}
+
+test "a total includes its run's estimates, and an incomplete run has no figures" {
+  tab = with_runs(["0 3 6 3 0", "0 3 x 3 0", each("0 3 6o 3 0", "x x 6 x 0", "0 0 0 0 0")])
+  expect own_figures(tab)
+    == [["0.0% ✓", "50 : 50", "12.0 g"], ["33.4% ✗", "50 : 50", "≈9.0 g"], ["", "", ""]]
+}
