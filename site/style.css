@@ -34,6 +34,10 @@ main > * { min-width: 0; margin-block: 0; }
   print-color-adjust: exact;
 }
 
+/* A run that's set aside is greyed and struck out, on the screen and on paper. */
+.set-aside td { background-color: var(--muted); print-color-adjust: exact; }
+.set-aside td :is(input, span) { color: var(--muted-foreground); text-decoration: line-through; }
+
 span.estimated { padding-inline: 0.5em; }
 
 .setting-0 { --setting: light-dark(#b9481f, #f4946c); }
@@ -52,8 +56,6 @@ span.estimated { padding-inline: 0.5em; }
 .swatch.band { height: 0.7rem; border: 0; background: var(--good-zone); print-color-adjust: exact; }
 
 .outlook { display: grid; grid-template-columns: minmax(0, 1fr) 16.5rem; gap: 1rem 1.5rem; }
-
-main .own-figures table { min-width: 0 !important; table-layout: auto; }
 
 main > footer { max-width: 56rem; }
 

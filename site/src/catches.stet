@@ -61,7 +61,9 @@ pub view Catches() {
 view Notices() {
   <ul class="flaws" aria-live="polite">
     for run, reading in state.readings key run {
-      if reading is :flawed(flaw) {
+      if state.setting.set_aside.has(run) {
+        <li><b>"Run {run + 1} is set aside."</b></li>
+      } else if reading is :flawed(flaw) {
         <li><b>"Run {run + 1} isn't counted: "</b>{flaw_text(flaw)}</li>
       }
     }

@@ -69,16 +69,25 @@ pub view Comparison() {
   </section>
 }
 
-// A setting that throws beyond the trays may seem more even than it is.
+// A setting may seem more even than it is, if it throws beyond the trays or has runs set aside.
 view Heading(setting: Int) {
+  live set_aside = state.sheet.settings[setting].set_aside.size
+
   <SettingName setting={setting}/>
   if state.outcomes[setting] is some(outcome) and outcome.pattern.is_cut_off() {
-    <div><span class="badge warning">"Row too short"</span></div>
+    <Caution text="Row too short"/>
   }
+  if @set_aside > 0 { <Caution text="{@set_aside.with_noun("run")} set aside"/> }
+}
+
+view Caution(text: Str) {
+  <div class="caution"><span class="badge warning">{text}</span></div>
 }
 
 fn balance_or_reason(standing: Standing) -> Text {
-  balance_text(standing.left_percent else return "No complete run")
+  if standing.left_percent is some(left) { return balance_text(left) }
+  set_aside = state.sheet.settings[standing.setting].set_aside
+  if set_aside.is_empty() { "No complete run" } else { "No counted run" }
 }
 
 fn widths_text(setting: Int, driving: Driving) -> Text {

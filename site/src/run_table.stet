@@ -1,8 +1,9 @@
 // Each run's own figures, for the setting that's showing.
 import fields
-import extra/data_table { column }
+import extra/data_table { actions_column, column }
 import ./agreement { pattern_alone, variation_alone }
 import ./state
+import ./steady_button { SteadyButton }
 import ./variation { Variation }
 import ./words { balance_text, total_text }
 
@@ -28,17 +29,36 @@ pub view RunTable() {
     column("variation", "CV at {state.layout.width_text(state.route.width)} m", sortable: false),
     column("balance", "Left : right", sortable: false, numeric: true),
     column("total", "Total", sortable: false, numeric: true),
+    actions_column("Set aside or bring back", width: 88),
   ]
   live table = data_table.table(@rows, row => row.name, @columns)
 
   <data_table.Table table={@table} label="Each run on its own" cards={false} class="own-figures">
     view cell(row, field) {
       match field {
-        "name" => "{row.name}"
+        "name" => <Name row={row}/>
         "variation" => if row.variation is some(variation) { <Variation variation={variation}/> }
         "balance" => "{row.balance else ""}"
-        else => "{row.total else ""}"
+        "total" => "{row.total else ""}"
+        else => <AsideButton run={row.run}/>
       }
     }
   </data_table.Table>
+}
+
+view Name(row: RunRow) {
+  {row.name}
+  if state.setting.set_aside.has(row.run) { " " <small>"set aside"</small> }
+}
+
+view AsideButton(run: Int) {
+  live label = if state.setting.set_aside.has(run) { "Bring back" } else { "Set aside" }
+
+  <SteadyButton
+    class="small screen-only"
+    aria-label="{@label} run {run + 1}"
+    on.press={state.toggle_set_aside(run)}
+  >
+    {@label}
+  </SteadyButton>
 }

@@ -1,5 +1,5 @@
 import test_tabs { css }
-import ./helpers { enter, mistyped_example, own_figures, setting_c, with_runs }
+import ./helpers { enter, mistyped_example, own_figures, setting_c, small_test, with_runs }
 
 with test_tabs
 
@@ -30,4 +30,14 @@ test "a total includes its run's estimates, and an incomplete run has no figures
   tab = with_runs(["0 3 6 3 0", "0 3 x 3 0", each("0 3 6o 3 0", "x x 6 x 0", "0 0 0 0 0")])
   expect own_figures(tab)
     == [["0.0% ✓", "50 : 50", "12.0 g"], ["33.4% ✗", "50 : 50", "≈9.0 g"], ["", "", ""]]
+}
+
+test "the figures and their buttons fit a phone, even for the heaviest runs" {
+  set_time_limit(120s)
+  tab = small_test("", is_phone: true)
+  enter(tab, "Trays", "150")
+  tab.paste(css("#cell-0-0"), ("x " + "9999.99 ".repeat(149) + "\n").repeat(2))
+  tab.tap("Set aside run 2")
+  expect own_figures(tab)[1][2] == "≈1499998.5 g"
+  expect not tab.overflows_horizontally(css("html, .own-figures, .own-figures td"))
 }

@@ -98,6 +98,10 @@ pub fn add_run() { change_sheet(sheet => sheet.add_run(@selected)) }
 
 pub fn remove_run(run: Int) { change_sheet(sheet => sheet.remove_run(@selected, run)) }
 
+pub fn toggle_set_aside(run: Int) {
+  change_sheet(sheet => sheet.toggle_set_aside(@selected, run))
+}
+
 pub fn select(position: Int) { @picked = position }
 
 pub fn add_setting() {

@@ -57,7 +57,8 @@ button:hover .tyre { border-style: solid; opacity: 1; }
 table .run :global(td) { height: 2rem; border: solid var(--border); border-width: 0 1px 1px 0; }
 table .run:first-child :global(td) { border-top-width: 1px; }
 table .run th { border-right: 1px solid var(--border); }
-.run th span { display: inline-block; width: 3.2rem; }
+.run th span { display: inline-block; width: 3.2rem; line-height: 1.1; vertical-align: middle; }
+.run th small { display: block; color: var(--foreground); font-size: 0.68rem; font-weight: 650; }
 .run th button { width: 1.5rem; height: 1.5rem; min-width: 0; min-height: 0; padding: 0; vertical-align: middle; }
 .averages td { height: 1.9rem; font-weight: 650; }
 

@@ -105,10 +105,14 @@ view Wheels() {
 
 view Run(run: Size, cells: List<Text>, reading: Reading) {
   live trays = reading.trays()
+  live is_set_aside = state.setting.set_aside.has(run)
 
-  <tr class="run">
+  <tr class="run" class.set-aside={@is_set_aside}>
     <th scope="row">
-      <span>"Run {run + 1}"</span>
+      <span>
+        "Run {run + 1}"
+        if @is_set_aside { " " <small>"set aside"</small> }
+      </span>
       <button
         class="ghost icon small screen-only"
         aria-label="Remove run {run + 1}"

@@ -14,6 +14,12 @@ pub view Verdict() {
       <Widths scores={outcome.scores(state.plan.driving)}/>
       <Stripes pattern={outcome.pattern}/>
       <Basis pattern={outcome.pattern}/>
+    } else if not state.setting.set_aside.is_empty() {
+      <div class="no-cv" role="status">
+        <h2>"No run is counted, so there's no CV"</h2>
+        <p class="key basis"><LeftOut counted={0}/></p>
+        <p class="muted screen-only">"Bring a run back, or fill in another below."</p>
+      </div>
     } else {
       <div>
         <h2>"Nothing spread yet"</h2>
@@ -81,16 +87,26 @@ view Stripes(pattern: Pattern) {
 
 // What the figures rest on, since the grid may be out of sight.
 view Basis(pattern: Pattern) {
-  live uncounted = state.setting.runs.size - pattern.run_count
   live estimated = pattern.has_estimate.count(is_estimated => is_estimated)
 
   <p class="key basis">
     "From {pattern.run_count.with_noun("run")}"
     if @estimated > 0 { ", with {@estimated.with_noun("tray")} estimated" }
     "."
-    if @uncounted > 0 {
-      <b>" {@uncounted.with_noun("run isn't", "runs aren't")} counted."</b>
-    }
+    <LeftOut counted={pattern.run_count}/>
     if pattern.is_cut_off() { <b>" The row looks too short."</b> }
   </p>
+}
+
+// A run that's set aside is reported only as that, whether or not it's complete.
+view LeftOut(counted: Int) {
+  live set_aside = state.setting.set_aside.size
+  live incomplete = state.setting.runs.size - counted - @set_aside
+
+  if @incomplete > 0 {
+    <b>" {@incomplete.with_noun("run isn't", "runs aren't")} counted."</b>
+  }
+  if @set_aside > 0 {
+    <b>" {@set_aside.with_noun("run is", "runs are")} set aside."</b>
+  }
 }

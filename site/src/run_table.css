@@ -1,0 +1,12 @@
+small { display: block; color: var(--estimate); font-size: 0.75rem; font-weight: 650; line-height: 1; }
+
+:global(main .own-figures table) { min-width: 0 !important; table-layout: auto; }
+:global(main .own-figures thead *) { white-space: normal; }
+:global(main .own-figures :is(th, td)) { padding-inline: 0.25rem; }
+:global(main .own-figures td button) { width: 100%; padding-inline: 0; font-size: 0.8rem; }
+
+/* All five columns fit across a phone. */
+@media (width < 40rem) {
+  :global(main .own-figures :is(th, td)) { font-size: 0.8rem; }
+  :global(main .own-figures th:first-child) { width: 3.75rem; }
+}
