@@ -1,6 +1,6 @@
 // Scores each run on its own, to check it against its setting.
 import ./estimate { Tray }
-import ./evenness { Tenths, is_cv_of, variation }
+import ./evenness { Tenths, is_cv_of, is_within, variation }
 import ./overlap { Route }
 import ./pattern { Pattern }
 
@@ -19,4 +19,37 @@ pub fn variation_alone(run: List<Tray>, route: Route) -> Tenths {
   claim is_cv_of(result, route.overlap(pattern_alone(run).totals))
 
   variation(route.overlap(pattern_alone(run).totals))
+}
+
+// How many of a setting's counted runs meet the target on their own.
+pub data Disagreement { meeting: Int, counted: Int }
+
+spec fn meets_alone(run: List<Tray>, route: Route, target: Tenths) -> Bool {
+  is_within(route.overlap(pattern_alone(run).totals), target)
+}
+
+// `together` is the CV of the setting whose counted runs these are. It's none if they agree with
+// it.
+pub fn disagreement_of(
+  runs: [List<Tray>],
+  together: Tenths,
+  route: Route,
+  target: Tenths,
+) -> Disagreement? {
+  require target >= 0
+  claim (result is not none)
+    == any run in runs { meets_alone(run, route, target) != (together <= target) }
+  claim if result is some(found) {
+    found.counted == runs.size
+      and found.meeting == runs.count(run => meets_alone(run, route, target))
+  }
+
+  // A pass never goes without a warning unless every run passes too.
+  claim if together <= target and result is none {
+    every run in runs { meets_alone(run, route, target) }
+  }
+
+  meeting = runs.count(run => variation_alone(run, route) <= target)
+  agreeing = if together <= target { meeting } else { runs.size - meeting }
+  if agreeing == runs.size { none } else { Disagreement { meeting, counted: runs.size } }
 }

@@ -101,5 +101,6 @@ view Score(setting: Int, driving: Driving) {
   if @all[setting] is some(variation) {
     if is_most_even(@all, setting) { <span class="badge">"Most even"</span> " " }
     <Variation variation={variation}/>
+    if state.disagreement(setting, driving) is not none { <Caution text="Runs disagree"/> }
   }
 }

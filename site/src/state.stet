@@ -1,8 +1,9 @@
 // The test that's open, all that follows from it, and the ways to change it.
 import widgets/toasts
+import ./agreement { Disagreement, disagreement_of }
 import ./job { StripeLimit, Target }
 import ./layout { Spacing, TrayCount }
-import ./overlap { Driving }
+import ./overlap { Driving, Route }
 import ./paste { Misfit, hides_a_catch, paste }
 import ./saved { change_job, change_sheet }
 import ./sheet { Cell, Sheet }
@@ -31,6 +32,16 @@ pub live variations = variations_of(@outcomes, @route)
 
 pub live outcome = @outcomes[@selected]
 pub live pattern = @outcome?.pattern
+
+// The trays of each setting's runs, which are none for a run that isn't counted.
+live counted = List.filled_by(@sheet.settings.size, setting => @sheet.counted(setting))
+
+// Whether a setting's runs disagree with it, at the chosen width.
+pub fn disagreement(setting: Int, driving: Driving) -> Disagreement? {
+  driven = Route { ..@route, driving }
+  together = (try @outcomes[setting]).variation(driven)
+  disagreement_of(@counted[setting].filter_map(known => known), together, driven, @target)
+}
 
 pub fn rename_job(name: Str) { change_job(job => job.name = name.trim()) }
 

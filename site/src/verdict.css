@@ -17,6 +17,9 @@ p { margin: 0; }
 }
 
 .outcome { display: flex; align-items: center; gap: 0.35rem; color: var(--tone); font-weight: 600; }
+.verdict > div.warnings { padding: 0.3rem 0.5rem; border: 1px solid var(--estimate); border-radius: var(--radius); color: var(--estimate); font-size: 0.82rem; line-height: 1.3; }
+.verdict > div.warnings:empty { position: absolute; padding: 0; border: 0; }
+
 .widths p { font-size: 1.15rem; font-weight: 700; }
 
 /* A ragged pattern can have dozens of stripes, which mustn't push the grid about. */

@@ -5,12 +5,13 @@ import ./state
 import ./stripes { stripes_of_pass }
 import ./tray_cell
 import ./widths { Scores }
-import ./words { percent, spans_text, stripe_place }
+import ./words { disagreement_text, percent, spans_text, stripe_place }
 
 pub view Verdict() {
   <div class="verdict">
     if state.outcome is some(outcome) {
       <Evenness variation={outcome.variation(state.route)}/>
+      <Warnings/>
       <Widths scores={outcome.scores(state.plan.driving)}/>
       <Stripes pattern={outcome.pattern}/>
       <Basis pattern={outcome.pattern}/>
@@ -45,6 +46,15 @@ view Evenness(variation: Int) {
       <Icon name={if @is_met { icons.circle_check } else { icons.circle_x }}/>
       if @is_met { "Meets the target" } else { "Misses the target" }
     </p>
+  </div>
+}
+
+// Reasons to doubt the CV.
+view Warnings() {
+  <div class="warnings" role="status">
+    if state.disagreement(state.selected, state.plan.driving) is some(found) {
+      <p><b>"The runs disagree: "</b>{disagreement_text(found)}</p>
+    }
   </div>
 }
 

@@ -1,4 +1,5 @@
 // How the page words its figures.
+import ./agreement { Disagreement }
 import ./estimate { Tray }
 import ./evenness { Tenths }
 import ./layout { Layout }
@@ -36,6 +37,11 @@ pub fn total_text(run: Pattern) -> Text {
 }
 
 pub fn balance_text(left_percent: Int) -> Text { "{left_percent} : {100 - left_percent}" }
+
+pub fn disagreement_text(found: Disagreement) -> Text {
+  meet = if found.meeting == 1 { "meets the target on its" } else { "meet the target on their" }
+  "{found.meeting} of {found.counted} runs {meet} own."
+}
 
 const zero_or_x = "Type 0 for an empty tray, or x for a spilled one."
 
