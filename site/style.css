@@ -12,6 +12,7 @@
   --good-zone: light-dark(#4c9a4426, #6fc76426);
   --blank: light-dark(#fdf8e4, #2b2817);
   --estimate: light-dark(#8a5200, #f0b95e);
+  --odd: light-dark(#6d28a8, #d3a6f7);
 }
 
 html, body { background: var(--paper); }
@@ -33,6 +34,9 @@ main > * { min-width: 0; margin-block: 0; }
   letter-spacing: -0.03em;
   print-color-adjust: exact;
 }
+
+/* An odd catch is bold and boxed, and has a diamond. */
+td.odd { box-shadow: inset 0 0 0 1.5px var(--odd); font-weight: 700; print-color-adjust: exact; }
 
 /* A run that's set aside is greyed and struck out, on the screen and on paper. */
 .set-aside td { background-color: var(--muted); print-color-adjust: exact; }

@@ -1,6 +1,7 @@
 // The card in which the dealer lays out his trays and types their catches.
 import icons { Icon }
 import ./decimal_fields { TypedSpacing }
+import ./odd_list { OddList }
 import ./printed_grid { PrintedGrid }
 import ./run_table { RunTable }
 import ./sheet { letter, max_runs }
@@ -68,6 +69,7 @@ view Notices() {
       }
     }
   </ul>
+  <OddList/>
   if state.pattern is some(pattern) and pattern.is_cut_off() {
     <p class="alert warning">
       "An end tray caught over a tenth as much as the fullest, so the spreader probably throws "

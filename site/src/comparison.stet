@@ -8,7 +8,7 @@ import ./standings { is_most_even, variations_of }
 import ./state
 import ./variation { Variation }
 import ./width_chart { WidthChart }
-import ./words { balance_text, spans_text }
+import ./words { balance_text, odd_count_text, spans_text }
 
 // A row of the table. The figures are none for a setting that has no counted run.
 pub data Standing {
@@ -69,14 +69,16 @@ pub view Comparison() {
   </section>
 }
 
-// A setting may seem more even than it is, if it throws beyond the trays or has runs set aside.
+// Each of these can make a setting seem more or less even than it is.
 view Heading(setting: Int) {
   live set_aside = state.sheet.settings[setting].set_aside.size
+  live odd_count = state.odd_by_setting[setting].size
 
   <SettingName setting={setting}/>
   if state.outcomes[setting] is some(outcome) and outcome.pattern.is_cut_off() {
     <Caution text="Row too short"/>
   }
+  if @odd_count > 0 { <Caution text={odd_count_text(@odd_count)}/> }
   if @set_aside > 0 { <Caution text="{@set_aside.with_noun("run")} set aside"/> }
 }
 

@@ -97,6 +97,11 @@
   .tractor { transition: none; }
 }
 
+/* The verdict beside it is no taller than the pictures, and needs room for its warnings. */
+@media screen and (width >= 56rem) {
+  .field { height: 15.5rem; }
+}
+
 @media (width < 40rem) {
   .field { height: 9.5rem; }
   .pass { width: 16px; border-inline-width: 2px; }

@@ -19,10 +19,14 @@ pub fn Layout.tray_count(self) -> TrayCount { @wheels.size }
 // How far a tray or a spot is to the right of the tractor's line, in half spacings.
 pub fn Layout.offset(self, tray: Int) -> Int { 2 * tray - (@tray_count() - 1) }
 
-// A number of half spacings in metres, with no needless zeros, such as "18" or "0.125".
+// A number of half spacings in metres.
 pub fn Layout.halves_text(self, halves: Int) -> Text {
-  millimetres = halves.abs() * @spacing.units * 5
-  var text = "{millimetres / 1000}.{(millimetres % 1000).zero_pad(3)}"
+  thousandths_text(halves.abs() * @spacing.units * 5)
+}
+
+// It has no needless zeros, as in "18" or "0.125".
+pub fn thousandths_text(thousandths: Int) -> Text {
+  var text = "{thousandths / 1000}.{(thousandths % 1000).zero_pad(3)}"
   while text.ends_with("0") { text.truncate(text.size - 1) }
   text.strip_suffix(".") else text
 }

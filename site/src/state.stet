@@ -3,6 +3,7 @@ import widgets/toasts
 import ./agreement { Disagreement, disagreement_of }
 import ./job { StripeLimit, Target }
 import ./layout { Spacing, TrayCount }
+import ./odd { odd_catches }
 import ./overlap { Driving, Route }
 import ./paste { Misfit, hides_a_catch, paste }
 import ./saved { change_job, change_sheet }
@@ -35,6 +36,10 @@ pub live pattern = @outcome?.pattern
 
 // The trays of each setting's runs, which are none for a run that isn't counted.
 live counted = List.filled_by(@sheet.settings.size, setting => @sheet.counted(setting))
+
+// Each setting's odd catches, and the cells of those that are showing.
+pub live odd_by_setting = @counted.map(runs => odd_catches(runs, @layout.tray_count()))
+pub live odd_cells = Set.of(@odd_by_setting[@selected].map(odd => odd.cell))
 
 // Whether a setting's runs disagree with it, at the chosen width.
 pub fn disagreement(setting: Int, driving: Driving) -> Disagreement? {

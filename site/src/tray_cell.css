@@ -28,3 +28,5 @@ input[aria-invalid="true"] {
 .estimated input:not(:focus) { color: transparent; }
 input:focus + .estimate { display: none; }
 .estimate { position: absolute; inset: 0; display: grid; place-content: center; pointer-events: none; }
+
+.odd-mark { position: absolute; top: 1px; right: 2px; color: var(--odd); font-size: 0.6rem; line-height: 1; pointer-events: none; }

@@ -8,12 +8,13 @@ import ./paste { runs_in }
 import ./sheet { Cell }
 import ./spill
 import ./state
-import ./words { estimate_text }
+import ./words { estimate_text, odd_mark }
 
 // `tray` is none until the run is complete.
 pub view TrayCell(cell: Cell, typed: Str, tray: Tray?) {
   live entry = Entry.parse(typed)
   live is_wheel = state.layout.wheels[cell.tray]
+  live is_odd = state.odd_cells.has(cell)
   live place = state.layout.place_text(state.layout.offset(cell.tray))
 
   // Each paste replaces the field, which might otherwise save unfinished typing over it.
@@ -34,13 +35,14 @@ pub view TrayCell(cell: Cell, typed: Str, tray: Tray?) {
     focus(cell)
   }
 
-  <td class.estimated={@is_wheel or @entry is :left_out}>
+  <td class.estimated={@is_wheel or @entry is :left_out} class.odd={@is_odd}>
     if not @is_wheel {
       <input
         id="cell-{cell.run}-{cell.tray}"
         key={@paste_count}
         aria-label="Run {cell.run + 1}, {@place}"
         aria-invalid={@entry is :unreadable}
+        aria-description={if @is_odd { some("Odd catch") } else { none }}
         class.blank={@entry is :blank}
         inputmode="decimal"
         enterkeyhint="next"
@@ -59,6 +61,7 @@ pub view TrayCell(cell: Cell, typed: Str, tray: Tray?) {
     if @is_wheel or @entry is :left_out {
       <span class="estimate">{estimate_text(tray)}</span>
     }
+    if @is_odd { <span class="odd-mark" aria-hidden="true">{odd_mark}</span> }
   </td>
 }
 

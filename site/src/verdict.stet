@@ -5,7 +5,7 @@ import ./state
 import ./stripes { stripes_of_pass }
 import ./tray_cell
 import ./widths { Scores }
-import ./words { disagreement_text, percent, spans_text, stripe_place }
+import ./words { disagreement_text, odd_count_text, percent, spans_text, stripe_place }
 
 pub view Verdict() {
   <div class="verdict">
@@ -51,10 +51,13 @@ view Evenness(variation: Int) {
 
 // Reasons to doubt the CV.
 view Warnings() {
+  live odd_count = state.odd_by_setting[state.selected].size
+
   <div class="warnings" role="status">
     if state.disagreement(state.selected, state.plan.driving) is some(found) {
       <p><b>"The runs disagree: "</b>{disagreement_text(found)}</p>
     }
+    if @odd_count > 0 { <p><b>{odd_count_text(@odd_count)}</b>", scored as typed."</p> }
   </div>
 }
 

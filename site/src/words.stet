@@ -2,7 +2,8 @@
 import ./agreement { Disagreement }
 import ./estimate { Tray }
 import ./evenness { Tenths }
-import ./layout { Layout }
+import ./layout { Layout, thousandths_text }
+import ./odd { OddCatch }
 import ./overlap { Route }
 import ./paste { Misfit }
 import ./pattern { Pattern }
@@ -41,6 +42,17 @@ pub fn balance_text(left_percent: Int) -> Text { "{left_percent} : {100 - left_p
 pub fn disagreement_text(found: Disagreement) -> Text {
   meet = if found.meeting == 1 { "meets the target on its" } else { "meet the target on their" }
   "{found.meeting} of {found.counted} runs {meet} own."
+}
+
+pub const odd_mark = "◆"
+
+pub fn odd_count_text(count: Int) -> Text { count.with_noun("odd catch", "odd catches") }
+
+// The weights are exact, since a hundredth of a gram can make a catch odd.
+pub fn odd_catch_text(odd: OddCatch, layout: Layout) -> Text {
+  place = layout.place_text(layout.offset(odd.cell.tray))
+  (weight, median) = (thousandths_text(10 * odd.weight), thousandths_text(5 * odd.twice_median))
+  "Run {odd.cell.run + 1} at {place}: {weight} g, against a median of {median} g."
 }
 
 const zero_or_x = "Type 0 for an empty tray, or x for a spilled one."
