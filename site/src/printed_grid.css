@@ -21,6 +21,7 @@ th, td { color: var(--foreground); white-space: normal; overflow-wrap: anywhere;
 th[scope="row"] { width: var(--label); color: var(--muted-foreground); font-weight: 500; text-align: start; }
 th[scope="col"], tfoot td { font-weight: 650; }
 th :global(small) { font-size: inherit; }
+.set-aside small { display: block; color: var(--foreground); font-size: 8pt; font-weight: 650; line-height: 1.25; }
 
 tbody td { border: 1px solid var(--border); }
 td.estimated { color: var(--estimate); }

@@ -2,23 +2,26 @@
 import ./bands { bands_of }
 import ./entry { Entry }
 import ./run { entries_of }
+import ./sheet { Cell }
 import ./spans { Span }
 import ./state
 import ./tray_grid { Position, Tube }
-import ./words { average_text, estimate_text }
+import ./words { average_text, estimate_text, odd_mark }
 
 // How many 9-point digits fit beside the rows' labels on upright A4, even in a wide font.
 const digits_across = 80
 
-data Figure { text: Text, entry: Entry }
+data Figure { text: Text, entry: Entry, is_odd: Bool }
 
 live runs = List.filled_by(state.setting.runs.size, run => {
   cells = state.setting.runs[run]
   entries = entries_of(cells, state.layout.wheels)
   trays = state.readings[run].trays()
-  List.filled_by(cells.size, tray => Figure {
-    text: if entries[tray] is :left_out { estimate_text(trays?.get(tray)) } else { cells[tray] },
-    entry: entries[tray],
+  List.filled_by(cells.size, tray => {
+    is_odd = state.odd_cells.has(Cell { run, tray })
+    typed = if is_odd { "{odd_mark}{cells[tray]}" } else { cells[tray] }
+    text = if entries[tray] is :left_out { estimate_text(trays?.get(tray)) } else { typed }
+    Figure { text, entry: entries[tray], is_odd }
   })
 })
 
@@ -65,12 +68,17 @@ view Band(band: Span) {
     </thead>
     <tbody>
       for run, figures in @runs key run {
-        <tr>
-          <Label text="Run {run + 1}"/>
+        is_set_aside = state.setting.set_aside.has(run)
+        <tr class.set-aside={is_set_aside}>
+          <th scope="row">
+            <span>"Run {run + 1}"</span>
+            if is_set_aside { " " <small>"set aside"</small> }
+          </th>
           for tray in band.first..=band.last {
             figure = figures[tray]
             <td
               class.estimated={figure.entry is :left_out}
+              class.odd={figure.is_odd}
               class.slip={figure.entry is :unreadable}
             >
               <span>{figure.text}</span>

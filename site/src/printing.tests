@@ -2,10 +2,11 @@
 import json
 import test_tabs { BrowserTab, css, open_blank_tab }
 import ./example { example_job }
+import ./helpers { own_figures }
 import ./job { Job, Plan }
 import ./layout { Layout, Spacing }
 import ./library { Library }
-import ./sheet { Setting, Sheet }
+import ./sheet { Cell, Setting, Sheet }
 
 with test_tabs
 
@@ -60,7 +61,7 @@ fn read_run(tab: BrowserTab, run: Int) -> List<Text> {
 }
 
 // A browser shrinks a page that's too wide, or cuts it off, so the rest of it has to fit too.
-fn expect_legible_copy(sheet: Sheet) {
+fn expect_legible_copy(sheet: Sheet, odd: [Cell] = []) {
   tab = printed(sheet)
   (wheels, runs) = (sheet.layout.wheels, sheet.settings[0].runs)
   expect read_row(tab, ".places", "Metres") == List.filled_by(wheels.size, tray => {
@@ -74,7 +75,7 @@ fn expect_legible_copy(sheet: Sheet) {
       expect if wheels[tray] or cells[tray] == "x" {
         shown.starts_with("≈")
       } else {
-        shown == cells[tray]
+        shown == (if odd.has(Cell { run, tray }) { "◆" } else { "" }) + cells[tray]
       }
     }
   }
@@ -153,4 +154,60 @@ test "a catch that's still being typed is printed" {
   tab.type("Run 1, centre", "7")
   tab.set_printing(true)
   expect read_run(tab, 0) == ["1", "7", "3"]
+}
+
+// The example's setting C, with 48 typed for 4.8.
+fn mistyped_sheet() -> Sheet {
+  var sheet = example_job().sheet
+  for _ in 0..2 { sheet.remove_setting(0) }
+  sheet.set_cell(0, Cell { run: 1, tray: 5 }, "48")
+  sheet
+}
+
+// Each of these is a line of text, or a block of several.
+fn expect_legible_checks(tab: BrowserTab) {
+  parts = ".own-figures :is(.variation, small), .warnings b, .basis b, .odd-list :is(b, li), .badge"
+  for part in tab.bounding_boxes(css(parts)) { expect part.height >= seven_points }
+  expect not tab.overflows_horizontally(css("html, .card, .own-figures, .standings, .bands th"))
+  expect tab.texts(css(".own-figures button")).is_empty()
+}
+
+test "the copy marks an odd catch, and has the runs' figures and the warnings" {
+  set_time_limit(120s)
+  tab = printed(mistyped_sheet())
+  expect read_run(tab, 1)[4..7] == ["3.7", "◆48", "6.2"]
+    and tab.texts(css(".bands .odd")) == ["◆48"]
+  expect tab.texts(css(".odd-list li")) == ["Run 2 at 10 m left: 48 g, against a median of 4.6 g."]
+  expect own_figures(tab)[1] == ["69.0% ✗", "58 : 42", "≈261.0 g"]
+  expect tab.texts(css(".warnings p")) == [
+    "The runs disagree: 2 of 3 runs meet the target on their own.",
+    "1 odd catch, scored as typed.",
+  ]
+  expect tab.texts(css(".caution")) == ["1 odd catch", "Runs disagree", "Runs disagree"]
+  expect_legible_checks(tab)
+}
+
+test "the copy has every run, and marks the one that's set aside in each band" {
+  set_time_limit(120s)
+  var sheet = mistyped_sheet()
+  sheet.toggle_set_aside(0, 1)
+  tab = printed(sheet)
+  expect read_row(tab, "tbody .set-aside", "Run 2 set aside")[4..7] == ["3.7", "48", "6.2"]
+  expect [0, 2].map(run => read_run(tab, run)[5]) == ["4.6", "4.6"]
+  expect tab.texts(css(".own-figures tbody tr > :first-child"))
+    == ["Run 1", "Run 2 set aside", "Run 3"]
+  expect tab.has_text(css(".basis"), "1 run is set aside.")
+  expect tab.texts(css(".caution")) == ["1 run set aside"]
+  for label in tab.bounding_boxes(css(".bands .set-aside small")) {
+    expect seven_points <= label.height < 2.0 * seven_points
+  }
+
+  expect_legible_checks(tab)
+}
+
+test "the bands give back every run, however long its odd catches" {
+  set_time_limit(120s)
+  runs = ["0.01", each("8", "8888.88", "0008888.880000")].map(typed => List.filled(40, Text(typed)))
+  sheet = sheet_of(runs)
+  expect_legible_copy(sheet, odd: List.filled_by(80, at => Cell { run: at / 40, tray: at % 40 }))
 }

@@ -10,3 +10,8 @@ small { display: block; color: var(--estimate); font-size: 0.75rem; font-weight:
   :global(main .own-figures :is(th, td)) { font-size: 0.8rem; }
   :global(main .own-figures th:first-child) { width: 3.75rem; }
 }
+
+@media print {
+  :global(main .own-figures tr > :last-child) { display: none; }
+  :global(main .own-figures) { max-width: 30rem; }
+}
