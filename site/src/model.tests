@@ -2,6 +2,7 @@
 // from the rules in README.md, and shares no sums with the page.
 import json
 import test_tabs { BrowserTab, css, open_blank_tab }
+import ./helpers { own_figures }
 import ./job { Job, Plan }
 import ./layout { Layout }
 import ./library { Library }
@@ -14,8 +15,8 @@ type Place = Int where 0 <= it < 7
 type Mishap = spilled(Place) | upset(spills: [Bool; 7]) | forgotten(Place) | mistyped(Place)
 
 // The catches are in tenths of a gram. A shorter row uses just the first of them.
-data ModelRun { catches: [u8; 7], mishap: Mishap? }
-type ModelRuns = List<ModelRun> where 1 <= it.size <= 3
+data ModelRun { catches: [u8; 7], mishap: Mishap?, is_set_aside: Bool }
+type ModelRuns = List<ModelRun> where 1 <= it.size <= 6
 type RowSize = Int where 3 <= it <= 7
 
 data Trial { tray_count: RowSize, wheel: Place, other_wheel: Place?, settings: [ModelRuns; 2] }
@@ -42,13 +43,22 @@ fn Trial.weighed(self, run: ModelRun) -> List<Int> {
   @trays().filter(tray => not @is_left_out(run, tray))
 }
 
+fn Trial.is_complete(self, run: ModelRun) -> Bool {
+  weighed = @weighed(run)
+  weighed.all(tray => typed(run, tray) is not ("" | "1o"))
+    and weighed.size >= @tray_count - weighed.size
+    and weighed.any(tray => run.catches[tray] > 0)
+}
+
+fn Trial.is_counted(self, run: ModelRun) -> Bool { @is_complete(run) and not run.is_set_aside }
+
 fn Trial.counted_runs(self, setting: Int) -> List<ModelRun> {
-  @settings[setting].filter(run => {
-    weighed = @weighed(run)
-    weighed.all(tray => typed(run, tray) is not ("" | "1o"))
-      and weighed.size >= @tray_count - weighed.size
-      and weighed.any(tray => run.catches[tray] > 0)
-  })
+  @settings[setting].filter(run => @is_counted(run))
+}
+
+// The trial whose first setting has this as its only run.
+fn Trial.alone(self, run: ModelRun) -> Trial {
+  Trial { ..self, settings: [[ModelRun { ..run, is_set_aside: false }], @settings[1]] }
 }
 
 // A tray's catch or its estimate, in hundredths of a gram.
@@ -83,11 +93,62 @@ fn Trial.cv(self, setting: Int, driving: Driving, width: Int) -> Int? {
   tenths
 }
 
+// How many counted runs meet the target on their own, if any of them disagrees with its setting.
+fn Trial.disagreement(self, setting: Int, driving: Driving, width: Int) -> Int? {
+  is_met = (try @cv(setting, driving, width)) <= 150
+  own = @counted_runs(setting)
+    .map(run => @alone(run).cv(0, driving, width) is some(cv) and cv <= 150)
+  if own.has(not is_met) { own.count(meets => meets) } else { none }
+}
+
+// In hundredths of a gram, so that it's exact. The least and the most go until one or two are left.
+fn Trial.median(self, setting: Int, tray: Int) -> Int? {
+  var left =
+    @counted_runs(setting).filter(run => not @is_left_out(run, tray)).map(run => @weight(run, tray))
+  while left.size > 2 {
+    _ = left.remove(try left.find(try left.min()))
+    _ = left.remove(try left.find(try left.max()))
+  }
+
+  if left.is_empty() { none } else { left.sum() / left.size }
+}
+
+// Each odd catch's cell, and its line in the list.
+fn Trial.odd_catches(self, setting: Int) -> List<(Text, Text)> {
+  largest = @trays().filter_map(tray => @median(setting, tray)).max() else return []
+  var found = List<(Text, Text)>()
+  for at, run in @settings[setting] {
+    if not @is_counted(run) { continue }
+    for tray in @weighed(run) {
+      (weight, median) = (@weight(run, tray), @median(setting, tray) else panic("it was weighed"))
+      if 3 * (weight - median).abs() <= largest { continue }
+      metres = 2 * tray + 1 - @tray_count
+      place = if metres == 0 {
+        "centre"
+      } else if metres < 0 {
+        "{-metres} m left"
+      } else {
+        "{metres} m right"
+      }
+
+      found.push(
+        (
+          "cell-{at}-{tray}",
+          "Run {at + 1} at {place}: {F64(weight) / 100.0} g, against a median of {F64(median) / 100.0} g.",
+        )
+      )
+    }
+  }
+
+  found
+}
+
 fn Trial.open(self, plan: Plan) -> BrowserTab {
   layout = Layout { spacing: 2, wheels: @trays().map(tray => @is_wheel(tray)) }
   settings = @settings.map(runs => Setting {
     name: "",
     runs: runs.map(run => @trays().map(tray => typed(run, tray))),
+    set_aside: Set.of(List.filled_by(runs.size, at => Int(at)).filter(at => runs[at].is_set_aside)),
   })
 
   sheet = Sheet.of(layout, settings) else panic("each run has a cell for each tray")
@@ -115,7 +176,8 @@ test "each CV on the page is the model's" (trial: Trial, driving: Driving, pick:
     for (column, way) in [(2, Driving.back_and_forth), (4, Driving.circling)] {
       own = trial.cv(setting, way, width)
       is_best = own is some(a) and trial.cv(1 - setting, way, width) is some(b) and a <= b
-      expect row[column] == "{if is_best { "Most even " } else { "" }}{marked(own)}"
+      caution = if trial.disagreement(setting, way, width) is none { "" } else { " Runs disagree" }
+      expect row[column] == "{if is_best { "Most even " } else { "" }}{marked(own)}{caution}"
     }
 
     tab.click(css("[role=tab]:nth-child({setting + 1})"))
@@ -128,6 +190,14 @@ test "each CV on the page is the model's" (trial: Trial, driving: Driving, pick:
     }
 
     expect tab.texts(css(".evenness p")) == verdict
+    expect own_figures(tab).map(figures => figures[0])
+      == trial.settings[setting].map(run => marked(trial.alone(run).cv(0, driving, width)))
+    warnings = css(".warnings p", showing: "The runs disagree")
+    match trial.disagreement(setting, driving, width) {
+      some(meeting) =>
+        expect tab.has_text(warnings, ": {meeting} of {trial.counted_runs(setting).size} runs")
+      none => expect tab.count(warnings) == 0
+    }
   }
 }
 
@@ -153,5 +223,21 @@ test "the averages, and their marks, are the model's" (trial: Trial, is_second: 
     grams = F64(total) / 100.0 / F64(runs.size)
     expect (figure == "0") == (total == 0)
     expect ((figure.replace("<", "").to_float() else panic("not a weight")) - grams).abs() < 0.0501
+  }
+}
+
+test "the odd catches are the model's" (trial: Trial, is_second: Bool) {
+  set_time_limit(120s)
+  setting = Int(is_second)
+  tab = trial.open(Plan {})
+  tab.click(css("[role=tab]:nth-child({setting + 1})"))
+  odd = trial.odd_catches(setting)
+  expect tab.count(css(".run .odd")) == odd.size
+  for (cell, _) in odd { expect tab.count(css(".odd #{cell}")) == 1 }
+  expect tab.texts(css(".odd-list li")) == odd[..min(5, odd.size)].map(((_, line)) => line)
+  expect tab.count(css(".warnings p", showing: "odd catch")) == Int(not odd.is_empty())
+  for row in 0..2 {
+    expect tab.has_text(css(".standings tbody tr:nth-child({row + 1})"), "odd catch")
+      == not trial.odd_catches(row).is_empty()
   }
 }
