@@ -24,10 +24,6 @@ pub fn variation_alone(run: List<Tray>, route: Route) -> Tenths {
 // How many of a setting's counted runs meet the target on their own.
 pub data Disagreement { meeting: Int, counted: Int }
 
-spec fn meets_alone(run: List<Tray>, route: Route, target: Tenths) -> Bool {
-  is_within(route.overlap(pattern_alone(run).totals), target)
-}
-
 // `together` is the CV of the setting whose counted runs these are. It's none if they agree with
 // it.
 pub fn disagreement_of(
@@ -37,16 +33,18 @@ pub fn disagreement_of(
   target: Tenths,
 ) -> Disagreement? {
   require target >= 0
-  claim (result is not none)
-    == any run in runs { meets_alone(run, route, target) != (together <= target) }
+  claim (result is not none) == any run in runs {
+    (variation_alone(run, route) <= target) != (together <= target)
+  }
+
   claim if result is some(found) {
     found.counted == runs.size
-      and found.meeting == runs.count(run => meets_alone(run, route, target))
+      and found.meeting == runs.count(run => variation_alone(run, route) <= target)
   }
 
   // A pass never goes without a warning unless every run passes too.
   claim if together <= target and result is none {
-    every run in runs { meets_alone(run, route, target) }
+    every run in runs { is_within(route.overlap(pattern_alone(run).totals), target) }
   }
 
   meeting = runs.count(run => variation_alone(run, route) <= target)

@@ -8,7 +8,17 @@ import ./sheet { Cell }
 pub data OddCatch { cell: Cell, weight: Catch, twice_median: Int }
 
 // A tray's catches in the counted runs. An estimate isn't one.
-fn weighed_at(counted: [List<Tray>?], tray: Int) -> List<Int> {
+pub fn weighed_at(counted: [List<Tray>?], tray: Size) -> List<Int> {
+  require every known in counted {
+    if known is some(run) { tray < run.size }
+  }
+
+  claim every weight: Catch {
+    result.count(own => own == weight) == counted.count(
+      known => known is some(run) and run[tray] == Tray { weight, is_estimated: false }
+    )
+  }
+
   counted.filter_map(known => if known is some(run) and not run[tray].is_estimated {
     some(Int(run[tray].weight))
   } else {
@@ -77,6 +87,11 @@ pub fn odd_catches(counted: [List<Tray>?], tray_count: Size) -> List<OddCatch> {
       and counted[odd.cell.run] is some(trays)
       and odd.weight == trays[odd.cell.tray].weight
       and twice_median(weighed_at(counted, odd.cell.tray)) == odd.twice_median
+  }
+
+  // A catch is never called odd unless another run weighed something else in that tray.
+  claim every odd in result {
+    any other in weighed_at(counted, odd.cell.tray) { other != odd.weight }
   }
 
   // Each is there once, by run and then from the left.

@@ -61,7 +61,9 @@ pub view TrayCell(cell: Cell, typed: Str, tray: Tray?) {
     if @is_wheel or @entry is :left_out {
       <span class="estimate">{estimate_text(tray)}</span>
     }
-    if @is_odd { <span class="odd-mark" aria-hidden="true">{odd_mark}</span> }
+    if @is_odd {
+      <span class="odd-mark" aria-hidden="true">{odd_mark}</span>
+    }
   </td>
 }
 

@@ -57,7 +57,9 @@ view Warnings() {
     if state.disagreement(state.selected, state.plan.driving) is some(found) {
       <p><b>"The runs disagree: "</b>{disagreement_text(found)}</p>
     }
-    if @odd_count > 0 { <p><b>{odd_count_text(@odd_count)}</b>", scored as typed."</p> }
+    if @odd_count > 0 {
+      <p><b>{odd_count_text(@odd_count)}</b>", scored as typed."</p>
+    }
   </div>
 }
 
