@@ -45,7 +45,6 @@ pub proof fn might_as_well_be_gone(sheet: Sheet, smaller: Sheet, setting: Size, 
         if known is some(trays) { trays.size == tray_count }
       }
 
-      prove all[run] is none
       prove rest == all.without(run)
       prove rest.filter_map(known => known) == all.filter_map(known => known)
       prove every tray in 0..tray_count { weighed_at(rest, tray) == weighed_at(all, tray) } by {
@@ -62,10 +61,4 @@ proof fn is_in_no_median(all: List<List<Tray>?>, rest: List<List<Tray>?>, run: S
   }
 
   claim weighed_at(rest, tray) == weighed_at(all, tray)
-
-  prove every known in rest {
-    if known is some(trays) { tray < trays.size }
-  }
-
-  prove all == all[..run] + [all[run]] + all[run + 1..] and rest == all[..run] + all[run + 1..]
 }
