@@ -16,7 +16,8 @@ The first visit shows a made-up example. For a real spreader, press **New test**
 1. Give the number of trays and their spacing, and click the wheel above each tray that you left out.
 2. Type each run's catches in grams, from left to right as the driver sees them, or paste them from a spreadsheet. Type `0` for an empty tray, and `x` for a spilled one. If your keypad has no x, tap the cell and then **Mark as spilled**.
 3. Choose back and forth or circling, set your target, and slide the pass width.
-4. After adjusting the machine, **Add a setting** and run again to compare.
+4. Check each run's own figures, under the grid. Look again at any catch that's marked ◆, and **Set aside** a run that went wrong.
+5. After adjusting the machine, **Add a setting** and run again to compare.
 
 Tests are kept in the browser, and can be saved as files or printed. Ctrl+Z undoes a change to the trays, runs or settings, until you open another test or another tab saves. Each tab has its own test open. A catch or a name that's still being typed is saved when the page is left or printed.
 
@@ -29,7 +30,11 @@ These are proved for every input, whenever the calculation finishes. Each proof 
 - **A tray that's left out is estimated, and never read as zero.** A wheel's tray is left out whatever was typed there. Just those trays and the spilled ones are marked as estimates, and an average is marked just where one of its runs is. An estimate is on the straight line between its neighbours, or copies its only one, and is above zero if the nearest weighed tray on either side caught anything. (estimate.stet, run.stet, pattern.stet)
 - **A blank or unreadable entry isn't a zero.** A run is complete just when it has none of those, has at least half of its trays weighed, and caught something. A weight that's written like `12.50` is read as itself, and nothing with a letter or a sign is read as a weight. Only `x` or `X` is a spill. `-` is a slip, since a spreadsheet may show 0 that way. Other spellings, and slips such as `1.2.3`, are only tested. (entry.stet, run.stet)
 - **No score, width, stripe or average rests on a run in which most trays were estimated.** Wheels and spills count together, and exactly half is allowed. Such a run is reported with the number of its trays that were weighed, unless it has a slip or a blank. (run.stet, sheet.stet)
-- **A setting's CV is that of its own complete runs, at the chosen width and way of driving.** It has one just when it has a complete run, and its count of runs is the number of those. The division that turns a total into average grams is only tested. (job.stet, standings.stet, sheet.stet)
+- **A setting's CV is that of its own counted runs, at the chosen width and way of driving.** Those are the complete ones that aren't set aside. It has one just when it has a counted run, and its count of runs is the number of those. The division that turns a total into average grams is only tested. (job.stet, standings.stet, sheet.stet)
+- **A run that's set aside might as well not be there.** Taking it out leaves the same pattern, which gives the averages, estimate marks, scores, widths, stripes, balance and the warning of a short row. It leaves the same counted runs and odd catches too. The notices of incomplete runs are only tested. (set_aside.stet)
+- **Setting a run aside, or bringing it back, changes nothing but its mark.** The mark stays with its run when another is removed, the trays change, or a cell is typed or pasted. A new run has none. (sheet.stet, paste.stet)
+- **A run's own CV is the one that it would get as the only run, and the runs disagree just when one of them is on the other side of the target from their setting.** The number that meet it on their own is right too. Handing this the setting's counted runs and CV is only tested, as is a run's total in grams. (agreement.stet)
+- **A catch is odd just when the rule below says so.** Each is found once, by run and then from the left, with its weight and its tray's median. None is odd unless another run weighed something else in that tray. That each is marked in its own cell, and that the marks and warnings change no figure on the page, is only tested. (odd.stet)
 - **A width is reported just when it meets the target.** Evenness is the coefficient of variation (CV) of the overlapped totals. It's rounded up to 0.1%, so rounding never turns a miss into a pass, or the reverse. A setting is the most even just when another has a CV, and none has a lower one. (evenness.stet, widths.stet, standings.stet)
 - **Ground is marked as striped just when it's further from the average than the limit.** Every stripe, anywhere in the field, is listed once, at its place as seen from the cab. Each one in the list is a whole stripe, with its true shade, width and worst deviation. (stripes.stet)
 - **Wheels and catches move together when the number of trays changes.** Each tray that stays keeps its place on the ground to within half a spacing, new trays are blank, and every entry that's cut off is counted. (sheet.stet, layout.stet)
@@ -42,9 +47,9 @@ These are proved for every input, whenever the calculation finishes. Each proof 
 
 The balance of left and right, and when a row counts as too short, are proved too. (pattern.stet)
 
-**Checked as it runs.** A saved test or a file is refused unless each run has one cell for each tray, and its numbers of trays, runs and settings are within the limits below. An overflow would stop the calculation, and not give a wrong figure.
+**Checked as it runs.** A saved test or a file is refused unless each run has one cell for each tray, only runs that it has are set aside, and its numbers of trays, runs and settings are within the limits below. An overflow would stop the calculation, and not give a wrong figure.
 
-**Only tested.** The rest, which includes that the heaviest and longest rows never overflow, undo, saving, starting a new test, the keys, marking a spill by touch, reading the spacing and the target, and all that's drawn, such as the ≈ and the hatching on an estimate. The page tests read figures and drawings back, and compare them with answers that were worked out by hand. model.tests also opens generated sheets, and compares the CVs and averages on the page with a slow, plain model. printing.tests reads the bands back and measures them at the paper's width. How they fall on the sheets was only looked at.
+**Only tested.** The rest, which includes that the heaviest and longest rows never overflow, undo, saving, starting a new test, the keys, marking a spill by touch, that one tap reaches a button, that older tests and files open, reading the spacing and the target, and all that's drawn, such as the ≈ and the hatching on an estimate. The page tests read figures and drawings back, and compare them with answers that were worked out by hand. model.tests also opens generated sheets, and compares the CVs, averages, disagreements and odd catches on the page with a slow, plain model. printing.tests reads the bands back and measures them at the paper's width. How they fall on the sheets was only looked at.
 
 ## Checking the runs against each other
 
@@ -77,7 +82,7 @@ A run is *counted* when it's complete and isn't set aside.
 - A paste with no tabs is a column if most of its lines are one cell, and a `-` counts as a cell. It's one run, even if it has a slip. Its empty cells keep their trays, but empty lines at its foot only count if they make up a whole run. A line such as `12,5` or `100,200` is one cell, except among rows that are separated by commas.
 - If an end tray catches over a tenth as much as the fullest, the page warns that the row is too short, in the comparison too, but still scores it.
 - If another tab deletes the open test, or adds or removes its trays, runs or settings, the page says so and drops the cursor, with anything half typed.
-- The printed grid is that of the setting that's showing, at 9 points. Its bands are sized for upright A4, and have fewer trays when the figures are longer. A long slip wraps in its cell. Scaling the page down in the print dialog makes it all smaller.
+- The printed grid, runs' figures and odd catches are those of the setting that's showing. The grid is at 9 points. Its bands are sized for upright A4, and have fewer trays when the figures are longer. A long slip wraps in its cell. Scaling the page down in the print dialog makes it all smaller.
 - The tests are stored together in the browser. One that's killed may lose the last minute. If the saved text is ever damaged, none of its tests can be opened, though it's kept under the key `tray-tests.unread`.
 - A test has 3 to 150 trays and up to 6 settings, each with up to 12 runs. A catch is up to 9,999.99 g.
 
@@ -89,9 +94,10 @@ It's all in site/src. The longer proofs' lemmas are in site/src/proofs, and proo
 |-|-|
 | From typed text to a pattern | entry, estimate, run, pattern |
 | From a pattern to a verdict | overlap, evenness, spans, widths, stripes, standings |
+| Checking the runs | agreement, odd, set_aside |
 | What's saved, and how it's edited | layout, sheet, job, library, cursor, paste, example |
 | State | saved, state, keys, test_files |
 | Wording and geometry | words, decimal_fields, plot, bands |
 | Views | app, and the rest |
 
-The page uses Stet's look, icons, tabs, menus, dialog, toasts, tooltips, shortcuts, uploads and undo, and extra/data_table for its three tables of results. The grid of catches is its own markup, because extra/data_table's grid edits a record's fixed fields and never a list, and a run has as many cells as there are trays. It does use that package's clipboard reader. Its printed bands are plain tables, with the same rows. The width slider is the browser's, since widgets/range_slider has two thumbs.
+The page uses Stet's look, icons, tabs, menus, dialog, toasts, tooltips, shortcuts, uploads and undo, and extra/data_table for its four tables of results. The grid of catches is its own markup, because extra/data_table's grid edits a record's fixed fields and never a list, and a run has as many cells as there are trays. It does use that package's clipboard reader. Its printed bands are plain tables, with the same rows. The width slider is the browser's, since widgets/range_slider has two thumbs.
