@@ -16,7 +16,7 @@ pub view Verdict() {
       <Stripes pattern={outcome.pattern}/>
       <Basis pattern={outcome.pattern}/>
     } else if not state.setting.set_aside.is_empty() {
-      <div class="no-cv" role="status">
+      <div role="status">
         <h2>"No run is counted, so there's no CV"</h2>
         <p class="key basis"><LeftOut counted={0}/></p>
         <p class="muted screen-only">"Bring a run back, or fill in another below."</p>
