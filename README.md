@@ -16,7 +16,7 @@ The first visit shows a made-up example. For a real spreader, press **New test**
 1. Give the number of trays and their spacing, and click the wheel above each tray that you left out.
 2. Type each run's catches in grams, from left to right as the driver sees them, or paste them from a spreadsheet. Type `0` for an empty tray, and `x` for a spilled one. If your keypad has no x, tap the cell and then **Mark as spilled**.
 3. Choose back and forth or circling, set your target, and slide the pass width.
-4. Check each run's own figures, under the grid. Look again at any catch that's marked ◆, and **Set aside** a run that went wrong.
+4. Check each run's own figures, under the grid. Look again at any catch that's marked ◆, and **Set aside** a run that went wrong. If one was typed from the wrong end, **Turn round** mends it.
 5. After adjusting the machine, **Add a setting** and run again to compare.
 
 Tests are kept in the browser, and can be saved as files or printed. Ctrl+Z undoes a change to the trays, runs or settings, until you open another test or another tab saves. Each tab has its own test open. A catch or a name that's still being typed is saved when the page is left or printed.
@@ -65,6 +65,16 @@ A run is *counted* when it's complete and isn't set aside.
 - The mark stays with its run when another is removed, the trays change or something is pasted over it. It can be undone, and is saved. A new run isn't set aside, and nor is the blank one that's left when the only run is removed, or any run of an older test or file.
 - The printed copy has the runs' figures, the warnings and both kinds of mark, at 7 points or more.
 - One tap on **Add a run**, **Set aside** or **Bring back** keeps what was being typed, and does its job.
+
+## Turning a run round
+
+You need **Turn round** when you drove a run back the other way, and then collected the trays from the same end as before. That run is typed right to left, and cancels the lean that you're looking for: on the example's setting A, one such run turns a miss of 20.9% into a pass of 7.6%. The sign is a run whose balance leans the other way from the rest, such as 58 : 42 among runs of 42 : 58, often with odd catches or a warning that the runs disagree. A change of wind can look the same, so go by how the trays were collected.
+
+- **It swaps the run end for end.** Each entry moves to the tray that's as far from the centre on the other side, just as it was typed, even an `x`, a slip or a blank. A centre tray's stays where it is.
+- **Nothing changes on the sheet but that one run's entries, and turning it twice leaves it as it was.** It works on an incomplete run, and on one that's set aside, which stays so. The run keeps its number.
+- The figures, marks and warnings follow from the entries as they then stand. The run gets no mark for having been turned, and the page never turns one itself.
+- It's one step to undo, and is saved like any other edit. A run that's the same from both ends doesn't change, so that leaves no step to undo.
+- One tap is enough while a catch is being typed, and that catch is turned with the rest. The button names its run to a screen reader, and isn't printed.
 
 ## The rules that the brief left open
 
