@@ -275,6 +275,34 @@ pub fn Sheet.toggle_set_aside(edit self, setting: Int, run: Int) {
   if set_aside.has(run) { _ = set_aside.swap_remove(run) } else { set_aside.add(run) }
 }
 
+// Swaps a run end for end, for one that was typed from right to left.
+pub fn Sheet.turn_round(edit self, setting: Int, run: Int) {
+  spec was = old @settings[setting].runs
+  claim @differs_only_in_runs(old self, setting) and @settings[setting].runs.size == was.size
+  claim every at, cells in @settings[setting].runs { at == run or cells == was[at] }
+
+  // Each entry goes, as it was typed, to the tray that's as far from the centre on the other side.
+  claim every from, typed in was[run] {
+    every to, cell in @settings[setting].runs[run] {
+      if @layout.offset(to) == -@layout.offset(from) { cell == typed }
+    }
+  }
+
+  @settings[setting].runs[run].reverse()
+}
+
+// A turn that was a mistake loses nothing, whatever the run holds and wherever the wheels are.
+pub proof fn turning_twice_changes_nothing(sheet: Sheet, setting: Size, run: Size) {
+  require setting < sheet.settings.size and run < sheet.settings[setting].runs.size
+  claim sheet.turned(setting, run).turned(setting, run) == sheet
+}
+
+spec fn Sheet.turned(self, setting: Size, run: Size) -> Sheet {
+  var sheet = self
+  sheet.turn_round(setting, run)
+  sheet
+}
+
 pub fn Sheet.add_setting(edit self) {
   spec was = old @settings
   claim @layout == old @layout

@@ -66,3 +66,15 @@ test "a saved sheet keeps its marks, and isn't read if one has no run" {
   expect json.try_decode<Sheet>(saved.replace(`,"set_aside":[2]`, "")) == three_runs()
   expect json.try_decode<Sheet>(saved.replace("[2]", each("[3]", "[-1]"))) is none
 }
+
+test "turning a run round moves its entries as they were typed, and no wheel or mark" {
+  var sheet = sheet_of([["1", "", "3", "4"], ["2,50", "X", "1o", ""]])
+  var expected = sheet_of([["1", "", "3", "4"], ["", "1o", "X", "2,50"]])
+  sheet.toggle_set_aside(0, 1)
+  expected.toggle_set_aside(0, 1)
+  before = copy sheet
+  sheet.turn_round(0, 1)
+  expect sheet == expected
+  sheet.turn_round(0, 1)
+  expect sheet == before
+}
