@@ -29,7 +29,7 @@ pub view RunTable() {
     column("variation", "CV at {state.layout.width_text(state.route.width)} m", sortable: false),
     column("balance", "Left : right", sortable: false, numeric: true),
     column("total", "Total", sortable: false, numeric: true),
-    actions_column("Set aside or bring back", width: 88),
+    actions_column("Turn round, set aside or bring back", width: 180),
   ]
   live table = data_table.table(@rows, row => row.name, @columns)
 
@@ -40,7 +40,7 @@ pub view RunTable() {
         "variation" => if row.variation is some(variation) { <Variation variation={variation}/> }
         "balance" => "{row.balance else ""}"
         "total" => "{row.total else ""}"
-        else => <AsideButton run={row.run}/>
+        else => <div class="buttons"><TurnButton run={row.run}/><AsideButton run={row.run}/></div>
       }
     }
   </data_table.Table>
@@ -49,6 +49,16 @@ pub view RunTable() {
 view Name(row: RunRow) {
   {row.name}
   if state.setting.set_aside.has(row.run) { " " <small>"set aside"</small> }
+}
+
+view TurnButton(run: Int) {
+  <SteadyButton
+    class="small screen-only"
+    aria-label="Turn round run {run + 1}"
+    on.press={state.turn_round(run)}
+  >
+    "Turn round"
+  </SteadyButton>
 }
 
 view AsideButton(run: Int) {

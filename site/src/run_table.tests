@@ -41,3 +41,13 @@ test "the figures and their buttons fit a phone, even for the heaviest runs" {
   expect own_figures(tab)[1][2] == "≈1499998.5 g"
   expect not tab.overflows_horizontally(css("html, .own-figures, .own-figures td"))
 }
+
+test "each run's buttons are whole, and big enough for a finger, on a narrow phone too" {
+  set_time_limit(120s)
+  tab = with_runs(["0 3 x 3 0", "0 2 100 4 1"], is_phone: true)
+  tab.resize(each(360, 390, 640), 800)
+  tab.tap("Set aside run 2")
+  buttons = tab.bounding_boxes(css(".own-figures td button"))
+  expect buttons.size == 4 and buttons.all(button => button.width >= 64.0 and button.height >= 24.0)
+  expect not tab.overflows_horizontally(css("html, .own-figures, .own-figures :is(td, button)"))
+}

@@ -118,6 +118,8 @@ pub fn toggle_set_aside(run: Int) {
   change_sheet(sheet => sheet.toggle_set_aside(@selected, run))
 }
 
+pub fn turn_round(run: Int) { change_sheet(sheet => sheet.turn_round(@selected, run)) }
+
 pub fn select(position: Int) { @picked = position }
 
 pub fn add_setting() {
