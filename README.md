@@ -72,6 +72,7 @@ You need **Turn round** when you drove a run back the other way, and then collec
 
 - **It swaps the run end for end.** Each entry moves to the tray that's as far from the centre on the other side, just as it was typed, even an `x`, a slip or a blank. A centre tray's stays where it is.
 - **Nothing changes on the sheet but that one run's entries, and turning it twice leaves it as it was.** It works on an incomplete run, and on one that's set aside, which stays so. The run keeps its number.
+- The wheels stay where they are, and what was typed under them is turned with the rest. So if they aren't the same on both sides, a catch can go under a wheel, where it's kept but not counted, and what was under the wheel comes out. The page makes the turn, and warns if a weight, even a 0, has gone in or come out.
 - The figures, marks and warnings follow from the entries as they then stand. The run gets no mark for having been turned, and the page never turns one itself.
 - It's one step to undo, and is saved like any other edit. A run that's the same from both ends doesn't change, so that leaves no step to undo.
 - One tap is enough while a catch is being typed, and that catch is turned with the rest. The button names its run to a screen reader, and isn't printed.

@@ -129,3 +129,32 @@ test "a run that another tab turns is turned here, and what's being typed stays 
   tab.press("enter")
   expect entries(tab, 1) == ["1", "7", "10", "2", "0"]
 }
+
+test "with a wheel on one side only, the dealer is told that a catch went under it, and it's kept" {
+  tab = with_runs(["1 2 10 4 3"])
+  hidden = each("", "0")
+  enter(tab, "Run 1, 2 m left", hidden)
+  tab.click("Wheel at 2 m left")
+  tab.click("Turn round run 1")
+  expect entries(tab, 1) == ["3", "10", hidden, "1"]
+  expect tab.count(score) == Int(hidden != "")
+  expect tab.has_text(css(".toasts"), "a catch in run 1 has moved under a wheel")
+  tab.click("Turn round run 1")
+  expect entries(tab, 1) == ["1", "10", "4", "3"]
+}
+
+test "there's a warning of the wheels just when a weight goes under one, or comes out" {
+  (catches, wheels, is_warned) = each(
+    ("1 2 10 4 3", "2 m left,2 m right", false),
+    ("1 2 10 4 3", "centre", false),
+    ("1 x 10 x 3", "2 m left", false),
+    ("1 0 10 x 3", "2 m left", true),
+    ("1 x 10 0 3", "2 m left", true),
+    ("1 2 10 2 1", "2 m left", false),
+  )
+
+  tab = with_runs([catches])
+  for place in wheels.split(',') { tab.click("Wheel at {place}") }
+  tab.click("Turn round run 1")
+  expect tab.has_text(css("body"), "under a wheel") == is_warned
+}
