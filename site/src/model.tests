@@ -61,6 +61,32 @@ fn Trial.alone(self, run: ModelRun) -> Trial {
   Trial { ..self, settings: [[ModelRun { ..run, is_set_aside: false }], @settings[1]] }
 }
 
+// The tray that's as far from the centre on the other side. A place beyond the row has none.
+fn Trial.opposite(self, tray: Place) -> Place {
+  if tray < @tray_count { @tray_count - 1 - tray } else { tray }
+}
+
+// The trial in which one run was typed from the other end.
+fn Trial.turned(self, setting: Int, at: Int) -> Trial {
+  run = @settings[setting][at]
+  var catches = run.catches, spills = [false; 7]
+  for tray in 0..7 {
+    catches[@opposite(tray)] = run.catches[tray]
+    spills[@opposite(tray)] = typed(run, tray) == "x"
+  }
+
+  mishap: Mishap? = match run.mishap {
+    some(:spilled(_) | :upset(_)) => :upset(spills)
+    some(:forgotten(tray)) => :forgotten(@opposite(tray))
+    some(:mistyped(tray)) => :mistyped(@opposite(tray))
+    none => none
+  }
+
+  var turned = self
+  turned.settings[setting][at] = ModelRun { ..run, catches, mishap }
+  turned
+}
+
 // A tray's catch or its estimate, in hundredths of a gram.
 fn Trial.weight(self, run: ModelRun, tray: Int) -> Int {
   weighed = @weighed(run)
@@ -143,7 +169,7 @@ fn Trial.odd_catches(self, setting: Int) -> List<(Text, Text)> {
   found
 }
 
-fn Trial.open(self, plan: Plan) -> BrowserTab {
+fn Trial.sheet(self) -> Sheet {
   layout = Layout { spacing: 2, wheels: @trays().map(tray => @is_wheel(tray)) }
   settings = @settings.map(runs => Setting {
     name: "",
@@ -151,7 +177,11 @@ fn Trial.open(self, plan: Plan) -> BrowserTab {
     set_aside: Set.of(List.filled_by(runs.size, at => Int(at)).filter(at => runs[at].is_set_aside)),
   })
 
-  sheet = Sheet.of(layout, settings) else panic("each run has a cell for each tray")
+  Sheet.of(layout, settings) else panic("each run has a cell for each tray")
+}
+
+fn Trial.open(self, plan: Plan) -> BrowserTab {
+  sheet = @sheet()
   tab = open_blank_tab()
   tab.store(:local, "tray-tests", json.encode(Library.of(Job { name: "", sheet, plan })))
   tab.visit("/")
@@ -239,5 +269,30 @@ test "the odd catches are the model's" (trial: Trial, is_second: Bool) {
   for row in 0..2 {
     expect tab.has_text(css(".standings tbody tr:nth-child({row + 1})"), "odd catch")
       == not trial.odd_catches(row).is_empty()
+  }
+}
+
+fn saved_sheet(tab: BrowserTab) -> Sheet {
+  json.decode<Library>(tab.stored(:local, "tray-tests") else "").open_job().sheet
+}
+
+test "a turned run is as if typed from the other end" (trial: Trial, is_second: Bool, pick: Place) {
+  set_time_limit(120s)
+  setting = Int(is_second)
+  run = pick % trial.settings[setting].size
+  tab = trial.open(Plan { width: 6 })
+  tab.click(css("[role=tab]:nth-child({setting + 1})"))
+
+  // The second turn leaves the trial as it was.
+  for expected in [trial.turned(setting, run), trial] {
+    tab.click("Turn round run {run + 1}")
+    expect saved_sheet(tab) == expected.sheet()
+    expect tab.texts(css(".tab-score"))
+      == [0, 1].map(each_setting => marked(expected.cv(each_setting, :back_and_forth, 3)))
+    odd = expected.odd_catches(setting)
+    expect tab.count(css(".run .odd")) == odd.size
+    expect tab.texts(css(".odd-list li")) == odd[..min(5, odd.size)].map(((_, line)) => line)
+    expect tab.count(css(".warnings p", showing: "The runs disagree"))
+      == Int(expected.disagreement(setting, :back_and_forth, 3) is not none)
   }
 }
