@@ -158,3 +158,13 @@ test "there's a warning of the wheels just when a weight goes under one, or come
   tab.click("Turn round run 1")
   expect tab.has_text(css("body"), "under a wheel") == is_warned
 }
+
+test "the last of twelve runs of 150 trays is turned, and no other" {
+  set_time_limit(120s)
+  tab = small_test("")
+  enter(tab, "Trays", "150")
+  typed = List.filled_by(150, tray => "{9850 + tray}.99")
+  tab.paste(css("#cell-0-0"), "{typed.join(" ")}\n".repeat(12))
+  tab.click("Turn round run 12")
+  expect entries(tab, 12) == typed.reversed() and entries(tab, 11) == typed
+}
