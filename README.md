@@ -33,6 +33,7 @@ These are proved for every input, whenever the calculation finishes. Each proof 
 - **A setting's CV is that of its own counted runs, at the chosen width and way of driving.** Those are the complete ones that aren't set aside. It has one just when it has a counted run, and its count of runs is the number of those. The division that turns a total into average grams is only tested. (job.stet, standings.stet, sheet.stet)
 - **A run that's set aside might as well not be there.** Taking it out leaves the same pattern, which gives the averages, estimate marks, scores, widths, stripes, balance and the warning of a short row. It leaves the same counted runs and odd catches too. The notices of incomplete runs are only tested. (set_aside.stet)
 - **Setting a run aside, or bringing it back, changes nothing but its mark.** The mark stays with its run when another is removed, the trays change, or a cell is typed or pasted. A new run has none. (sheet.stet, paste.stet)
+- **Turning a run round moves each of its entries, as typed, to the tray opposite, and changes nothing else on the sheet.** Turning it twice leaves the sheet as it was. A weight that a turn takes under a wheel, or out from under one, is found, for the page to warn of. That the button turns its own run, and that the figures follow, is only tested. (sheet.stet, run.stet)
 - **A run's own CV is the one that it would get as the only run, and the runs disagree just when one of them is on the other side of the target from their setting.** The number that meet it on their own is right too. Handing this the setting's counted runs and CV is only tested, as is a run's total in grams. (agreement.stet)
 - **A catch is odd just when the rule below says so.** Each is found once, by run and then from the left, with its weight and its tray's median. None is odd unless another run weighed something else in that tray. That each is marked in its own cell, and that the marks and warnings change no figure on the page, is only tested. (odd.stet)
 - **A width is reported just when it meets the target.** Evenness is the coefficient of variation (CV) of the overlapped totals. It's rounded up to 0.1%, so rounding never turns a miss into a pass, or the reverse. A setting is the most even just when another has a CV, and none has a lower one. (evenness.stet, widths.stet, standings.stet)
@@ -49,7 +50,7 @@ The balance of left and right, and when a row counts as too short, are proved to
 
 **Checked as it runs.** A saved test or a file is refused unless each run has one cell for each tray, only runs that it has are set aside, and its numbers of trays, runs and settings are within the limits below. An overflow would stop the calculation, and not give a wrong figure.
 
-**Only tested.** The rest, which includes that the heaviest and longest rows never overflow, undo, saving, starting a new test, the keys, marking a spill by touch, that one tap reaches a button, that older tests and files open, reading the spacing and the target, and all that's drawn, such as the ≈ and the hatching on an estimate. The page tests read figures and drawings back, and compare them with answers that were worked out by hand. model.tests also opens generated sheets, and compares the CVs, averages, disagreements and odd catches on the page with a slow, plain model. printing.tests reads the bands back and measures them at the paper's width. How they fall on the sheets was only looked at.
+**Only tested.** The rest, which includes that the heaviest and longest rows never overflow, undo, saving, starting a new test, the keys, marking a spill by touch, that one tap reaches a button, that older tests and files open, reading the spacing and the target, and all that's drawn, such as the ≈ and the hatching on an estimate. The page tests read figures and drawings back, and compare them with answers that were worked out by hand. model.tests also opens generated sheets, and compares the CVs, averages, disagreements and odd catches on the page with a slow, plain model. It does so after turning a run too, for all but the averages. printing.tests reads the bands back and measures them at the paper's width. How they fall on the sheets was only looked at.
 
 ## Checking the runs against each other
 
