@@ -33,7 +33,9 @@ pub fn turn_crosses_a_wheel(cells: [Text], wheels: [Bool]) -> Bool {
   }
 
   for at, typed in cells {
-    if wheels[at] != wheels[cells.size - 1 - at] and Entry.parse(typed) is :caught(_) { return true }
+    if wheels[at] != wheels[cells.size - 1 - at] and Entry.parse(typed) is :caught(_) {
+      return true
+    }
   }
 
   false
