@@ -23,28 +23,32 @@ Tests are kept in the browser, and can be saved as files or printed. Ctrl+Z undo
 
 ## The rules that it keeps
 
-These are proved for every input, whenever the calculation finishes. Each proof stops at a value, such as a CV in tenths of a percent. That the page passes it the open test, and words and draws the answer properly, is only tested.
+These are proved for every input, whenever the calculation finishes. The proofs cover the calculations and the edits, and not the screen. That each button, key and field does its own job on the open test, and that the answer is worded and drawn properly, is only tested.
+
+A *counted* run is one that's complete and isn't set aside. The *CV*, or coefficient of variation, scores how evenly the overlapped passes cover the ground, and lower is better.
 
 - **Back-and-forth driving mirrors alternate passes, and circling mirrors none.** (overlap.stet)
 - **Every tray's catch counts exactly once.** Each spot of ground gets what every pass that reaches it drops there. The field repeats after one pass when circling and two when driving back and forth, and a repeat adds up to exactly the trays' catch for each of those passes. Adding runs together loses nothing either. (overlap.stet, pattern.stet)
-- **A tray that's left out is estimated, and never read as zero.** A wheel's tray is left out whatever was typed there. Just those trays and the spilled ones are marked as estimates, and an average is marked just where one of its runs is. An estimate is on the straight line between its neighbours, or copies its only one, and is above zero if the nearest weighed tray on either side caught anything. (estimate.stet, run.stet, pattern.stet)
-- **A blank or unreadable entry isn't a zero.** A run is complete just when it has none of those, has at least half of its trays weighed, and caught something. A weight that's written like `12.50` is read as itself, and nothing with a letter or a sign is read as a weight. Only `x` or `X` is a spill. `-` is a slip, since a spreadsheet may show 0 that way. Other spellings, and slips such as `1.2.3`, are only tested. (entry.stet, run.stet)
+- **A tray that's left out is estimated, and never read as zero.** A wheel's tray is left out whatever was typed there. Just those trays and the spilled ones are marked as estimates, and an average is marked just where one of its runs is. An estimate is on the straight line between its nearest weighed neighbours, or copies its only one. It comes to zero only if they caught nothing. (estimate.stet, run.stet, pattern.stet)
+- **A blank or unreadable entry isn't a zero.** A run is complete just when it has no blank or unreadable entry (a *slip*), has at least half of its trays weighed, and caught something. A weight that's written like `12.50` is read as itself, and nothing with a letter or a sign is read as a weight. Only `x` or `X` is a spill. `-` is a slip, since a spreadsheet may show 0 that way. Other spellings, and slips such as `1.2.3`, are only tested. (entry.stet, run.stet)
 - **No score, width, stripe or average rests on a run in which most trays were estimated.** Wheels and spills count together, and exactly half is allowed. Such a run is reported with the number of its trays that were weighed, unless it has a slip or a blank. (run.stet, sheet.stet)
-- **A setting's CV is that of its own counted runs, at the chosen width and way of driving.** Those are the complete ones that aren't set aside. It has one just when it has a counted run, and its count of runs is the number of those. The division that turns a total into average grams is only tested. (job.stet, standings.stet, sheet.stet)
+- **A setting's CV is that of its own counted runs, at the chosen width and way of driving.** If the row can't score that width, it's the nearest one that it can. A setting has a CV just when it has a counted run, and the number of runs that it gives is right. The division that turns a total into average grams is only tested. (job.stet, standings.stet, sheet.stet)
 - **A run that's set aside might as well not be there.** Taking it out leaves the same pattern, which gives the averages, estimate marks, scores, widths, stripes, balance and the warning of a short row. It leaves the same counted runs and odd catches too. The notices of incomplete runs are only tested. (set_aside.stet)
 - **Setting a run aside, or bringing it back, changes nothing but its mark.** The mark stays with its run when another is removed, the trays change, or a cell is typed or pasted. A new run has none. (sheet.stet, paste.stet)
-- **Turning a run round moves each of its entries, as typed, to the tray opposite, and changes nothing else on the sheet.** Turning it twice leaves the sheet as it was. A weight that a turn takes under a wheel, or out from under one, is found, for the page to warn of. That the button turns its own run, and that the figures follow, is only tested. (sheet.stet, run.stet)
-- **A run's own CV is the one that it would get as the only run, and the runs disagree just when one of them is on the other side of the target from their setting.** The number that meet it on their own is right too. Handing this the setting's counted runs and CV is only tested, as is a run's total in grams. (agreement.stet)
-- **A catch is odd just when the rule below says so.** Each is found once, by run and then from the left, with its weight and its tray's median. None is odd unless another run weighed something else in that tray. That each is marked in its own cell, and that the marks and warnings change no figure on the page, is only tested. (odd.stet)
-- **A width is reported just when it meets the target.** Evenness is the coefficient of variation (CV) of the overlapped totals. It's rounded up to 0.1%, so rounding never turns a miss into a pass, or the reverse. A setting is the most even just when another has a CV, and none has a lower one. (evenness.stet, widths.stet, standings.stet)
+- **Turning a run round moves each of its entries, as typed, to the tray opposite, and changes nothing else on the sheet.** Turning it twice leaves the sheet as it was. The wheels don't move, and the page can tell just when a turn takes a weight under one, or out from under one. (sheet.stet, run.stet)
+- **A run's own CV is the one that it would get as the only run, and the runs disagree just when one of them is on the other side of the target from their setting.** The number that meet it on their own is right too. That it's the setting's own counted runs and CV which are compared is only tested, as is a run's total in grams. (agreement.stet)
+- **A weighed catch in a counted run is odd just when it differs from its tray's median by more than a third of the row's largest median.** Each is found once, by run and then from the left, with its weight and its tray's median. None is odd unless another run weighed something else in that tray. That each is marked in its own cell, and that the marks and warnings change no figure on the page, is only tested. (odd.stet)
+- **A width that's scored is reported just when it meets the target.** Only whole numbers of spacings are scored, from two up to the length of the row. So with trays 2 m apart, "4–20 m" says nothing of 15 m. The CV is rounded up to 0.1%, which never turns a miss into a pass, or the reverse. A setting is the most even just when another has a CV, and none shows a lower one, so two can tie. (evenness.stet, widths.stet, standings.stet)
 - **Ground is marked as striped just when it's further from the average than the limit.** Every stripe, anywhere in the field, is listed once, at its place as seen from the cab. Each one in the list is a whole stripe, with its true shade, width and worst deviation. (stripes.stet)
 - **Wheels and catches move together when the number of trays changes.** Each tray that stays keeps its place on the ground to within half a spacing, new trays are blank, and every entry that's cut off is counted. (sheet.stet, layout.stet)
-- **Each pasted value lands once, in its own tray, and no other cell changes.** A block's rows are refused just when they don't fit, and then nothing changes. A row that fits from the cursor on never lands to the left of it. A column's empty cells keep their places among its values. A weighed catch that lands under a wheel is found, for the page to warn of. Telling a column from rows, splitting the text into rows and values, and how many empty lines at a column's foot count, are only tested. (paste.stet)
-- **Runs side by side are never pasted as rows.** That's a block of two or more columns with a line for every tray, or for every tray but the wheels', and no line that's a whole run. That the page then changes nothing and says to paste one column at a time, and that it refuses no other block that way, is only tested. (paste.stet)
+- **Each pasted value lands once, in order, and no other cell changes.** The trays are chosen from the row's length and the cursor, by the rule under "The rules that the brief left open", so check that they're the ones you meant. A row that fits from the cursor on never lands to the left of it. If any row doesn't fit, nothing is pasted. A column's empty cells keep their places among its values. (paste.stet)
+  - Splitting the text into rows and values is only tested, as is telling a column from rows. So is how many blank lines at a column's foot count, and those can make it a whole run, which starts at the first tray.
+  - Every value that lands under a wheel is checked, so that the page can warn of a catch there. Telling which values are catches is only tested, and a 0 gets no warning.
+- **Runs side by side aren't pasted as rows, if their shape gives them away.** That takes two or more columns, exactly one line for every tray or for every tray but the wheels', and no line with as many values as a whole run. A block with a line of headings can be taken for rows. That a refusal changes nothing, and that no other block is refused this way, is only tested. (paste.stet)
 - **The printed bands have every tray exactly once, from left to right.** That each band shows its own places, runs and averages, whole and at 7 points or more on upright A4, is only tested. (bands.stet)
 - **Editing a cell, wheel, spacing, run or setting leaves the rest of the sheet alone.** (sheet.stet)
 - **A change or a deletion touches one test, and only if that's still saved as the tab knew it.** Otherwise nothing changes. Keeping each tab on its own test is only tested. A browser has no lock, so two saves within a few milliseconds can still lose one. (library.stet)
-- **A test is only deleted after a yes in a dialog.** This rests on Stet's experimental model of a page. That it's the test which the dialog named is only tested. (app.stet)
+- **A test is only deleted after a yes in a dialog.** This rests on Stet's experimental model of a page. That it's the test which the dialog named is only tested, as is that saving and reloading lose no test. Removing a run, a setting or trays asks nothing. (app.stet)
 
 The balance of left and right, and when a row counts as too short, are proved too. (pattern.stet)
 
