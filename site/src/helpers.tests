@@ -59,3 +59,13 @@ pub fn own_figures(tab: BrowserTab) -> List<List<Text>> {
     run => tab.texts(css(".own-figures tbody tr:nth-child({run + 1}) > *"))[1..4].list(),
   )
 }
+
+// What a run's fields hold, from left to right. A wheel's tray has no field.
+pub fn entries(tab: BrowserTab, run: Int) -> List<Text> {
+  List
+    .filled_by(tab.count(css(".averages td")), tray => css("#cell-{run - 1}-{tray}"))
+    .filter(field => tab.count(field) == 1)
+    .map(field => tab.value(field))
+}
+
+pub fn click_elsewhere(tab: BrowserTab) { tab.click(css("#catches")) }

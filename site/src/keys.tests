@@ -1,5 +1,5 @@
 import test_tabs { css, open_tab, role }
-import ./helpers { enter, small_test }
+import ./helpers { click_elsewhere, enter, entries, small_test, with_runs }
 
 with test_tabs
 
@@ -62,4 +62,65 @@ test "going to another test, or deleting this one, leaves nothing to undo" {
   }
 
   expect tab.value("Trays") == "31" and tab.is_disabled("Undo")
+}
+
+test "Ctrl+Z in Trays brings back the end trays with their catches" {
+  set_time_limit(120s)
+  tab = open_tab("/")
+  enter(tab, "Trays", "21")
+  tab.press("ctrl+z")
+  click_elsewhere(tab)
+  if each(false, true) { tab.reload() }
+  expect tab.value("Trays") == "31"
+  expect tab.texts(css(".tab-score")) == ["20.9% ✗", "11.3% ✓", "2.9% ✓"]
+}
+
+test "with nothing to undo, Ctrl+Z in another field leaves a catch alone" {
+  set_time_limit(120s)
+  tab = open_tab("/")
+  tab.click("Run 2, 4 m left")
+  for key in ["delete", "enter"] { tab.press(key) }
+  tab.click("Undo")
+  tab.click(each("Name of setting A", "Target CV"))
+  tab.press("ctrl+z")
+  click_elsewhere(tab)
+  expect tab.value("Run 2, 4 m left") == "11" and tab.texts(css(".score")) == ["20.9%"]
+}
+
+test "Ctrl+Z takes back a new setting, and not the test's name" {
+  set_time_limit(120s)
+  tab = open_tab("/")
+  tab.click("New test")
+  tab.type("Name of this test", "Murphy")
+  tab.paste("Run 1, 15 m left", "1 2 3")
+  tab.click("Add a setting")
+  tab.press("ctrl+z")
+  click_elsewhere(tab)
+  expect tab.count(role(:tab)) == 1 and entries(tab, 1)[..3] == ["1", "2", "3"]
+  expect tab.value("Name of this test") == "Murphy"
+}
+
+test "Ctrl+Z in a name takes back a turn, and Undo goes on from there" {
+  set_time_limit(120s)
+  tab = with_runs(["0 2 10 4 1", "0 3 9 5 1"])
+  tab.click("Run 1, 2 m right")
+  for key in ["backspace", "enter"] { tab.press(key) }
+  tab.click("Turn round run 1")
+  tab.click("Name of setting A")
+  tab.press("ctrl+z")
+  click_elsewhere(tab)
+  expect entries(tab, 1) == ["0", "2", "10", "", "1"]
+  tab.click("Undo")
+  expect entries(tab, 1) == ["0", "2", "10", "4", "1"]
+}
+
+test "Ctrl+Z in a dialog changes nothing behind it" {
+  set_time_limit(120s)
+  tab = small_test("1 2 4 3 2")
+  enter(tab, "Name of setting A", "Tilted")
+  tab.click("Tests")
+  tab.click("Delete this test")
+  tab.press("ctrl+z")
+  tab.press("escape")
+  expect tab.value("Name of setting A") == "Tilted"
 }

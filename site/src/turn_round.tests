@@ -1,20 +1,12 @@
 // Turning round a run that was typed from the wrong end.
-import test_tabs { BrowserTab, css, open_tab }
-import ./helpers { enter, own_figures, small_test, with_runs }
+import test_tabs { css, open_tab }
+import ./helpers { enter, entries, own_figures, small_test, with_runs }
 
 with test_tabs
 
 const score = css(".score")
 const odd = css(".run .odd")
 const warnings = css(".warnings p")
-
-// What a run's fields hold, from left to right. A wheel's tray has no field.
-fn entries(tab: BrowserTab, run: Int) -> List<Text> {
-  List
-    .filled_by(tab.count(css(".averages td")), tray => css("#cell-{run - 1}-{tray}"))
-    .filter(field => tab.count(field) == 1)
-    .map(field => tab.value(field))
-}
 
 test "one run the wrong way round turns the example's miss into a pass, until it's turned back" {
   tab = open_tab("/")
