@@ -19,7 +19,9 @@ The first visit shows a made-up example. For a real spreader, press **New test**
 4. Check each run's own figures, under the grid. Look again at any catch that's marked ◆, and **Set aside** a run that went wrong. If one was typed from the wrong end, **Turn round** mends it.
 5. After adjusting the machine, **Add a setting** and run again to compare.
 
-Tests are kept in the browser, and can be saved as files or printed. Ctrl+Z undoes a change to the trays, runs or settings, until you open another test or another tab saves. Each tab has its own test open. A catch or a name that's still being typed is saved when the page is left or printed.
+Tests are kept in the browser, and can be saved as files or printed. **Undo** takes back a change to the trays, runs or settings, until you open another test or another tab saves. Each tab has its own test open. A catch or a name that's still being typed is saved when the page is left or printed.
+
+Wherever the cursor is, Ctrl+Z does just what **Undo** does, which may be nothing, and Ctrl+Shift+Z or Ctrl+Y does what **Redo** does. The exception is a field with unfinished typing, or a number that was refused. There Ctrl+Z takes back all of that typing for good, and the keys for Redo do nothing. The browser's own Undo, in its menus, takes back unfinished typing and nothing else.
 
 ## The rules that it keeps
 
@@ -112,7 +114,7 @@ It's all in site/src. The longer proofs' lemmas are in site/src/proofs, and proo
 | From a pattern to a verdict | overlap, evenness, spans, widths, stripes, standings |
 | Checking the runs | agreement, odd, set_aside |
 | What's saved, and how it's edited | layout, sheet, job, library, cursor, paste, example |
-| State | saved, state, keys, test_files |
+| State | saved, state, keys, typing, test_files |
 | Wording and geometry | words, decimal_fields, plot, bands |
 | Views | app, and the rest |
 

@@ -1,3 +1,4 @@
+import browser
 import widgets/dialog
 import widgets/tabs
 import widgets/toasts
@@ -14,22 +15,25 @@ import ./saved
 import ./setting_tabs { SettingTabs }
 import ./state
 import ./toolbar { Toolbar }
+import ./typing
 import ./verdict { Verdict }
 
 // A test can't be brought back, so no handler deletes one without asking.
 claim before Library.remove(_, _) { dialog.confirm returned true }
 
 // A field is saved when the dealer leaves it, but he may leave or print the page first. The fields
-// for numbers have no id, and are passed over, since half of a number of trays would cut the row.
+// for numbers are passed over, since half of a number of trays would cut the row.
 task finish_typing {
   loop {
     await Window.wait_for(["visibilitychange", "pagehide", "beforeprint"])
-    for (id, _) in Window.find("input[id]:not([type]):focus", "id") { Window.report_change(id) }
+    for (id, _) in Window.find(":is(.run input, #setting-name, #test-name):focus", "id") {
+      Window.report_change(id)
+    }
   }
 }
 
 view Page() {
-  <main on.keydown={keys.press(event)}>
+  <main on.mount={typing.follow(element)} on.keydown={keys.press(event)}>
     <Toolbar/>
     <SettingTabs/>
     <tabs.Panel id="settings">

@@ -10,6 +10,7 @@ import ./state
 import ./steady_button { SteadyButton }
 import ./tray_cell
 import ./tray_grid { TrayGrid }
+import ./typing
 import ./words { flaw_text }
 
 pub view Catches() {
@@ -88,7 +89,7 @@ view SettingField() {
     "Name of setting {letter(state.selected)}"
     <input
       id="setting-name"
-      key={state.selected}
+      key={(state.selected, typing.edition("setting-name"))}
       placeholder="Vanes, PTO speed, height…"
       autocomplete="off"
       value={state.setting.name}
@@ -100,11 +101,19 @@ view SettingField() {
 view RowFields() {
   <label>
     "Trays"
-    <input inputmode="numeric" value={state.layout.tray_count()} on.change={state.resize(value)}/>
+    <input
+      id="trays"
+      key={typing.edition("trays")}
+      inputmode="numeric"
+      value={state.layout.tray_count()}
+      on.change={state.resize(value)}
+    />
   </label>
   <label>
     "Spacing, m"
     <input
+      id="spacing"
+      key={typing.edition("spacing")}
       inputmode="decimal"
       value={TypedSpacing { spacing: state.layout.spacing }}
       on.change={state.set_spacing(value.spacing)}

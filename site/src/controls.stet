@@ -3,6 +3,7 @@ import icons { Icon }
 import ./decimal_fields { TypedTarget }
 import ./overlap { Driving }
 import ./state
+import ./typing
 import ./widths { narrowest }
 
 pub view Controls() {
@@ -49,6 +50,8 @@ view Limits() {
       "Target CV"
       <span class="input">
         <input
+          id="target"
+          key={typing.edition("target")}
           aria-label="Target CV"
           inputmode="decimal"
           value={TypedTarget { target: state.plan.target }}
@@ -61,6 +64,8 @@ view Limits() {
       "Stripes past ±"
       <span class="input">
         <input
+          id="stripe-limit"
+          key={typing.edition("stripe-limit")}
           aria-label="Stripes past"
           inputmode="numeric"
           value={state.plan.stripe_limit}

@@ -1,6 +1,8 @@
 // The page's keyboard shortcuts.
 import widgets/shortcuts { Command }
 import ./state
+import ./tray_cell
+import ./typing
 
 type Action = undo | redo
 
@@ -12,17 +14,20 @@ const commands: List<Command<Action>> = [
 
 var listener = shortcuts.Listener()
 
+// A text field would usually keep these keys for the browser's own undo.
 pub fn press(event: KeyEvent) {
-  wanted = @listener.press(event, commands) else return
-  match wanted {
-    :undo => state.undo()
-    :redo => state.redo()
+  wanted = @listener.press(KeyEvent { ..event, in_text_field: false }, commands) else return
+  if typing.is_unfinished() {
+    // It's all taken back at once, so there's never a part of it to redo.
+    if wanted is :undo { typing.take_back() }
+  } else {
+    tray_cell.select_if_changed()
+    match wanted {
+      :undo => state.undo()
+      :redo => state.redo()
+    }
   }
 
   event.prevent_default()
   event.stop_propagation()
 }
-
-// A text field usually keeps these keys for itself. But the focus is always in some cell while a
-// run is typed, so a cell that isn't being edited passes them on.
-pub fn press_in_idle_cell(event: KeyEvent) { press(KeyEvent { ..event, in_text_field: false }) }

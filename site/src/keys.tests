@@ -124,3 +124,43 @@ test "Ctrl+Z in a dialog changes nothing behind it" {
   tab.press("escape")
   expect tab.value("Name of setting A") == "Tilted"
 }
+
+test "typing replaces an entry that Ctrl+Z has brought back under the cursor" {
+  tab = small_test("1 2 4 3 2")
+  enter(tab, "Run 1, centre", "")
+  for key in ["left", "ctrl+z", "5", "enter"] { tab.press(key) }
+  expect entries(tab, 1) == ["1", "2", "5", "3", "2"]
+}
+
+test "after typing is taken back, more goes where that began" {
+  set_time_limit(120s)
+  tab = small_test("1 2 4 3 2")
+  enter(tab, "Name of this test", "Murphy")
+  for key in ["left", "x", "x", "ctrl+z", "e", "enter"] { tab.press(key) }
+  expect tab.value("Name of this test") == "Murphey"
+  tab.press_in("Run 1, 2 m left", "enter")
+  for key in ["7", "7", "ctrl+z", "5", "enter"] { tab.press(key) }
+  expect entries(tab, 1) == ["1", "2", "5", "3", "2"]
+}
+
+test "Ctrl+Z takes back a number that was refused, and only that" {
+  tab = small_test("1 2 4 3 2")
+  enter(tab, "Trays", "200")
+  tab.press("ctrl+z")
+  expect tab.value("Trays") == "5" and entries(tab, 1) == ["1", "2", "4", "3", "2"]
+}
+
+test "Ctrl+Z takes back a paste that replaced some typing" {
+  tab = small_test("1 2 4 3 2")
+  tab.type("Run 1, centre", "7")
+  tab.paste("Run 1, centre", "8 9")
+  tab.press("ctrl+z")
+  expect entries(tab, 1) == ["1", "2", "4", "3", "2"]
+}
+
+test "Enter finishes typing that changed nothing, so Ctrl+Z undoes the step before" {
+  tab = small_test("1 2 4 3 2")
+  enter(tab, "Trays", "5")
+  tab.press("ctrl+z")
+  expect entries(tab, 1) == ["1", "2", "4", "3", ""]
+}

@@ -6,6 +6,7 @@ import widgets/menus
 import ./saved
 import ./state
 import ./test_files
+import ./typing
 
 pub view Toolbar() {
   <header>
@@ -15,7 +16,7 @@ pub view Toolbar() {
     </hgroup>
     <input
       id="test-name"
-      key={saved.edition}
+      key={(saved.edition, typing.edition("test-name"))}
       aria-label="Name of this test"
       placeholder="Farm, spreader and fertilizer"
       autocomplete="off"

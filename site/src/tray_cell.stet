@@ -3,11 +3,11 @@ import browser
 import ./cursor { Move, first_cell, moved }
 import ./entry { Entry }
 import ./estimate { Tray }
-import ./keys
 import ./paste { runs_in }
 import ./sheet { Cell }
 import ./spill
 import ./state
+import ./typing
 import ./words { estimate_text, odd_mark }
 
 // `tray` is none until the run is complete.
@@ -16,9 +16,6 @@ pub view TrayCell(cell: Cell, typed: Str, tray: Tray?) {
   live is_wheel = state.layout.wheels[cell.tray]
   live is_odd = state.odd_cells.has(cell)
   live place = state.layout.place_text(state.layout.offset(cell.tray))
-
-  // Each paste replaces the field, which might otherwise save unfinished typing over it.
-  var paste_count = 0
 
   // A single value is left to the browser, which puts it at the caret.
   fn paste_here(event: TextEvent) {
@@ -31,15 +28,16 @@ pub view TrayCell(cell: Cell, typed: Str, tray: Tray?) {
     if runs.sum(cells => cells.size) <= 1 { return }
     event.prevent_default()
     if not state.paste_runs(cell, runs) { return }
-    @paste_count += 1
-    focus(cell)
+
+    // Unfinished typing would otherwise be saved over the paste.
+    typing.drop(id_of(cell))
   }
 
   <td class.estimated={@is_wheel or @entry is :left_out} class.odd={@is_odd}>
     if not @is_wheel {
       <input
-        id="cell-{cell.run}-{cell.tray}"
-        key={@paste_count}
+        id={id_of(cell)}
+        key={typing.edition(id_of(cell))}
         aria-label="Run {cell.run + 1}, {@place}"
         aria-invalid={@entry is :unreadable}
         aria-description={if @is_odd { some("Odd catch") } else { none }}
@@ -52,10 +50,7 @@ pub view TrayCell(cell: Cell, typed: Str, tray: Tray?) {
         on.focus={spill.aim_at(cell)}
         on.change={state.set_cell(cell, value)}
         on.paste={paste_here(event)}
-        on.keydown={
-          if value == typed { keys.press_in_idle_cell(event) }
-          press(cell, event, value)
-        }
+        on.keydown={press(cell, event, value)}
       />
     }
     if @is_wheel or @entry is :left_out {
@@ -70,9 +65,21 @@ pub view TrayCell(cell: Cell, typed: Str, tray: Tray?) {
 // Typing then replaces a cell's entry, as it does in a spreadsheet.
 fn select_on_focus(field: HTMLInputElement) { field.on_focus(_ => field.select()) }
 
+// So it does if the entry is about to be changed under the cursor, by an undo or a redo.
+pub action select_if_changed() {
+  overlap if running
+
+  field = document.query_selector(".run input:focus")?.as<HTMLInputElement>() else return
+  before = field.value
+  await next_draw()
+  if field.value != before { field.select() }
+}
+
 pub fn focus_run(run: Size) { focus(first_cell(state.layout.wheels, run) else return) }
 
-fn focus(cell: Cell) { Window.focus("cell-{cell.run}-{cell.tray}") }
+fn focus(cell: Cell) { Window.focus(id_of(cell)) }
+
+fn id_of(cell: Cell) -> HtmlName { "cell-{cell.run}-{cell.tray}" }
 
 fn press(cell: Cell, event: KeyEvent, typed: Str) {
   move = move_for(event, typed) else return
