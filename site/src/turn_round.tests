@@ -160,3 +160,24 @@ test "the last of twelve runs of 150 trays is turned, and no other" {
   tab.click("Turn round run 12")
   expect entries(tab, 12) == typed.reversed() and entries(tab, 11) == typed
 }
+
+test "with a wheel on one side only, the turn is refused, and leaves no step to undo" {
+  tab = with_runs(["1 0 10 4 2"])
+  tab.click("Wheel at 2 m left")
+  tab.click("Turn round run 1")
+  expect tab.texts(score) == ["18.2%"]
+  expect entries(tab, 1) == ["1", "10", "4", "2"] and tab.texts(css(".estimate")) == ["≈5.5"]
+  expect tab.has_text(css(".toasts"), "the wheels aren't the same on both sides")
+  tab.click("Undo")
+  expect entries(tab, 1) == ["1", "0", "10", "4", "2"]
+}
+
+test "with a wheel on each side, the run turns, and scores the same" {
+  tab = with_runs(["1 0 10 4 2"])
+  for side in ["left", "right"] { tab.click("Wheel at 2 m {side}") }
+  expect entries(tab, 1) == ["1", "10", "2"] and tab.texts(css(".estimate")) == ["≈5.5", "≈6.0"]
+  expect tab.texts(score) == ["6.8%"]
+  tab.click("Turn round run 1")
+  expect entries(tab, 1) == ["2", "10", "1"] and tab.texts(css(".estimate")) == ["≈6.0", "≈5.5"]
+  expect tab.texts(score) == ["6.8%"]
+}
