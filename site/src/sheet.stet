@@ -288,6 +288,14 @@ pub fn Sheet.turn_round(edit self, setting: Int, run: Int) {
     }
   }
 
+  // Just the same weights are read as before. So what's under a wheel never comes out to be read,
+  // as zero or as anything else, and no weighed catch stops counting.
+  spec before = entries_of(was[run], old @layout.wheels)
+  claim {
+    after = entries_of(@settings[setting].runs[run], @layout.wheels)
+    after == before or after == before.reversed()
+  }
+
   @settings[setting].runs[run].reverse()
 }
 
