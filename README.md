@@ -37,7 +37,8 @@ A *counted* run is one that's complete and isn't set aside. The *CV*, or coeffic
 - **A setting's CV is that of its own counted runs, at the chosen width and way of driving.** If the row can't score that width, it's the nearest one that it can. A setting has a CV just when it has a counted run, and the number of runs that it gives is right. The division that turns a total into average grams is only tested. (job.stet, standings.stet, sheet.stet)
 - **A run that's set aside might as well not be there.** Taking it out leaves the same pattern, which gives the averages, estimate marks, scores, widths, stripes, balance and the warning of a short row. It leaves the same counted runs and odd catches too. The notices of incomplete runs are only tested. (set_aside.stet)
 - **Setting a run aside, or bringing it back, changes nothing but its mark.** The mark stays with its run when another is removed, the trays change, or a cell is typed or pasted. A new run has none. (sheet.stet, paste.stet)
-- **Turning a run round moves each of its entries, as typed, to the tray opposite, and changes nothing else on the sheet.** Turning it twice leaves the sheet as it was. The wheels don't move, and the page can tell just when a turn takes a weight under one, or out from under one. (sheet.stet, run.stet)
+- **Turning a run round moves each of its entries, as typed, to the tray opposite, and changes nothing else on the sheet.** Turning it twice leaves the sheet as it was. (sheet.stet)
+- **No turn brings out what was under a wheel, or stops a weighed catch from counting.** The run is read as just the same entries, in reverse. A turn is refused just when the wheels aren't the same on both sides, and then nothing changes. That the page says why, and leaves no step to undo, is only tested. (sheet.stet)
 - **A run's own CV is the one that it would get as the only run, and the runs disagree just when one of them is on the other side of the target from their setting.** The number that meet it on their own is right too. That it's the setting's own counted runs and CV which are compared is only tested, as is a run's total in grams. (agreement.stet)
 - **A weighed catch in a counted run is odd just when it differs from its tray's median by more than a third of the row's largest median.** Each is found once, by run and then from the left, with its weight and its tray's median. None is odd unless another run weighed something else in that tray. That each is marked in its own cell, and that the marks and warnings change no figure on the page, is only tested. (odd.stet)
 - **A width that's scored is reported just when it meets the target.** Only whole numbers of spacings are scored, from two up to the length of the row. So with trays 2 m apart, "4–20 m" says nothing of 15 m. The CV is rounded up to 0.1%, which never turns a miss into a pass, or the reverse. A setting is the most even just when another has a CV, and none shows a lower one, so two can tie. (evenness.stet, widths.stet, standings.stet)
@@ -79,7 +80,8 @@ You need **Turn round** when you drove a run back the other way, and then collec
 
 - **It swaps the run end for end.** Each entry moves to the tray that's as far from the centre on the other side, just as it was typed, even an `x`, a slip or a blank. A centre tray's stays where it is.
 - **Nothing changes on the sheet but that one run's entries, and turning it twice leaves it as it was.** It works on an incomplete run, and on one that's set aside, which stays so. The run keeps its number.
-- The wheels stay where they are, and what was typed under them is turned with the rest. So if they aren't the same on both sides, a catch can go under a wheel, where it's kept but not counted, and what was under the wheel comes out. The page makes the turn, and warns if a weight, even a 0, has gone in or come out.
+- The wheels stay where they are, and what was typed under them is turned with the rest.
+- **A run can't be turned if the wheels aren't the same on both sides,** whatever it holds, since the page can't know where its gap belongs. The page says so, changes nothing and leaves no step to undo. Type the run again from the other end.
 - The figures, marks and warnings follow from the entries as they then stand. The run gets no mark for having been turned, and the page never turns one itself.
 - It's one step to undo, and is saved like any other edit. A run that's the same from both ends doesn't change, so that leaves no step to undo.
 - One tap is enough while a catch is being typed, and that catch is turned with the rest. The button names its run to a screen reader, and isn't printed.

@@ -66,8 +66,13 @@ fn Trial.opposite(self, tray: Place) -> Place {
   if tray < @tray_count { @tray_count - 1 - tray } else { tray }
 }
 
-// The trial in which one run was typed from the other end.
+fn Trial.is_lopsided(self) -> Bool {
+  @trays().any(tray => @is_wheel(tray) and not @is_wheel(@opposite(tray)))
+}
+
+// The trial in which one run was typed from the other end, unless that turn is refused.
 fn Trial.turned(self, setting: Int, at: Int) -> Trial {
+  if @is_lopsided() { return self }
   run = @settings[setting][at]
   var catches = run.catches, spills = [false; 7]
   for tray in 0..7 {
@@ -276,8 +281,21 @@ fn saved_sheet(tab: BrowserTab) -> Sheet {
   json.decode<Library>(tab.stored(:local, "tray-tests") else "").open_job().sheet
 }
 
-test "a turned run is as if typed from the other end" (trial: Trial, is_second: Bool, pick: Place) {
+test "a turned run is as if typed from the other end" (
+  drawn: Trial,
+  is_paired: Bool,
+  is_second: Bool,
+  pick: Place,
+) {
   set_time_limit(120s)
+
+  // Few wheels would be opposite each other by chance.
+  trial = if is_paired {
+    Trial { ..drawn, other_wheel: drawn.opposite(drawn.wheel) }
+  } else {
+    drawn
+  }
+
   setting = Int(is_second)
   run = pick % trial.settings[setting].size
   tab = trial.open(Plan { width: 6 })
@@ -286,6 +304,7 @@ test "a turned run is as if typed from the other end" (trial: Trial, is_second: 
   // The second turn leaves the trial as it was.
   for expected in [trial.turned(setting, run), trial] {
     tab.click("Turn round run {run + 1}")
+    expect tab.has_text(css("body"), "can't be turned round") == trial.is_lopsided()
     expect saved_sheet(tab) == expected.sheet()
     expect tab.texts(css(".tab-score"))
       == [0, 1].map(each_setting => marked(expected.cv(each_setting, :back_and_forth, 3)))

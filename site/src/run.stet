@@ -22,25 +22,6 @@ pub fn entries_of(cells: [Text], wheels: [Bool]) -> List<Entry> {
   List.filled_by(cells.size, at => if wheels[at] { :left_out } else { Entry.parse(cells[at]) })
 }
 
-// Whether turning a run round takes a weight under a wheel, or out from under one. It can only do
-// that if the wheels aren't the same on both sides.
-pub fn turn_crosses_a_wheel(cells: [Text], wheels: [Bool]) -> Bool {
-  require cells.size == wheels.size
-
-  // Otherwise just the same weights are read as before, each on the other side.
-  claim result == any at, entry in entries_of(cells, wheels) {
-    entries_of(cells.reversed(), wheels)[cells.size - 1 - at].weight() != entry.weight()
-  }
-
-  for at, typed in cells {
-    if wheels[at] != wheels[cells.size - 1 - at] and Entry.parse(typed) is :caught(_) {
-      return true
-    }
-  }
-
-  false
-}
-
 pub fn read_run(entries: [Entry]) -> Reading {
   // A run counts once each tray is weighed or left out, no more than half are left out, and
   // something was caught. So a blank or a slip is never taken for zero.

@@ -275,16 +275,27 @@ pub fn Sheet.toggle_set_aside(edit self, setting: Int, run: Int) {
   if set_aside.has(run) { _ = set_aside.swap_remove(run) } else { set_aside.add(run) }
 }
 
-// Swaps a run end for end, for one that was typed from right to left.
-pub fn Sheet.turn_round(edit self, setting: Int, run: Int) {
+// Swaps a run end for end, for one that was typed from right to left. It's refused unless the
+// wheels are the same on both sides, since there's no telling where the run's gaps belong.
+pub fn Sheet.turn_round(edit self, setting: Int, run: Int) -> Bool {
+  require 0 <= run < @settings[setting].runs.size
   spec was = old @settings[setting].runs
+  claim result == every tray, is_wheel in @layout.wheels {
+    every other, is_other_wheel in @layout.wheels {
+      if @layout.offset(other) == -@layout.offset(tray) { is_other_wheel == is_wheel }
+    }
+  }
+
+  claim result or identical(self, old self)
   claim @differs_only_in_runs(old self, setting) and @settings[setting].runs.size == was.size
   claim every at, cells in @settings[setting].runs { at == run or cells == was[at] }
 
   // Each entry goes, as it was typed, to the tray that's as far from the centre on the other side.
-  claim every from, typed in was[run] {
-    every to, cell in @settings[setting].runs[run] {
-      if @layout.offset(to) == -@layout.offset(from) { cell == typed }
+  claim if result {
+    every from, typed in was[run] {
+      every to, cell in @settings[setting].runs[run] {
+        if @layout.offset(to) == -@layout.offset(from) { cell == typed }
+      }
     }
   }
 
@@ -296,7 +307,9 @@ pub fn Sheet.turn_round(edit self, setting: Int, run: Int) {
     after == before or after == before.reversed()
   }
 
+  if @layout.wheels != @layout.wheels.reversed() { return false }
   @settings[setting].runs[run].reverse()
+  true
 }
 
 // A turn that was a mistake loses nothing, whatever the run holds and wherever the wheels are.
@@ -307,7 +320,7 @@ pub proof fn turning_twice_changes_nothing(sheet: Sheet, setting: Size, run: Siz
 
 spec fn Sheet.turned(self, setting: Size, run: Size) -> Sheet {
   var sheet = self
-  sheet.turn_round(setting, run)
+  _ = sheet.turn_round(setting, run)
   sheet
 }
 

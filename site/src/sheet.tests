@@ -72,9 +72,15 @@ test "turning a run round moves its entries as they were typed, and no wheel or 
   var expected = sheet_of([["1", "", "3", "4"], ["", "1o", "X", "2,50"]])
   sheet.toggle_set_aside(0, 1)
   expected.toggle_set_aside(0, 1)
+  lopsided = copy sheet
+  expect not sheet.turn_round(0, 1)
+  expect sheet == lopsided
+
+  sheet.toggle_wheel(2)
+  expected.toggle_wheel(2)
   before = copy sheet
-  sheet.turn_round(0, 1)
+  expect sheet.turn_round(0, 1)
   expect sheet == expected
-  sheet.turn_round(0, 1)
+  expect sheet.turn_round(0, 1)
   expect sheet == before
 }

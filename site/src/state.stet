@@ -6,7 +6,6 @@ import ./layout { Spacing, TrayCount }
 import ./odd { odd_catches }
 import ./overlap { Driving, Route }
 import ./paste { Misfit, hides_a_catch, paste }
-import ./run { turn_crosses_a_wheel }
 import ./saved { change_job, change_sheet }
 import ./sheet { Cell, Sheet }
 import ./standings { outcomes_of, variations_of }
@@ -120,14 +119,14 @@ pub fn toggle_set_aside(run: Int) {
 }
 
 pub fn turn_round(run: Int) {
-  is_crossing = turn_crosses_a_wheel(@setting.runs[run], @layout.wheels)
-  if change_sheet(sheet => sheet.turn_round(@selected, run)) and is_crossing {
-    toasts.show(
-      "The wheels aren't the same on both sides, so a catch in run {run + 1} has moved under a wheel or out from under one. Check the wheels, and the trays opposite them.",
-      kind: :warning,
-      duration: 15s,
-    )
-  }
+  var is_turned = false
+  change_sheet(sheet => is_turned = sheet.turn_round(@selected, run))
+  if is_turned { return }
+  toasts.show(
+    "Run {run + 1} can't be turned round, because the wheels aren't the same on both sides. There's no telling where the gap belongs, so type the run again from the other end.",
+    kind: :error,
+    duration: 15s,
+  )
 }
 
 pub fn select(position: Int) { @picked = position }

@@ -122,33 +122,26 @@ test "a run that another tab turns is turned here, and what's being typed stays 
   expect entries(tab, 1) == ["1", "7", "10", "2", "0"]
 }
 
-test "with a wheel on one side only, the dealer is told that a catch went under it, and it's kept" {
-  tab = with_runs(["1 2 10 4 3"])
-  hidden = each("", "0")
-  enter(tab, "Run 1, 2 m left", hidden)
-  tab.click("Wheel at 2 m left")
-  tab.click("Turn round run 1")
-  expect entries(tab, 1) == ["3", "10", hidden, "1"]
-  expect tab.count(score) == Int(hidden != "")
-  expect tab.has_text(css(".toasts"), "a catch in run 1 has moved under a wheel")
-  tab.click("Turn round run 1")
-  expect entries(tab, 1) == ["1", "10", "4", "3"]
-}
-
-test "there's a warning of the wheels just when a weight goes under one, or comes out" {
-  (catches, wheels, is_warned) = each(
-    ("1 2 10 4 3", "2 m left,2 m right", false),
-    ("1 2 10 4 3", "centre", false),
-    ("1 x 10 x 3", "2 m left", false),
-    ("1 0 10 x 3", "2 m left", true),
-    ("1 x 10 0 3", "2 m left", true),
-    ("1 2 10 2 1", "2 m left", false),
+test "a turn is refused just when the wheels differ on the two sides, whatever the run holds" {
+  set_time_limit(120s)
+  catches = each("1 2 10 4 3", "1 x 10 x 3", "1 0 10 x 3", "1 x 10 0 3", "1 2 10 2 1", "")
+  (wheels, is_refused) = each(
+    ("2 m left,2 m right", false),
+    ("centre", false),
+    ("2 m left", true),
+    ("2 m left,4 m right", true),
   )
 
-  tab = with_runs([catches])
+  tab = small_test(catches)
   for place in wheels.split(',') { tab.click("Wheel at {place}") }
+  (typed, saved) = (entries(tab, 1), tab.stored(:local, "tray-tests"))
   tab.click("Turn round run 1")
-  expect tab.has_text(css("body"), "under a wheel") == is_warned
+  expect tab.has_text(css("body"), "can't be turned round") == is_refused
+  if is_refused {
+    expect tab.stored(:local, "tray-tests") == saved
+  } else {
+    expect entries(tab, 1) == typed.reversed()
+  }
 }
 
 test "the last of twelve runs of 150 trays is turned, and no other" {
