@@ -1,4 +1,7 @@
+import json
 import test_tabs { BrowserTab, css, open_blank_tab, open_tab }
+import ./job { Job }
+import ./library { Library }
 
 // The trays of `small_test`, which are 2 m apart.
 const places = ["4 m left", "2 m left", "centre", "2 m right", "4 m right"]
@@ -69,3 +72,7 @@ pub fn entries(tab: BrowserTab, run: Int) -> List<Text> {
 }
 
 pub fn click_elsewhere(tab: BrowserTab) { tab.click(css("#catches")) }
+
+pub fn saved_job(tab: BrowserTab) -> Job {
+  json.decode<Library>(tab.stored(:local, "tray-tests") else "").open_job()
+}

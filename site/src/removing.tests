@@ -1,5 +1,6 @@
 // A button that removes something is left standing for the next one, under the same pointer.
 import test_tabs { css, open_tab }
+import ./helpers { saved_job, with_runs }
 
 with test_tabs
 
@@ -23,4 +24,32 @@ test "two separate clicks remove two, and so do two keys" {
   }
 
   expect tab.count(css(left)) == 1
+}
+
+const buttons: List<Text> = ["Add a run", "Remove setting"]
+  + ["Remove", "Turn round", "Set aside"].flat_map(verb => [1, 2, 3].map(run => "{verb} run {run}"))
+
+test "no double click loses a run that one click would keep" {
+  set_time_limit(120s)
+  shown = each(0..3)
+  tab = with_runs(["1 1 1 1 1", "2 2 2 2 2", "3 3 3 3 3"])
+  for setting in 1..3 {
+    tab.click("Add a setting")
+    tab.paste("Run 1, centre", [1, 2, 3].map(run => "{setting}{run} ".repeat(5)).join("\n"))
+  }
+
+  // The buttons are counted, so that a new one can't be missed.
+  expect tab.count(css("[aria-labelledby=catches] button:not(.wheels *, .spill *)")) == buttons.size
+  before = saved_job(tab)
+  for button in buttons {
+    left = [false, true].map(is_double => {
+      tab.click(css("[role=tab]:nth-child({shown + 1})"))
+      if is_double { tab.double_click(button) } else { tab.click(button) }
+      runs = saved_job(tab).sheet.settings.flat_map(setting => setting.runs)
+      while saved_job(tab) != before { tab.click("Undo") }
+      runs.filter(cells => cells[0] != "")
+    })
+
+    expect left[0] == left[1]
+  }
 }

@@ -2,7 +2,7 @@
 // unfinished typing. These try that in every field, and after every kind of edit.
 import json
 import test_tabs { BrowserTab, css, open_blank_tab }
-import ./helpers { click_elsewhere, enter, entries }
+import ./helpers { click_elsewhere, enter, entries, saved_job }
 import ./job { Job, Plan }
 import ./layout { Layout }
 import ./library { Library }
@@ -43,10 +43,6 @@ fn open(browser: Str) -> BrowserTab {
   tab.store(:local, "tray-tests", json.encode(Library.of(job)))
   tab.visit("/")
   tab
-}
-
-fn saved_job(tab: BrowserTab) -> Job {
-  json.decode<Library>(tab.stored(:local, "tray-tests") else "").open_job()
 }
 
 type Edit = finish(Field) | clear_a_cell | paste | turn | add_run | remove_run | add_setting
