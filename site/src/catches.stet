@@ -3,6 +3,7 @@ import icons { Icon }
 import ./decimal_fields { TypedSpacing }
 import ./odd_list { OddList }
 import ./printed_grid { PrintedGrid }
+import ./remove_button { RemoveButton }
 import ./run_table { RunTable }
 import ./sheet { letter, max_runs }
 import ./spill { SpillButton }
@@ -43,13 +44,13 @@ pub view Catches() {
           " Click a wheel to leave its tray out of every run, or type x for a spilled one."
         </span>
       </p>
-      <button
+      <RemoveButton
         class="ghost screen-only"
         disabled={state.sheet.settings.size == 1}
-        on.click={state.remove_setting()}
+        on.remove={state.remove_setting()}
       >
         <Icon name={icons.trash}/>"Remove setting"
-      </button>
+      </RemoveButton>
     </footer>
     <div class="checks">
       <RunTable/>

@@ -1,6 +1,7 @@
 // The grid of catches, with a column for each tray and a row for each run.
 import icons { Icon }
 import ./plot { down }
+import ./remove_button { RemoveButton }
 import ./run { Reading }
 import ./sheet { Cell }
 import ./state
@@ -113,13 +114,13 @@ view Run(run: Size, cells: List<Text>, reading: Reading) {
         "Run {run + 1}"
         if @is_set_aside { " " <small>"set aside"</small> }
       </span>
-      <button
+      <RemoveButton
         class="ghost icon small screen-only"
         aria-label="Remove run {run + 1}"
-        on.click={state.remove_run(run)}
+        on.remove={state.remove_run(run)}
       >
         <Icon name={icons.x}/>
-      </button>
+      </RemoveButton>
     </th>
     for tray, typed in cells key tray {
       <TrayCell cell={Cell { run, tray }} typed={typed} tray={@trays?.get(tray)}/>
