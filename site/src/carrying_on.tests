@@ -1,6 +1,7 @@
 // A catch holds just what was typed for it, when the dealer types on without looking.
 import test_tabs { BrowserTab, css }
-import ./helpers { entries, with_runs }
+import ./helpers { entries, saved_job, with_runs }
+import ./sheet { max_runs }
 
 with test_tabs
 
@@ -17,4 +18,33 @@ test "Enter in the last cell moves on to Add a run, and another starts the next 
   expect entries(tab, 1) == ["0", "2", "10", "4", "1"] and tab.texts(css(".score")) == ["33.8%"]
   expect is_on_the_button and tab.is_focused("Run 2, 4 m left")
   expect entries(tab, 2) == ["", "", "", "", ""]
+}
+
+test "each catch goes in its own cell, and digits after the last go in none" {
+  set_time_limit(120s)
+  run_count = each(1, 2, max_runs - 1, max_runs)
+  wheels = each("", "4 m right", "2 m right,4 m right", "4 m left,centre")
+  tab = with_runs(List.filled(run_count, "9 9 9 9 9"))
+  for place in wheels.split(',') {
+    if not place.is_empty() { tab.click("Wheel at {place}") }
+  }
+
+  // The last two runs are typed over, with 1, 2, 3 and so on.
+  var expected = copy saved_job(tab).sheet.settings[0].runs, typed = 0
+  for run in max(0, run_count - 2)..run_count {
+    for tray, is_wheel in saved_job(tab).sheet.layout.wheels {
+      if is_wheel { continue }
+      if typed == 0 { tab.focus(css("#cell-{run}-{tray}")) }
+      typed += 1
+      for digit in "{typed}".chars { tab.press("{digit}") }
+      tab.press("enter")
+      expected[run][tray] = "{typed}"
+    }
+  }
+
+  expect saved_job(tab).sheet.settings[0].runs == expected
+  press_keys(tab, "7 7 enter")
+  if run_count < max_runs { expected.push(List.filled(5, "")) }
+  expect saved_job(tab).sheet.settings[0].runs == expected
+  expect tab.count(css("input:focus")) == Int(run_count < max_runs)
 }
