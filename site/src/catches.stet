@@ -31,6 +31,7 @@ pub view Catches() {
     <SpillButton/>
     <footer>
       <SteadyButton
+        id="add-run"
         class="screen-only"
         disabled={state.setting.runs.size == max_runs}
         on.press={add_run()}

@@ -4,7 +4,7 @@ import ./cursor { Move, first_cell, moved }
 import ./entry { Entry }
 import ./estimate { Tray }
 import ./paste { runs_in }
-import ./sheet { Cell }
+import ./sheet { Cell, max_runs }
 import ./spill
 import ./state
 import ./typing
@@ -83,9 +83,22 @@ fn id_of(cell: Cell) -> HtmlName { "cell-{cell.run}-{cell.tray}" }
 
 fn press(cell: Cell, event: KeyEvent, typed: Str) {
   move = move_for(event, typed) else return
-  target = moved(cell, move, state.layout.wheels, state.setting.runs.size) else return
+  match moved(cell, move, state.layout.wheels, state.setting.runs.size) {
+    some(target) => focus(target)
+    none if move is :next => leave_grid()
+    none => return
+  }
+
   event.prevent_default()
-  focus(target)
+}
+
+// If the cursor stayed in the last cell, the next catch would be joined on to its entry.
+fn leave_grid() {
+  if state.setting.runs.size < max_runs {
+    Window.focus("add-run")
+  } else if document.active_element is some(field) {
+    field.blur()
+  }
 }
 
 // Left and Right move the caret until it gets to that end of the entry.
