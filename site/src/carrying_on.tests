@@ -1,5 +1,6 @@
-// A catch holds just what was typed for it, when the dealer types on without looking.
-import test_tabs { BrowserTab, css }
+// A catch holds just what was typed for it, when the dealer types past the last cell or is
+// interrupted.
+import test_tabs { BrowserTab, css, open_tab }
 import ./helpers { entries, saved_job, with_runs }
 import ./sheet { max_runs }
 
@@ -47,4 +48,36 @@ test "each catch goes in its own cell, and digits after the last go in none" {
   if run_count < max_runs { expected.push(List.filled(5, "")) }
   expect saved_job(tab).sheet.settings[0].runs == expected
   expect tab.count(css("input:focus")) == Int(run_count < max_runs)
+}
+
+// A browser sends these to the field that has the cursor, and leaves the cursor there. `hide` alone
+// sends neither.
+fn look_away(tab: BrowserTab, field: Str, meanwhile: fn()) {
+  tab.fire_event(field, "blur")
+  tab.hide()
+  meanwhile()
+  tab.show()
+  tab.fire_event(field, "focus")
+}
+
+test "a catch can be finished after a look at another tab" {
+  set_time_limit(120s)
+  tab = open_tab("/")
+  tab.click("Run 2, 4 m left")
+  tab.press("1")
+  look_away(tab, "Run 2, 4 m left", () => expect open_tab("/").value("Run 2, 4 m left") == "1")
+  press_keys(tab, "0 . 7 enter")
+  expect tab.value("Run 2, 4 m left") == "10.7" and tab.texts(css(".score")) == ["20.9%"]
+}
+
+// Printing saves it in the same way, but a test's print styles take the cursor out of the grid.
+test "a catch that was saved half typed can be put back as it was" {
+  set_time_limit(120s)
+  tab = open_tab("/")
+  tab.click("Run 2, 4 m left")
+  press_keys(tab, "1 2")
+  tab.hide()
+  tab.show()
+  press_keys(tab, "backspace 1 enter")
+  expect tab.value("Run 2, 4 m left") == "11" and tab.texts(css(".score")) == ["20.9%"]
 }
