@@ -1,7 +1,7 @@
 // A catch holds just what was typed for it, when the dealer types past the last cell or is
 // interrupted.
 import test_tabs { BrowserTab, css, open_tab }
-import ./helpers { entries, saved_job, with_runs }
+import ./helpers { enter, entries, saved_job, with_runs }
 import ./sheet { max_runs }
 
 with test_tabs
@@ -80,4 +80,56 @@ test "a catch that was saved half typed can be put back as it was" {
   tab.show()
   press_keys(tab, "backspace 1 enter")
   expect tab.value("Run 2, 4 m left") == "11" and tab.texts(css(".score")) == ["20.9%"]
+}
+
+// A phone may hide a tab without taking the focus, and another window takes it without hiding it.
+type Interruption = another_tab | hidden | another_window | another_tab_twice
+
+fn interrupt(tab: BrowserTab, field: Str, interruption: Interruption) {
+  match interruption {
+    :another_tab => look_away(tab, field, () => {})
+    :another_tab_twice => for _ in 0..2 {
+      look_away(tab, field, () => {})
+    }
+    :another_window => for event in ["blur", "focus"] { tab.fire_event(field, event) }
+    :hidden => {
+      tab.hide()
+      tab.show()
+    }
+  }
+}
+
+test "an interruption before any key makes no difference to the catch" {
+  set_time_limit(120s)
+  (keys, expected) = each(("1 0 . 7", "10.7"), ("1 1", "11"), ("backspace 4 5 left 3", "435"))
+  (at, interruption) = (each(0..=keys.words().list().size), each(Interruption.all))
+  tab = with_runs(["0 2 11 4 1"])
+  tab.press_in("Run 1, 2 m left", "enter")
+  for position, key in "{keys} enter".words().list() {
+    if position == at { interrupt(tab, "Run 1, centre", interruption) }
+    tab.press(key)
+  }
+
+  expect saved_job(tab).sheet.settings[0].runs == [["0", "2", expected, "4", "1"]]
+}
+
+test "after a look at another tab, clicking or moving into the cell still selects its entry" {
+  tab = with_runs(["0 2 11 4 1"])
+  tab.type("Run 1, centre", "1")
+  look_away(tab, "Run 1, centre", () => {})
+  match each("keys", "Run 1, 2 m left", "Circling") {
+    "keys" => press_keys(tab, "enter left")
+    elsewhere => for target in [elsewhere, "Run 1, centre"] { tab.click(target) }
+  }
+
+  press_keys(tab, "7 enter")
+  expect entries(tab, 1) == ["0", "2", "7", "4", "1"]
+}
+
+test "digits aren't joined on to an entry that another tab has put in the cell" {
+  tab = with_runs(["0 2 11 4 1"])
+  tab.type("Run 1, centre", "1")
+  look_away(tab, "Run 1, centre", () => enter(open_tab("/"), "Run 1, centre", "8"))
+  press_keys(tab, "7 enter")
+  expect entries(tab, 1) == ["0", "2", "7", "4", "1"]
 }
