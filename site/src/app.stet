@@ -27,7 +27,7 @@ task finish_typing {
   loop {
     await Window.wait_for(["visibilitychange", "pagehide", "beforeprint"])
     for (id, _) in Window.find(":is(.run input, #setting-name, #test-name):focus", "id") {
-      Window.report_change(id)
+      typing.save(id)
     }
   }
 }

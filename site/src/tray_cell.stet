@@ -63,7 +63,9 @@ pub view TrayCell(cell: Cell, typed: Str, tray: Tray?) {
 }
 
 // Typing then replaces a cell's entry, as it does in a spreadsheet.
-fn select_on_focus(field: HTMLInputElement) { field.on_focus(_ => field.select()) }
+fn select_on_focus(field: HTMLInputElement) {
+  field.on_focus(_ => if not typing.is_resuming(field) { field.select() })
+}
 
 // So it does if the entry is about to be changed under the cursor, by an undo or a redo.
 pub action select_if_changed() {

@@ -9,6 +9,13 @@ data Start { id: Text, text: Text, selection: (Int?, Int?) }
 var noted: Start? = none
 var unfinished: Start? = none
 
+// The field that had the cursor when the dealer went to another tab or window, and what it held.
+var left_in: (Text, Text)? = none
+
+// Each field that `save` interrupted, and what it held before. The browser doesn't know of that
+// save, so it sends no change for typing that comes back to this text.
+var saved_over = Set<(Text, Text)>()
+
 var editions = Map<Text, Int>()
 
 pub fn follow(page: HTMLElement) {
@@ -17,6 +24,7 @@ pub fn follow(page: HTMLElement) {
   page.on_change(event => after_change(event))
   page.on_keydown(event => if event.key == "Enter" { after_enter(event) })
   page.on_blur(event => leave(event), capture: true)
+  page.on_focusin(_ => @left_in = none)
 }
 
 fn text_field(event: Event) -> HTMLInputElement? {
@@ -41,8 +49,9 @@ fn before_edit(event: InputEvent) {
 }
 
 fn after_edit(event: Event) {
-  if text_field(event) is none { return }
+  field = text_field(event) else return
   if not is_unfinished() { @unfinished = @noted }
+  if @saved_over.has((field.id, field.value)) { save(field.id) }
 }
 
 // A number that's refused stays in its field, so it's still unfinished.
@@ -58,8 +67,22 @@ fn after_enter(event: Event) {
 
 fn leave(event: Event) {
   field = text_field(event) else return
-  if not has_cursor(field.id) { @unfinished = none }
+  if has_cursor(field.id) {
+    @left_in = (field.id, field.value.trim())
+  } else {
+    @unfinished = none
+    @saved_over = Set()
+  }
 }
+
+// Saves what a field holds, and leaves the cursor where it is.
+pub fn save(id: Str) {
+  if @unfinished is some(start) { @saved_over.add((start.id, start.text)) }
+  Window.report_change(id)
+}
+
+// Whether a field is only getting the focus because the dealer has come back, and is as he left it.
+pub fn is_resuming(field: HTMLInputElement) -> Bool { @left_in == (field.id, field.value) }
 
 // A field keeps the cursor while the dealer is in another tab or window.
 fn has_cursor(id: Str) -> Bool { document.active_element?.id == id }
