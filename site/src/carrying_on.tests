@@ -133,3 +133,19 @@ test "digits aren't joined on to an entry that another tab has put in the cell" 
   press_keys(tab, "7 enter")
   expect entries(tab, 1) == ["0", "2", "7", "4", "1"]
 }
+
+// Before the blur, a browser also sends a change for what has been typed.
+fn look_away_from_trays(tab: BrowserTab) {
+  tab.fire_event("Trays", "change")
+  look_away(tab, "Trays", () => {})
+}
+
+test "half a number of trays doesn't cut the row during a look at another tab" {
+  set_time_limit(120s)
+  tab = open_tab("/")
+  catches = entries(tab, 1)
+  tab.type("Trays", "3")
+  look_away_from_trays(tab)
+  press_keys(tab, "3 enter")
+  expect entries(tab, 1) == [""] + catches + [""]
+}
