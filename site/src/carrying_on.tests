@@ -149,3 +149,20 @@ test "half a number of trays doesn't cut the row during a look at another tab" {
   press_keys(tab, "3 enter")
   expect entries(tab, 1) == [""] + catches + [""]
 }
+
+test "after a look at another tab, Trays does what it would have done" {
+  set_time_limit(120s)
+  keys = each("enter", "tab", "0 enter", "0 0 enter", "0 0 tab", "backspace tab", "ctrl+z tab")
+  outcomes = [false, true].map(is_interrupted => {
+    tab = with_runs(["0 2 10 4 1"])
+    tab.type("Trays", "3")
+    if is_interrupted { look_away_from_trays(tab) }
+    press_keys(tab, keys)
+    outcome = (saved_job(tab).sheet, tab.value("Trays"))
+    tab.store(:local, "tray-tests", none)
+    tab.close()
+    outcome
+  })
+
+  expect outcomes[0] == outcomes[1]
+}
