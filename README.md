@@ -23,7 +23,7 @@ Tests are kept in the browser, and can be saved as files or printed. **Undo** ta
 
 Wherever the cursor is, Ctrl+Z does just what **Undo** does, which may be nothing, and Ctrl+Shift+Z or Ctrl+Y does what **Redo** does. The exception is a field with unfinished typing, or a number that was refused. There Ctrl+Z takes back all of that typing for good, and the keys for Redo do nothing. The browser's own Undo, in its menus, takes back unfinished typing and nothing else.
 
-Clicking or moving into a cell selects its entry. Coming back from another tab or window doesn't, so you can carry on typing, unless another tab has changed that entry. The half that was saved meanwhile is a step of its own to undo.
+Clicking or moving into a cell selects its entry. Coming back from another tab or window doesn't, so you can carry on typing, unless another tab has changed that entry. The half that was saved meanwhile is a step of its own to undo. A number in Trays waits for Enter, or for the cursor to go elsewhere on the page.
 
 Enter saves a catch and moves to the next cell. From the last one that can be typed in, it moves to **Add a run**, so another Enter starts the next run. With 12 runs it just leaves the cell.
 

@@ -1,6 +1,6 @@
 // The card in which the dealer lays out his trays and types their catches.
 import icons { Icon }
-import ./decimal_fields { TypedSpacing }
+import ./decimal_fields { TypedSpacing, read_units }
 import ./odd_list { OddList }
 import ./printed_grid { PrintedGrid }
 import ./remove_button { RemoveButton }
@@ -101,16 +101,7 @@ view SettingField() {
 }
 
 view RowFields() {
-  <label>
-    "Trays"
-    <input
-      id="trays"
-      key={typing.edition("trays")}
-      inputmode="numeric"
-      value={state.layout.tray_count()}
-      on.change={state.resize(value)}
-    />
-  </label>
+  <TraysField key={typing.edition("trays")}/>
   <label>
     "Spacing, m"
     <input
@@ -119,6 +110,44 @@ view RowFields() {
       inputmode="decimal"
       value={TypedSpacing { spacing: state.layout.spacing }}
       on.change={state.set_spacing(value.spacing)}
+    />
+  </label>
+}
+
+// Half of a number could cut the row. The browser sends a change when the dealer only looks at
+// another tab, so this keeps its changes to itself, and waits for Enter or for the cursor to leave.
+view TraysField() {
+  var typed = state.layout.tray_count()
+
+  task follow_the_row {
+    restart on state.layout.tray_count()
+
+    @typed = state.layout.tray_count()
+  }
+
+  // While the text isn't a number of trays, the var has an earlier one.
+  fn finish(text: Str) {
+    if read_units(text.trim(), 0) != @typed { return }
+    state.resize(@typed)
+    typing.finish()
+    @typed = state.layout.tray_count()
+  }
+
+  fn leave(text: Str) {
+    if typing.has_cursor("trays") { return }
+    finish(text)
+    @typed = state.layout.tray_count()
+  }
+
+  <label>
+    "Trays"
+    <input
+      id="trays"
+      inputmode="numeric"
+      value={edit @typed}
+      on.change={event.stop_propagation()}
+      on.keydown={if event.key == "Enter" { finish(value) }}
+      on.blur={leave(value)}
     />
   </label>
 }

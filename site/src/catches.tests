@@ -278,3 +278,16 @@ test "one tap on Add a run keeps the catch that's being typed, and adds the run"
   tab.tap("Undo")
   expect tab.count(css(".run")) == 1 and tab.value("Run 1, 4 m right") == "1"
 }
+
+test "a number of trays that's refused gets a notice, however it's finished" {
+  tab = small_test("0 2 10 4 1")
+  tab.type("Trays", "200")
+  tab.press(each("enter", "tab"))
+  expect tab.has_text(css("body"), "This isn't valid") and tab.count(css(".averages td")) == 5
+}
+
+test "a number of trays may have spaces round it, or be in another script" {
+  tab = small_test("0 2 10 4 1")
+  enter(tab, "Trays", each(" 7 ", "٧"))
+  expect tab.count(css(".averages td")) == 7
+}

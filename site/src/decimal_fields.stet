@@ -30,7 +30,7 @@ pub TypedTarget is FromText {
 }
 
 // Like a plain field, it also takes another script's digits, and the Arabic decimal mark.
-fn read_units(text: Str, places: Int) -> Int? {
+pub fn read_units(text: Str, places: Int) -> Int? {
   var plain = ""
   for typed in text.chars {
     match unicode.digit_value(typed) {

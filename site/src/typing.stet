@@ -75,6 +75,9 @@ fn leave(event: Event) {
   }
 }
 
+// For a field that keeps its changes to itself, and has now saved its typing.
+pub fn finish() { @unfinished = none }
+
 // Saves what a field holds, and leaves the cursor where it is.
 pub fn save(id: Str) {
   if @unfinished is some(start) { @saved_over.add((start.id, start.text)) }
@@ -85,7 +88,7 @@ pub fn save(id: Str) {
 pub fn is_resuming(field: HTMLInputElement) -> Bool { @left_in == (field.id, field.value) }
 
 // A field keeps the cursor while the dealer is in another tab or window.
-fn has_cursor(id: Str) -> Bool { document.active_element?.id == id }
+pub fn has_cursor(id: Str) -> Bool { document.active_element?.id == id }
 
 // Whether the field that has the cursor has unfinished typing.
 pub fn is_unfinished() -> Bool { @unfinished is some(start) and has_cursor(start.id) }
