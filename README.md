@@ -43,7 +43,7 @@ A *counted* run is one that's complete and isn't set aside. The *CV*, or coeffic
 - **A setting's CV is that of its own counted runs, at the chosen width and way of driving.** If the row can't score that width, it's the nearest one that it can. A setting has a CV just when it has a counted run, and the number of runs that it gives is right. The division that turns a total into average grams is only tested. (job.stet, standings.stet, sheet.stet)
 - **A run that's set aside might as well not be there.** Taking it out leaves the same pattern, which gives the averages, estimate marks, scores, widths, stripes, balance and the warning of a short row. It leaves the same counted runs and odd catches too. The notices of incomplete runs are only tested. (set_aside.stet)
 - **Setting a run aside, or bringing it back, changes nothing but its mark.** The mark stays with its run when another is removed, the trays change, or a cell is typed or pasted. A new run has none. (sheet.stet, paste.stet)
-- **Turning a run round moves each of its entries, as typed, to the tray opposite, and changes nothing else on the sheet.** Turning it twice leaves the sheet as it was. (sheet.stet)
+- **A turn that's made moves each of the run's entries, as typed, to the tray opposite, and changes nothing else on the sheet.** Turning it twice leaves the sheet as it was. (sheet.stet)
 - **No turn brings out what was under a wheel, or stops a weighed catch from counting.** The run is read as just the same entries, in reverse. A turn is refused just when the wheels aren't the same on both sides, and then nothing changes. That the page says why, and leaves no step to undo, is only tested. (sheet.stet)
 - **A run's own CV is the one that it would get as the only run, and the runs disagree just when one of them is on the other side of the target from their setting.** The number that meet it on their own is right too. That it's the setting's own counted runs and CV which are compared is only tested, as is a run's total in grams. (agreement.stet)
 - **A weighed catch in a counted run is odd just when it differs from its tray's median by more than a third of the row's largest median.** Each is found once, by run and then from the left, with its weight and its tray's median. None is odd unless another run weighed something else in that tray. That each is marked in its own cell, and that the marks and warnings change no figure on the page, is only tested. (odd.stet)
@@ -63,7 +63,9 @@ The balance of left and right, and when a row counts as too short, are proved to
 
 **Checked as it runs.** A saved test or a file is refused unless each run has one cell for each tray, only runs that it has are set aside, and its numbers of trays, runs and settings are within the limits below. An overflow would stop the calculation, and not give a wrong figure.
 
-**Only tested.** The rest, which includes that the heaviest and longest rows never overflow, undo, saving, starting a new test, the keys, marking a spill by touch, that one tap reaches a button, that older tests and files open, reading the spacing and the target, and all that's drawn, such as the ≈ and the hatching on an estimate. The page tests read figures and drawings back, and compare them with answers that were worked out by hand. model.tests also opens generated sheets, and compares the CVs, averages, disagreements and odd catches on the page with a slow, plain model. It does so after turning a run too, for all but the averages. printing.tests reads the bands back and measures them at the paper's width. How they fall on the sheets was only looked at.
+**Only tested.** The rest, which includes that the heaviest and longest rows never overflow, undo, saving, starting a new test, the keys, marking a spill by touch, that one tap reaches a button, that a double click removes just one, that older tests and files open, reading the spacing and the target, and all that's drawn, such as the ≈ and the hatching on an estimate. The page tests read figures and drawings back, and compare them with answers that were worked out by hand. model.tests also opens generated sheets, and compares the CVs, averages, disagreements and odd catches on the page with a slow, plain model. It does so after turning a run too, for all but the averages. printing.tests reads the bands back and measures them at the paper's width. How they fall on the sheets was only looked at.
+
+That no key for undo or redo leaves the sheet in a state that it was never in is only tested: undo_keys.tests draws sessions of edits, and compares the keys with the buttons. So is that a catch holds just what was typed for it, which carrying_on.tests tries past the last cell and across interruptions. Its tabs can't really lose the focus, so it sends the events that Chromium does. A real change of tab, carrying on after a print, and the browser's own Undo command were only tried by hand.
 
 ## Checking the runs against each other
 

@@ -18,6 +18,7 @@ var saved_over = Set<(Text, Text)>()
 
 var editions = Map<Text, Int>()
 
+// Listens to every field inside the page's outermost element.
 pub fn follow(page: HTMLElement) {
   page.on_beforeinput(event => before_edit(event))
   page.on_input(event => after_edit(event))
