@@ -1,7 +1,7 @@
 // A catch holds just what was typed for it, when the dealer types past the last cell or is
 // interrupted.
 import test_tabs { BrowserTab, css, open_tab }
-import ./helpers { enter, entries, saved_job, with_runs }
+import ./helpers { enter, entries, saved_job, storage_key, with_runs }
 import ./sheet { max_runs }
 
 with test_tabs
@@ -159,7 +159,7 @@ test "after a look at another tab, Trays does what it would have done" {
     if is_interrupted { look_away_from_trays(tab) }
     press_keys(tab, keys)
     outcome = (saved_job(tab).sheet, tab.value("Trays"))
-    tab.store(:local, "tray-tests", none)
+    tab.store(:local, storage_key, none)
     tab.close()
     outcome
   })

@@ -1,5 +1,5 @@
 import test_tabs { css, open_tab }
-import ./helpers { enter, small_test, type_run }
+import ./helpers { enter, saved_text, small_test, type_run }
 
 with test_tabs
 
@@ -244,11 +244,11 @@ test "there's a warning just when a pasted catch can't be seen" {
 
 test "runs that are pasted side by side are refused, and nothing changes" {
   tab = small_test("0 2 10 4 1")
-  before = tab.stored(:local, "tray-tests")
+  before = saved_text(tab)
   tab.paste(each("Run 1, 4 m left", "Run 1, 4 m right"), "1\t2\n2\t3\n6\t7\n3\t4\n1\t2\n")
   tab.press("enter")
   expect tab.count(css(".run")) == 1 and tab.texts(css(".score")) == ["104.6%"]
-  expect tab.stored(:local, "tray-tests") == before
+  expect saved_text(tab) == before
   expect tab.has_text(css(".toasts"), "Paste one column at a time.")
 }
 

@@ -1,5 +1,5 @@
 import test_tabs { css, open_blank_tab }
-import ./helpers { enter, small_test }
+import ./helpers { enter, saved_text, small_test }
 
 with test_tabs
 
@@ -42,9 +42,9 @@ test "a comma does just what a point does, in every such field, up to and past i
   ] {
     saved = [".", ","].map(mark => {
       enter(tab, field, "3")
-      before = tab.stored(:local, "tray-tests")
+      before = saved_text(tab)
       enter(tab, field, typed.replace(".", mark))
-      after = tab.stored(:local, "tray-tests")
+      after = saved_text(tab)
       expect (after != before) == if field == "Target CV" { is_target } else { is_spacing }
       after
     })

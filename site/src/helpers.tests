@@ -1,7 +1,12 @@
+// What the page tests share: ways to open a test, steps to take in it, and what to read back.
 import json
 import test_tabs { BrowserTab, css, open_blank_tab, open_tab }
 import ./job { Job }
+import ./layout { Layout, Spacing }
 import ./library { Library }
+import ./sheet { Setting, Sheet }
+
+pub const storage_key = "tray-tests"
 
 // The trays of `small_test`, which are 2 m apart.
 const places = ["4 m left", "2 m left", "centre", "2 m right", "4 m right"]
@@ -13,6 +18,33 @@ pub fn enter(tab: BrowserTab, field: Str, text: Str) {
 
 pub fn type_run(tab: BrowserTab, run: Int, catches: Str) {
   for tray, typed in catches.words().list() { enter(tab, "Run {run}, {places[tray]}", typed) }
+}
+
+pub fn click_elsewhere(tab: BrowserTab) { tab.click(css("#catches")) }
+
+// Picks an item from the Tests menu.
+pub fn choose(tab: BrowserTab, item: Str) {
+  tab.click("Tests")
+  tab.click(item)
+}
+
+pub fn open_file(tab: BrowserTab, name: Str, body: [u8]) {
+  tab.add_file(name, "application/json", body)
+  tab.type(css("[type=file]"), name)
+}
+
+// A sheet of one setting, with no wheels.
+pub fn sheet_of(runs: List<List<Text>>, spacing: Spacing = 1) -> Sheet {
+  layout = Layout { spacing, wheels: runs[0].map(_ => false) }
+  Sheet.of(layout, [Setting { name: "", runs }]) else panic("each run has a cell for each tray")
+}
+
+// Opens the page in a browser that has just this test saved.
+pub fn open_saved(job: Job, browser: Str = "dealer") -> BrowserTab {
+  tab = open_blank_tab(browser: browser)
+  tab.store(:local, storage_key, json.encode(Library.of(job)))
+  tab.visit("/")
+  tab
 }
 
 // Opens a test that's small enough to work out by hand, with five trays, one run and no wheels.
@@ -71,8 +103,8 @@ pub fn entries(tab: BrowserTab, run: Int) -> List<Text> {
     .map(field => tab.value(field))
 }
 
-pub fn click_elsewhere(tab: BrowserTab) { tab.click(css("#catches")) }
+pub fn saved_text(tab: BrowserTab) -> Text? { tab.stored(:local, storage_key) }
 
-pub fn saved_job(tab: BrowserTab) -> Job {
-  json.decode<Library>(tab.stored(:local, "tray-tests") else "").open_job()
-}
+pub fn saved_library(tab: BrowserTab) -> Library { json.decode<Library>(saved_text(tab) else "") }
+
+pub fn saved_job(tab: BrowserTab) -> Job { saved_library(tab).open_job() }

@@ -1,11 +1,9 @@
 // Compares what the page shows with a slow, plain model, on generated sheets. The model is written
 // from the rules in README.md, and shares no sums with the page.
-import json
-import test_tabs { BrowserTab, css, open_blank_tab }
-import ./helpers { own_figures }
+import test_tabs { BrowserTab, css }
+import ./helpers { open_saved, own_figures, saved_job }
 import ./job { Job, Plan }
 import ./layout { Layout }
-import ./library { Library }
 import ./overlap { Driving }
 import ./sheet { Setting, Sheet }
 
@@ -185,13 +183,7 @@ fn Trial.sheet(self) -> Sheet {
   Sheet.of(layout, settings) else panic("each run has a cell for each tray")
 }
 
-fn Trial.open(self, plan: Plan) -> BrowserTab {
-  sheet = @sheet()
-  tab = open_blank_tab()
-  tab.store(:local, "tray-tests", json.encode(Library.of(Job { name: "", sheet, plan })))
-  tab.visit("/")
-  tab
-}
+fn Trial.open(self, plan: Plan) -> BrowserTab { open_saved(Job { name: "", sheet: @sheet(), plan }) }
 
 // The target is 15%.
 fn marked(cv: Int?) -> Text {
@@ -277,10 +269,6 @@ test "the odd catches are the model's" (trial: Trial, is_second: Bool) {
   }
 }
 
-fn saved_sheet(tab: BrowserTab) -> Sheet {
-  json.decode<Library>(tab.stored(:local, "tray-tests") else "").open_job().sheet
-}
-
 test "a turned run is as if typed from the other end" (
   drawn: Trial,
   is_paired: Bool,
@@ -305,7 +293,7 @@ test "a turned run is as if typed from the other end" (
   for expected in [trial.turned(setting, run), trial] {
     tab.click("Turn round run {run + 1}")
     expect tab.has_text(css("body"), "can't be turned round") == trial.is_lopsided()
-    expect saved_sheet(tab) == expected.sheet()
+    expect saved_job(tab).sheet == expected.sheet()
     expect tab.texts(css(".tab-score"))
       == [0, 1].map(each_setting => marked(expected.cv(each_setting, :back_and_forth, 3)))
     odd = expected.odd_catches(setting)

@@ -1,22 +1,15 @@
 // The farmer's copy, on upright A4.
-import json
-import test_tabs { BrowserTab, css, open_blank_tab }
+import test_tabs { BrowserTab, css }
 import ./example { example_job }
-import ./helpers { own_figures }
+import ./helpers { open_saved, own_figures, sheet_of }
 import ./job { Job, Plan }
-import ./layout { Layout, Spacing }
-import ./library { Library }
-import ./sheet { Cell, Setting, Sheet }
+import ./layout { Spacing }
+import ./sheet { Cell, Sheet }
 
 with test_tabs
 
 // The height in pixels of a line of 7-point text, in a font that's 1.15 times as tall as its size.
 const seven_points = 7.0 * 96.0 / 72.0 * 1.15
-
-fn sheet_of(runs: List<List<Text>>) -> Sheet {
-  layout = Layout { spacing: 1, wheels: runs[0].map(_ => false) }
-  Sheet.of(layout, [Setting { name: "", runs }]) else panic("each run has a cell for each tray")
-}
 
 // No two catches are spelled the same, so one that's out of place shows.
 fn numbered_runs(tray_count: Size, run_count: Size) -> List<List<Text>> {
@@ -25,10 +18,8 @@ fn numbered_runs(tray_count: Size, run_count: Size) -> List<List<Text>> {
 
 // The window is the size of the paper inside its margins, which is 190 by 277 mm.
 fn printed(sheet: Sheet) -> BrowserTab {
-  tab = open_blank_tab()
-  tab.store(:local, "tray-tests", json.encode(Library.of(Job { name: "", sheet, plan: Plan {} })))
+  tab = open_saved(Job { name: "", sheet, plan: Plan {} })
   tab.resize(718, 1047)
-  tab.visit("/")
   tab.set_printing(true)
   tab
 }

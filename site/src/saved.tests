@@ -1,12 +1,9 @@
 // Several tabs share the saved tests, and none may undo or overwrite another's work.
 import json
 import test_tabs { BrowserTab, css, open_blank_tab, open_tab }
-import ./helpers { enter }
-import ./library { Library }
+import ./helpers { choose, enter, saved_library, saved_text, storage_key }
 
 with test_tabs
-
-const key = "tray-tests"
 
 fn saved_test(name: Str, catches: Str) -> Text {
   layout = `{"spacing":2,"wheels":[false,false,false,false,false]}`
@@ -18,24 +15,19 @@ fn saved_test(name: Str, catches: Str) -> Text {
 fn two_tests() -> BrowserTab {
   (byrne, walsh) = (saved_test("Byrne", "1 2 0 3 2"), saved_test("Walsh", "6 6 6 6 6"))
   tab = open_blank_tab()
-  tab.store(:local, key, `{"jobs":[` + byrne + "," + walsh + `],"open":0}`)
+  tab.store(:local, storage_key, `{"jobs":[` + byrne + "," + walsh + `],"open":0}`)
   tab.visit("/")
   enter(tab, "Run 1, centre", "4")
   tab
 }
 
-fn choose(tab: BrowserTab, item: Str) {
-  tab.click("Tests")
-  tab.click(item)
-}
-
 // Takes steps in another tab while this one is frozen, as a phone freezes one that's out of sight.
 fn while_frozen(tab: BrowserTab, steps: fn(BrowserTab)) {
   other = open_blank_tab(browser: "awake")
-  other.store(:local, key, tab.stored(:local, key))
+  other.store(:local, storage_key, saved_text(tab))
   other.visit("/")
   steps(other)
-  tab.store(:local, key, other.stored(:local, key), is_heard: false)
+  tab.store(:local, storage_key, saved_text(other), is_heard: false)
 }
 
 test "a tab that was frozen doesn't save its test over one that was opened meanwhile" {
@@ -62,20 +54,18 @@ fn take_step(tab: BrowserTab, step: Step, typed: Str) {
   }
 }
 
-fn library_in(tab: BrowserTab) -> Library { json.decode<Library>(tab.stored(:local, key) else "") }
-
 test "a tab never changes or deletes anything that it hadn't shown" {
   set_time_limit(120s)
   tab = two_tests()
-  shown = library_in(tab).open_job()
+  shown = saved_library(tab).open_job()
   while_frozen(tab, other => take_step(other, each(Step.all), "8"))
-  unseen = library_in(tab).jobs.filter(job => job != shown)
+  unseen = saved_library(tab).jobs.filter(job => job != shown)
   take_step(tab, each(Step.all), "9")
-  expect unseen.all(job => library_in(tab).jobs.has(job))
+  expect unseen.all(job => saved_library(tab).jobs.has(job))
 
   // Undo mustn't bring back what the other tab replaced, either.
   take_step(tab, :undo, "")
-  expect unseen.all(job => library_in(tab).jobs.has(job))
+  expect unseen.all(job => saved_library(tab).jobs.has(job))
 }
 
 test "a tab says so when it's too far behind to make a change, and can then make it" {
@@ -104,11 +94,11 @@ test "whatever another tab does, what's typed goes into no test but the one that
   tab.type("Run 1, 2 m left", "77")
   take_step(open_tab("/"), each(Step.all), "8")
   tab.press("enter")
-  for job in library_in(tab).jobs {
+  for job in saved_library(tab).jobs {
     expect job.sheet.settings[0].runs[0].has("77") == (job.name == "Byrne")
   }
 
-  has_byrne = library_in(tab).jobs.any(job => job.name == "Byrne")
+  has_byrne = saved_library(tab).jobs.any(job => job.name == "Byrne")
   expect (tab.value("Name of this test") == "Byrne") == has_byrne
   expect tab.has_text(css("body"), "was deleted in another tab") == not has_byrne
 }
@@ -147,9 +137,9 @@ test "however another tab rearranges the test, what's typed goes into no other t
     else => other.click("Remove run 1")
   }
 
-  before = library_in(tab)
+  before = saved_library(tab)
   tab.press("enter")
-  expect library_in(tab) == before
+  expect saved_library(tab) == before
   expect tab.has_text(css("body"), "Another tab has added or removed")
 }
 

@@ -1,6 +1,6 @@
 // Setting a run aside, and bringing it back.
-import test_tabs { BrowserTab, css, open_blank_tab, open_tab }
-import ./helpers { enter, mistyped_example, own_figures, small_test, with_runs }
+import test_tabs { BrowserTab, css, open_tab }
+import ./helpers { enter, mistyped_example, open_file, own_figures, small_test, with_runs }
 
 with test_tabs
 
@@ -48,8 +48,7 @@ test "the mark stays with its run through a removal, a paste, a reload and a fil
 
   tab.click("Save as a file")
   other = open_tab("/", browser: "office")
-  other.add_file("test.json", "application/json", tab.downloads()[0].body)
-  other.type(css("[type=file]"), "test.json")
+  open_file(other, "test.json", tab.downloads()[0].body)
   expect_run_1_aside(other)
 
   tab.click("Set aside run 2")
@@ -109,23 +108,4 @@ test "a run that another tab sets aside is set aside here, and what's being type
   tab.press("enter")
   expect_run_1_aside(tab)
   expect own_figures(tab)[0][2] == "13.0 g"
-}
-
-test "an older file or saved test opens with every run in use" {
-  job = `{"id":"a","name":"Old","sheet":{"layout":{"spacing":2.00,"wheels":[false,false,false,false,false]},`
-    + `"settings":[{"name":"","runs":[["0","3","6","3","0"],["0","4","10","4","0"]]}]},`
-    + `"plan":{"driving":"back_and_forth","width":4.00,"target":15.0,"stripe_limit":15}}`
-  tab = open_blank_tab()
-  is_saved = each(true, false)
-  if is_saved {
-    tab.store(:local, "tray-tests", `{"jobs":[` + job + `],"open":0}`)
-  }
-
-  tab.visit("/")
-  if not is_saved {
-    tab.add_file("old.json", "application/json", job.bytes)
-    tab.type(css("[type=file]"), "old.json")
-  }
-
-  expect tab.texts(score) == ["6.7%"] and tab.texts(basis) == ["From 2 runs."]
 }

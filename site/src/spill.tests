@@ -1,5 +1,5 @@
 import test_tabs { css, open_tab }
-import ./helpers { enter, small_test, type_run }
+import ./helpers { enter, small_test }
 
 with test_tabs
 

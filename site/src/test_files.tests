@@ -1,5 +1,5 @@
-import test_tabs { css, open_blank_tab, open_tab }
-import ./helpers { enter, small_test }
+import test_tabs { BrowserTab, css, open_blank_tab, open_tab }
+import ./helpers { enter, open_file, small_test, storage_key }
 
 with test_tabs
 
@@ -12,8 +12,7 @@ test "a file carries a whole test to another computer" {
   expect file.name == "Byrne 8-1.traytest.json"
 
   other = open_tab("/", browser: "office")
-  other.add_file("byrne.json", "application/json", file.body)
-  other.type(css("[type=file]"), "byrne.json")
+  open_file(other, "byrne.json", file.body)
   expect other.value("Name of this test") == "Byrne: 8/1"
   expect other.texts(css(".averages td")) == ["1.0", "≈2.5", "4.0", "3.0", "2.0"]
   expect other.attribute("Circling", "aria-pressed") == "true"
@@ -23,8 +22,7 @@ test "a file carries a whole test to another computer" {
 
 test "a file that isn't a test changes nothing" {
   tab = small_test("1 2 4 3 2")
-  tab.add_file("notes.json", "application/json", each("", "1,2,3", `{"name":"A"}`).bytes)
-  tab.type(css("[type=file]"), "notes.json")
+  open_file(tab, "notes.json", each("", "1,2,3", `{"name":"A"}`).bytes)
   expect tab.has_text(css(".toasts"), "“notes.json” isn't a test that this page saved.")
   expect tab.value("Run 1, centre") == "4"
 }
@@ -33,8 +31,7 @@ test "a file of a test that's already here becomes a test of its own" {
   tab = small_test("1 2 4 3 2")
   enter(tab, "Name of this test", "Byrne")
   tab.click("Save as a file")
-  tab.add_file("byrne.json", "application/json", tab.downloads()[0].body)
-  tab.type(css("[type=file]"), "byrne.json")
+  open_file(tab, "byrne.json", tab.downloads()[0].body)
   enter(tab, "Name of this test", "Byrne again")
   enter(tab, "Run 1, centre", "9")
   tab.click("Tests")
@@ -42,22 +39,33 @@ test "a file of a test that's already here becomes a test of its own" {
   expect tab.value("Run 1, centre") == "4"
 }
 
+type Source = storage | file
+
+// Opens a test from the JSON that an earlier version of the page wrote.
+fn open_older(job: Str, source: Source) -> BrowserTab {
+  tab = open_blank_tab()
+  if source is :storage {
+    tab.store(:local, storage_key, `{"jobs":[` + job + `],"open":0}`)
+  }
+
+  tab.visit("/")
+  if source is :file { open_file(tab, "old.json", job.bytes) }
+  tab
+}
+
 test "a file or a saved test with dashes in it opens, and shows them as slips" {
   layout = `{"spacing":2,"wheels":[false,false,false,false,false]}`
   setting = `{"name":"","runs":[["-","4","10","4","-"]]}`
   job = `{"name":"Old","sheet":{"layout":` + layout + `,"settings":[` + setting + `]},"plan":{}}`
-  tab = open_blank_tab()
-  is_saved = each(true, false)
-  if is_saved {
-    tab.store(:local, "tray-tests", `{"jobs":[` + job + `],"open":0}`)
-  }
-
-  tab.visit("/")
-  if not is_saved {
-    tab.add_file("old.json", "application/json", job.bytes)
-    tab.type(css("[type=file]"), "old.json")
-  }
-
+  tab = open_older(job, each(Source.all))
   expect tab.value("Name of this test") == "Old" and tab.value("Run 1, 4 m left") == "-"
   expect tab.count(css(".score")) == 0 and tab.count(css(".run [aria-invalid=true]")) == 2
+}
+
+test "an older file or saved test opens with every run in use" {
+  job = `{"id":"a","name":"Old","sheet":{"layout":{"spacing":2.00,"wheels":[false,false,false,false,false]},`
+    + `"settings":[{"name":"","runs":[["0","3","6","3","0"],["0","4","10","4","0"]]}]},`
+    + `"plan":{"driving":"back_and_forth","width":4.00,"target":15.0,"stripe_limit":15}}`
+  tab = open_older(job, each(Source.all))
+  expect tab.texts(css(".score")) == ["6.7%"] and tab.texts(css(".basis")) == ["From 2 runs."]
 }

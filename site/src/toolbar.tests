@@ -1,14 +1,9 @@
-import test_tabs { BrowserTab, css, open_blank_tab, open_tab, role }
-import ./helpers { enter, small_test }
+import test_tabs { css, open_tab, role }
+import ./helpers { choose, enter, small_test, storage_key }
 
 with test_tabs
 
 const example = "Example: twin-disc spreader, CAN"
-
-fn choose(tab: BrowserTab, item: Str) {
-  tab.click("Tests")
-  tab.click(item)
-}
 
 test "a test is all there after a reload, even a slip" {
   tab = small_test("1 2 4 3 2o")
@@ -89,7 +84,7 @@ test "Delete spares a test that another tab changed meanwhile" {
 
 test "damaged storage is reported" {
   tab = open_tab("/")
-  tab.store(:local, "tray-tests", `{"jobs":[],"open":0}`)
+  tab.store(:local, storage_key, `{"jobs":[],"open":0}`)
   tab.reload()
   expect tab.has_text(css(".alert"), "can't be read") and tab.value("Name of this test") == example
 }

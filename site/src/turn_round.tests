@@ -1,6 +1,6 @@
 // Turning round a run that was typed from the wrong end.
 import test_tabs { css, open_tab }
-import ./helpers { enter, entries, own_figures, small_test, with_runs }
+import ./helpers { enter, entries, own_figures, saved_text, small_test, with_runs }
 
 with test_tabs
 
@@ -134,11 +134,11 @@ test "a turn is refused just when the wheels differ on the two sides, whatever t
 
   tab = small_test(catches)
   for place in wheels.split(',') { tab.click("Wheel at {place}") }
-  (typed, saved) = (entries(tab, 1), tab.stored(:local, "tray-tests"))
+  (typed, saved) = (entries(tab, 1), saved_text(tab))
   tab.click("Turn round run 1")
   expect tab.has_text(css("body"), "can't be turned round") == is_refused
   if is_refused {
-    expect tab.stored(:local, "tray-tests") == saved
+    expect saved_text(tab) == saved
   } else {
     expect entries(tab, 1) == typed.reversed()
   }

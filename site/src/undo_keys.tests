@@ -1,12 +1,9 @@
 // Wherever the cursor is, the keys for undo and redo do what the buttons do, unless there's
 // unfinished typing. These try that in every field, and after every kind of edit.
-import json
-import test_tabs { BrowserTab, css, open_blank_tab }
-import ./helpers { click_elsewhere, enter, entries, saved_job }
+import test_tabs { BrowserTab, css }
+import ./helpers { click_elsewhere, enter, entries, open_saved, saved_job, sheet_of }
 import ./job { Job, Plan }
-import ./layout { Layout }
-import ./library { Library }
-import ./sheet { Setting, Sheet }
+import ./sheet { Sheet }
 
 with test_tabs
 
@@ -34,15 +31,10 @@ table Key    | keys: Str      | button: Str {
   other_redo | "ctrl+y"       | "Redo"
 }
 
-fn open(browser: Str) -> BrowserTab {
-  layout = Layout { spacing: 2, wheels: List.filled(5, false) }
-  setting = Setting { name: "Level", runs: [["0", "2", "10", "4", "1"]] }
-  sheet = Sheet.of(layout, [setting]) else panic("the run has a cell for each tray")
-  job = Job { id: "byrne", name: "Byrne", sheet, plan: Plan {} }
-  tab = open_blank_tab(browser: browser)
-  tab.store(:local, "tray-tests", json.encode(Library.of(job)))
-  tab.visit("/")
-  tab
+fn open_byrne(browser: Str) -> BrowserTab {
+  var sheet = sheet_of([["0", "2", "10", "4", "1"]], spacing: 2)
+  sheet.rename_setting(0, "Level")
+  open_saved(Job { id: "byrne", name: "Byrne", sheet, plan: Plan {} }, browser: browser)
 }
 
 type Edit = finish(Field) | clear_a_cell | paste | turn | add_run | remove_run | add_setting
@@ -67,7 +59,7 @@ type Rounds = List<Round> where 1 <= it.size <= 4
 
 test "the keys do just what the buttons do" (rounds: Rounds) {
   set_time_limit(120s)
-  (by_key, by_button) = (open("keys"), open("buttons"))
+  (by_key, by_button) = (open_byrne("keys"), open_byrne("buttons"))
   var sheets: List<Sheet> = [saved_job(by_key).sheet]
   for round in rounds {
     make(by_key, round.change)
@@ -92,7 +84,7 @@ test "the keys do just what the buttons do" (rounds: Rounds) {
 test "in every field, the keys touch nothing but unfinished typing" {
   set_time_limit(120s)
   field = each(Field.all)
-  tab = open("keys")
+  tab = open_byrne("keys")
   expect tab.count(css("input:not([type], .run *)")) == Field.all.size - 1
 
   // There's a step to undo, and one to redo.
