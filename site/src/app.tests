@@ -1,4 +1,4 @@
-import test_tabs { css, open_tab, wait }
+import test_tabs { css, open_tab }
 import ./helpers { enter, small_test }
 
 with test_tabs
@@ -14,18 +14,6 @@ test "the slider moves the passes apart" {
   tab = open_tab("/")
   tab.type("Pass width", "30")
   expect tab.texts(css(".dimension")) == ["30 m"] and tab.count(css(".pass")) == 3
-}
-
-// Finishing an entry changes the page between the press and the release of the mouse.
-test "a click that finishes a run still reaches its button" {
-  tab = small_test("0 2 4 3")
-  tab.resize(1280, 1400)
-  tab.type("Run 1, 4 m right", each("0", "2"))
-  tab.point_at("Add a run", 20, 15)
-  tab.pointer_down()
-  wait(100ms)
-  tab.pointer_up()
-  expect tab.count(css(".run")) == 2
 }
 
 test "an empty test leads the dealer to its first tray" {

@@ -7,6 +7,7 @@ import ./library { Library }
 import ./sheet { Setting, Sheet }
 
 pub const storage_key = "tray-tests"
+pub const averages = css(".averages td")
 
 // The trays of `small_test`, which are 2 m apart.
 const places = ["4 m left", "2 m left", "centre", "2 m right", "4 m right"]
@@ -40,7 +41,7 @@ pub fn sheet_of(runs: List<List<Text>>, spacing: Spacing = 1) -> Sheet {
 }
 
 // Opens the page in a browser that has just this test saved.
-pub fn open_saved(job: Job, browser: Str = "dealer") -> BrowserTab {
+pub fn open_saved(job: Job, browser: Str = "tab") -> BrowserTab {
   tab = open_blank_tab(browser: browser)
   tab.store(:local, storage_key, json.encode(Library.of(job)))
   tab.visit("/")

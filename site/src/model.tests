@@ -1,7 +1,7 @@
 // Compares what the page shows with a slow, plain model, on generated sheets. The model is written
 // from the rules in README.md, and shares no sums with the page.
 import test_tabs { BrowserTab, css }
-import ./helpers { open_saved, own_figures, saved_job }
+import ./helpers { averages, open_saved, own_figures, saved_job }
 import ./job { Job, Plan }
 import ./layout { Layout }
 import ./overlap { Driving }

@@ -1,7 +1,7 @@
 // The farmer's copy, on upright A4.
 import test_tabs { BrowserTab, css }
 import ./example { example_job }
-import ./helpers { open_saved, own_figures, sheet_of }
+import ./helpers { averages, open_saved, own_figures, sheet_of }
 import ./job { Job, Plan }
 import ./layout { Spacing }
 import ./sheet { Cell, Sheet }

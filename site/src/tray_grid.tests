@@ -1,5 +1,5 @@
 import test_tabs { css, open_tab }
-import ./helpers { enter, small_test }
+import ./helpers { averages, enter, small_test, type_run }
 
 with test_tabs
 
@@ -52,4 +52,24 @@ test "typing replaces the entry in a cell that the keys have moved to" {
   tab.press("7")
   tab.press("enter")
   expect tab.value("Run 1, centre") == "7"
+}
+
+test "the average and the tubes follow the runs" {
+  tab = small_test("0 2 10 4 1")
+  tab.click("Add a run")
+  expect tab.is_focused("Run 2, 4 m left")
+  type_run(tab, 2, "0 3 30 x 0")
+  expect tab.texts(averages) == ["0", "2.5", "20.0", "≈9.5", "0.5"]
+  expect tab.texts(css(".estimate")) == ["≈15.0"]
+  expect tab.attribute(css(".bars .level.estimated"), "style") == "top: 52.5%;"
+  tab.click("Remove run 1")
+  expect tab.texts(averages) == ["0", "3.0", "30.0", "≈15.0", "0"]
+}
+
+test "a 0 under a wheel is estimated, and comes back if the wheel is taken away" {
+  tab = small_test("0 0 10 4 1")
+  tab.click("Wheel at 2 m left")
+  expect tab.texts(averages) == ["0", "≈5.0", "10.0", "4.0", "1.0"]
+  tab.click("Wheel at 2 m left")
+  expect tab.value("Run 1, 2 m left") == "0"
 }
