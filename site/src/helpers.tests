@@ -7,6 +7,7 @@ import ./library { Library }
 import ./sheet { Setting, Sheet }
 
 pub const storage_key = "tray-tests"
+pub const example_name = "Example: twin-disc spreader, CAN"
 pub const averages = css(".averages td")
 
 // The trays of `small_test`, which are 2 m apart.
@@ -15,6 +16,10 @@ const places = ["4 m left", "2 m left", "centre", "2 m right", "4 m right"]
 pub fn enter(tab: BrowserTab, field: Str, text: Str) {
   tab.type(field, text)
   tab.press("enter")
+}
+
+pub fn press_keys(tab: BrowserTab, keys: Str) {
+  for key in keys.words() { tab.press(key) }
 }
 
 pub fn type_run(tab: BrowserTab, run: Int, catches: Str) {

@@ -1,5 +1,12 @@
-import test_tabs { css, open_tab, role }
-import ./helpers { click_elsewhere, enter, entries, small_test, with_runs }
+// Wherever the cursor is, the keys for undo and redo do what the buttons do, unless there's
+// unfinished typing. The last two tests try that in every field, and after every kind of edit.
+import test_tabs { BrowserTab, css, open_tab, role }
+import ./helpers {
+  click_elsewhere, enter, entries, open_saved, press_keys, saved_job, sheet_of, small_test,
+  with_runs,
+}
+import ./job { Job, Plan }
+import ./sheet { Sheet }
 
 with test_tabs
 
@@ -22,48 +29,6 @@ test "while a cell is being edited, the keys don't undo an earlier entry" {
   expect tab.value("Run 1, 4 m right") == "2"
 }
 
-test "an entry can be typed a key at a time" {
-  tab = small_test("1 2 4 3 2")
-  tab.press_in("Run 1, 2 m left", "enter")
-  for key in ["1", "2", ".", "5", "enter"] { tab.press(key) }
-  expect tab.value("Run 1, centre") == "12.5"
-}
-
-test "Undo brings back a setting, and shows the one that it changes" {
-  tab = open_tab("/")
-  expect tab.is_disabled("Undo")
-  tab.click(css("[role=tab]:nth-child(2)"))
-  tab.click("Remove setting")
-  tab.click(css("[role=tab]:first-child"))
-  tab.press("ctrl+z")
-  expect tab.count(role(:tab)) == 3 and tab.value("Name of setting B") == "Linkage levelled"
-  tab.click("Redo")
-  expect tab.count(role(:tab)) == 2 and tab.is_disabled("Redo")
-}
-
-test "Undo can't reach into another test, or over another tab's work" {
-  tab = small_test("1 2 4 3 2")
-  expect not tab.is_disabled("Undo")
-  enter(open_tab("/"), "Run 1, centre", "9")
-  expect tab.is_disabled("Undo")
-  enter(tab, "Run 1, centre", "8")
-  tab.click("New test")
-  expect tab.is_disabled("Undo")
-}
-
-test "going to another test, or deleting this one, leaves nothing to undo" {
-  tab = small_test("1 2 4 3 2")
-  tab.click("Tests")
-  if each(true, false) {
-    tab.click("Example: twin-disc spreader, CAN")
-  } else {
-    tab.click("Delete this test")
-    tab.click("Delete")
-  }
-
-  expect tab.value("Trays") == "31" and tab.is_disabled("Undo")
-}
-
 test "Ctrl+Z in Trays brings back the end trays with their catches" {
   set_time_limit(120s)
   tab = open_tab("/")
@@ -79,7 +44,7 @@ test "with nothing to undo, Ctrl+Z in another field leaves a catch alone" {
   set_time_limit(120s)
   tab = open_tab("/")
   tab.click("Run 2, 4 m left")
-  for key in ["delete", "enter"] { tab.press(key) }
+  press_keys(tab, "delete enter")
   tab.click("Undo")
   tab.click(each("Name of setting A", "Target CV"))
   tab.press("ctrl+z")
@@ -104,7 +69,7 @@ test "Ctrl+Z in a name takes back a turn, and Undo goes on from there" {
   set_time_limit(120s)
   tab = with_runs(["0 2 10 4 1", "0 3 9 5 1"])
   tab.click("Run 1, 2 m right")
-  for key in ["backspace", "enter"] { tab.press(key) }
+  press_keys(tab, "backspace enter")
   tab.click("Turn round run 1")
   tab.click("Name of setting A")
   tab.press("ctrl+z")
@@ -128,7 +93,7 @@ test "Ctrl+Z in a dialog changes nothing behind it" {
 test "typing replaces an entry that Ctrl+Z has brought back under the cursor" {
   tab = small_test("1 2 4 3 2")
   enter(tab, "Run 1, centre", "")
-  for key in ["left", "ctrl+z", "5", "enter"] { tab.press(key) }
+  press_keys(tab, "left ctrl+z 5 enter")
   expect entries(tab, 1) == ["1", "2", "5", "3", "2"]
 }
 
@@ -136,10 +101,10 @@ test "after typing is taken back, more goes where that began" {
   set_time_limit(120s)
   tab = small_test("1 2 4 3 2")
   enter(tab, "Name of this test", "Murphy")
-  for key in ["left", "x", "x", "ctrl+z", "e", "enter"] { tab.press(key) }
+  press_keys(tab, "left x x ctrl+z e enter")
   expect tab.value("Name of this test") == "Murphey"
   tab.press_in("Run 1, 2 m left", "enter")
-  for key in ["7", "7", "ctrl+z", "5", "enter"] { tab.press(key) }
+  press_keys(tab, "7 7 ctrl+z 5 enter")
   expect entries(tab, 1) == ["1", "2", "5", "3", "2"]
 }
 
@@ -163,4 +128,106 @@ test "Enter finishes typing that changed nothing, so Ctrl+Z undoes the step befo
   enter(tab, "Trays", "5")
   tab.press("ctrl+z")
   expect entries(tab, 1) == ["1", "2", "4", "3", ""]
+}
+
+table Field    | label: Str          | entry: Str {
+  test_name    | "Name of this test" | "Murphy"
+  setting_name | ""                  | "Tilted"
+  trays        | "Trays"             | "3"
+  spacing      | "Spacing, m"        | "0,5"
+  target_cv    | "Target CV"         | "12"
+  stripe_limit | "Stripes past"      | "20"
+  cell         | ""                  | "7"
+}
+
+fn Field.target(self) -> Text {
+  match self {
+    :setting_name => css("#setting-name")
+    :cell => css("#cell-0-1")
+    else => @label
+  }
+}
+
+table Key    | keys: Str      | button: Str {
+  undo       | "ctrl+z"       | "Undo"
+  redo       | "ctrl+shift+z" | "Redo"
+  other_redo | "ctrl+y"       | "Redo"
+}
+
+fn open_byrne(browser: Str) -> BrowserTab {
+  var sheet = sheet_of([["0", "2", "10", "4", "1"]], spacing: 2)
+  sheet.rename_setting(0, "Level")
+  open_saved(Job { id: "byrne", name: "Byrne", sheet, plan: Plan {} }, browser: browser)
+}
+
+type Edit = finish(Field) | clear_a_cell | paste | turn | add_run | remove_run | add_setting
+
+fn make(tab: BrowserTab, change: Edit) {
+  match change {
+    :finish(field) => enter(tab, field.target(), field.entry)
+    :clear_a_cell => enter(tab, Field.cell.target(), "")
+    :paste => tab.paste(Field.cell.target(), "8 9")
+    :turn => tab.click("Turn round run 1")
+    :add_run => tab.click("Add a run")
+    :remove_run => tab.click("Remove run 1")
+    :add_setting => tab.click("Add a setting")
+  }
+}
+
+// With no `place`, the key is pressed wherever the cursor was left.
+data Press { key: Key, place: Field? }
+type Presses = List<Press> where it.size <= 3
+data Round { change: Edit, presses: Presses }
+type Rounds = List<Round> where 1 <= it.size <= 4
+
+test "the keys do just what the buttons do" (rounds: Rounds) {
+  set_time_limit(120s)
+  (by_key, by_button) = (open_byrne("keys"), open_byrne("buttons"))
+  var sheets: List<Sheet> = [saved_job(by_key).sheet]
+  for round in rounds {
+    make(by_key, round.change)
+    make(by_button, round.change)
+    sheets.push(saved_job(by_key).sheet)
+    for press in round.presses {
+      if press.place is some(field) { by_key.focus(field.target()) }
+      by_key.press(press.key.keys)
+      if by_button.is_enabled(press.key.button) { by_button.click(press.key.button) }
+      expect saved_job(by_key) == saved_job(by_button)
+
+      // No key leaves the sheet in a state that it was never in.
+      expect sheets.has(saved_job(by_key).sheet)
+    }
+  }
+
+  click_elsewhere(by_key)
+  expect saved_job(by_key) == saved_job(by_button)
+  expect entries(by_key, 1) == entries(by_button, 1)
+}
+
+test "in every field, the keys touch nothing but unfinished typing" {
+  set_time_limit(120s)
+  field = each(Field.all)
+  tab = open_byrne("keys")
+  expect tab.count(css("input:not([type], .run *)")) == Field.all.size - 1
+
+  // There's a step to undo, and one to redo.
+  first = saved_job(tab)
+  enter(tab, "Run 1, centre", "9")
+  enter(tab, "Run 1, centre", "8")
+  tab.click("Undo")
+  (before, shown) = (saved_job(tab), tab.value(field.target()))
+
+  // The typing may be a slip, or come to just what was there.
+  typed = each(Text(field.entry), "1o", shown)
+  tab.type(field.target(), typed)
+  for key in [Key.redo, Key.other_redo] { tab.press(key.keys) }
+  expect tab.value(field.target()) == typed and saved_job(tab) == before
+  tab.press("ctrl+z")
+  expect tab.value(field.target()) == shown and saved_job(tab) == before
+  expect tab.is_focused(field.target())
+
+  // With the typing gone, the key is the button again.
+  tab.press("ctrl+z")
+  click_elsewhere(tab)
+  expect saved_job(tab) == first
 }

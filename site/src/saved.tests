@@ -1,7 +1,8 @@
-// Several tabs share the saved tests, and none may undo or overwrite another's work.
+// The tests that are kept in the browser. Several tabs share them, and none may undo or overwrite
+// another's work.
 import json
 import test_tabs { BrowserTab, css, open_blank_tab, open_tab }
-import ./helpers { choose, enter, saved_library, saved_text, storage_key }
+import ./helpers { choose, enter, example_name, saved_library, saved_text, small_test, storage_key }
 
 with test_tabs
 
@@ -148,4 +149,54 @@ test "a tab isn't warned of its own new run when another tab saves" {
   tab.click("Add a run")
   enter(open_tab("/"), "Run 1, centre", "8")
   expect tab.is_focused("Run 2, 4 m left") and not tab.has_text(css("body"), "Another tab")
+}
+
+test "two tabs keep each other's entries" {
+  first = small_test("1 2 4 3 2")
+  second = open_tab("/")
+  first.type("Run 1, centre", "7")
+  enter(second, "Run 1, 2 m left", "5")
+  first.press("enter")
+  for tab in [first, second] {
+    expect tab.texts(css(".averages td")) == ["1.0", "5.0", "7.0", "3.0", "2.0"]
+  }
+}
+
+test "Delete spares a test that another tab opened meanwhile" {
+  first = small_test("1 2 4 3 2")
+  second = open_tab("/")
+  choose(first, "Delete this test")
+  choose(second, example_name)
+  first.click("Delete")
+  expect first.value("Name of this test") == example_name
+  second.click("Tests")
+  expect second.texts(css("[role=menuitemradio]")) == [example_name]
+}
+
+test "Delete spares a test that another tab changed meanwhile" {
+  first = small_test("1 2 4 3 2")
+  choose(first, "Delete this test")
+  enter(open_tab("/"), "Run 1, centre", "9")
+  first.click("Delete")
+  expect first.value("Run 1, centre") == "9"
+  expect first.has_text(css(".toasts"), "Another tab had changed this test")
+}
+
+test "a test is all there after a reload, even a slip" {
+  tab = small_test("1 2 4 3 2o")
+  enter(tab, "Name of this test", "Byrne")
+  tab.click("Circling")
+  tab.type("Pass width", "4")
+  tab.reload()
+  expect tab.value("Name of this test") == "Byrne" and tab.value("Run 1, 4 m right") == "2o"
+  enter(tab, "Run 1, 4 m right", "2")
+  expect tab.texts(css(".score")) == ["23.6%"]
+}
+
+test "damaged storage is reported" {
+  tab = open_tab("/")
+  tab.store(:local, storage_key, `{"jobs":[],"open":0}`)
+  tab.reload()
+  expect tab.has_text(css(".alert"), "can't be read")
+    and tab.value("Name of this test") == example_name
 }

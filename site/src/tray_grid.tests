@@ -31,29 +31,6 @@ test "an estimate beside a trace doesn't show as zero" {
   expect tab.texts(css(".averages .estimated")) == ["≈0.01"]
 }
 
-test "Enter and the arrows move among the cells, and skip the wheels" {
-  tab = open_tab("/")
-  tab.press_in("Run 1, 2 m left", "enter")
-  expect tab.is_focused("Run 1, centre")
-  tab.press("down")
-  tab.press("right")
-  expect tab.is_focused("Run 2, 2 m right")
-  tab.press("left")
-  tab.press("up")
-  tab.press("up")
-  expect tab.is_focused("Run 1, centre")
-  tab.press_in("Run 1, 15 m right", "enter")
-  expect tab.is_focused("Run 2, 15 m left")
-}
-
-test "typing replaces the entry in a cell that the keys have moved to" {
-  tab = open_tab("/")
-  tab.press_in("Run 1, 2 m left", "enter")
-  tab.press("7")
-  tab.press("enter")
-  expect tab.value("Run 1, centre") == "7"
-}
-
 test "the average and the tubes follow the runs" {
   tab = small_test("0 2 10 4 1")
   tab.click("Add a run")

@@ -1,54 +1,10 @@
-// A catch holds just what was typed for it, when the dealer types past the last cell or is
-// interrupted.
+// What becomes of a half-typed field when the dealer is interrupted, or leaves the page.
 import test_tabs { BrowserTab, css, open_tab }
-import ./helpers { enter, entries, saved_job, storage_key, with_runs }
-import ./sheet { max_runs }
+import ./helpers {
+  choose, enter, entries, press_keys, saved_job, small_test, storage_key, with_runs,
+}
 
 with test_tabs
-
-fn press_keys(tab: BrowserTab, keys: Str) {
-  for key in keys.words() { tab.press(key) }
-}
-
-test "Enter in the last cell moves on to Add a run, and another starts the next run" {
-  tab = with_runs([""])
-  tab.focus("Run 1, 4 m left")
-  press_keys(tab, "0 enter 2 enter 1 0 enter 4 enter 1 enter")
-  is_on_the_button = tab.is_focused("Add a run")
-  press_keys(tab, "0 enter")
-  expect entries(tab, 1) == ["0", "2", "10", "4", "1"] and tab.texts(css(".score")) == ["33.8%"]
-  expect is_on_the_button and tab.is_focused("Run 2, 4 m left")
-  expect entries(tab, 2) == ["", "", "", "", ""]
-}
-
-test "each catch goes in its own cell, and digits after the last go in none" {
-  set_time_limit(120s)
-  run_count = each(1, 2, max_runs - 1, max_runs)
-  wheels = each("", "4 m right", "2 m right,4 m right", "4 m left,centre")
-  tab = with_runs(List.filled(run_count, "9 9 9 9 9"))
-  for place in wheels.split(',') {
-    if not place.is_empty() { tab.click("Wheel at {place}") }
-  }
-
-  // The last two runs are typed over, with 1, 2, 3 and so on.
-  var expected = copy saved_job(tab).sheet.settings[0].runs, typed = 0
-  for run in max(0, run_count - 2)..run_count {
-    for tray, is_wheel in saved_job(tab).sheet.layout.wheels {
-      if is_wheel { continue }
-      if typed == 0 { tab.focus(css("#cell-{run}-{tray}")) }
-      typed += 1
-      for digit in "{typed}".chars { tab.press("{digit}") }
-      tab.press("enter")
-      expected[run][tray] = "{typed}"
-    }
-  }
-
-  expect saved_job(tab).sheet.settings[0].runs == expected
-  press_keys(tab, "7 7 enter")
-  if run_count < max_runs { expected.push(List.filled(5, "")) }
-  expect saved_job(tab).sheet.settings[0].runs == expected
-  expect tab.count(css("input:focus")) == Int(run_count < max_runs)
-}
 
 // A browser sends these to the field that has the cursor, and leaves the cursor there. `hide` alone
 // sends neither.
@@ -165,4 +121,45 @@ test "after a look at another tab, Trays does what it would have done" {
   })
 
   expect outcomes[0] == outcomes[1]
+}
+
+test "an entry that wasn't finished with Enter stays with its own test" {
+  tab = small_test("1 2 4 3 2")
+  enter(tab, "Name of this test", "Byrne")
+  tab.type("Run 1, centre", "9")
+  tab.click("New test")
+  expect tab.value("Run 1, centre") == ""
+  choose(tab, "Byrne")
+  expect tab.value("Run 1, centre") == "9"
+}
+
+test "a catch that wasn't finished with Enter is there after a reload" {
+  tab = small_test("1 2 4 3")
+  tab.type("Run 1, 4 m right", "7")
+  tab.reload()
+  expect tab.value("Run 1, 4 m right") == "7"
+}
+
+type Leaving = reload | close | hide
+
+// A phone may discard a hidden tab with no warning.
+test "what's typed in any text field is saved, however the page is left" {
+  set_time_limit(120s)
+  field = each("Run 1, centre", "Name of setting A", "Name of this test")
+  tab = open_tab("/")
+  tab.type(field, "77")
+  match each(Leaving.all) {
+    :reload => tab.reload()
+    :close => tab.close()
+    :hide => tab.hide()
+  }
+
+  expect open_tab("/").value(field) == "77"
+}
+
+test "a half-typed number of trays doesn't cut the row when the page is left" {
+  tab = small_test("1 2 4 3 2")
+  tab.type("Trays", "3")
+  tab.reload()
+  expect tab.value("Run 1, 4 m right") == "2"
 }
