@@ -1,5 +1,5 @@
 import test_tabs { BrowserTab, css }
-import ./helpers { enter, mistyped_example, setting_c, with_runs }
+import ./helpers { enter, mistyped_example, setting_c, small_test_at_4m }
 
 with test_tabs
 
@@ -27,7 +27,7 @@ test "the example's runs agree, until one is mistyped, and again once that's set
 }
 
 test "two runs that were blown opposite ways don't pass unremarked" {
-  tab = with_runs(["3 6 6 3 0", "0 3 6 6 3"])
+  tab = small_test_at_4m(["3 6 6 3 0", "0 3 6 6 3"])
   tab.type("Pass width", "3")
   expect tab.texts(css(".score")) == ["0.0%"] and marks(tab, 1) == (true, false)
   expect tab.texts(warnings) == ["The runs disagree: 0 of 2 runs meet the target on their own."]
@@ -38,7 +38,7 @@ test "two runs that were blown opposite ways don't pass unremarked" {
 
 // On their own these score 0.0% and 11.2%, and together 6.7%. The third isn't counted.
 test "a CV that's just on the target meets it, for a run and for its setting" {
-  tab = with_runs(["0 3 6 3 0", "0 4 10 4 0", "0 9"])
+  tab = small_test_at_4m(["0 3 6 3 0", "0 4 10 4 0", "0 9"])
   (target, is_warned) = each(("6.6", true), ("6.7", true), ("11.1", true), ("11.2", false))
   enter(tab, "Target CV", target)
   expect tab.texts(warnings).has("The runs disagree: 1 of 2 runs meets the target on its own.")
@@ -47,6 +47,6 @@ test "a CV that's just on the target meets it, for a run and for its setting" {
 }
 
 test "runs that all miss the target with their setting don't disagree" {
-  tab = with_runs(["0 2 10 2 0", "0 3 12 3 0"])
+  tab = small_test_at_4m(["0 2 10 2 0", "0 3 12 3 0"])
   expect tab.has_text(css(".outcome"), "Misses") and tab.count(warnings) == 0
 }

@@ -1,5 +1,5 @@
 import test_tabs { css, open_tab }
-import ./helpers { enter, small_test }
+import ./helpers { enter, small_test_at_10m }
 
 with test_tabs
 
@@ -33,7 +33,7 @@ test "the page fits a phone" {
 
 test "random use never breaks the page" {
   set_time_limit(120s)
-  small_test("1 x 4 3 2").run_random_steps(120)
+  small_test_at_10m("1 x 4 3 2").run_random_steps(120)
 }
 
 test "the largest test can be pasted in and scored" {
@@ -51,7 +51,7 @@ test "the largest test can be pasted in and scored" {
 }
 
 test "the dealer is told if the browser can't save, and can carry on" {
-  tab = small_test("1 2 4 3 2")
+  tab = small_test_at_10m("1 2 4 3 2")
   tab.set_storage_full(true)
   enter(tab, "Run 1, centre", "9")
   enter(tab, "Run 1, 2 m right", "8")

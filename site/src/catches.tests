@@ -1,11 +1,11 @@
 // Adding and removing runs and settings.
 import test_tabs { css }
-import ./helpers { averages, enter, small_test, type_run }
+import ./helpers { averages, enter, small_test_at_10m, type_run }
 
 with test_tabs
 
 test "each setting has its own name and runs" {
-  tab = small_test("0 2 10 4 1")
+  tab = small_test_at_10m("0 2 10 4 1")
   expect tab.is_disabled("Remove setting")
   tab.click("Add a setting")
   enter(tab, "Name of setting B", "Tilted")
@@ -18,13 +18,13 @@ test "each setting has its own name and runs" {
 }
 
 test "removing the only run leaves a blank one" {
-  tab = small_test("0 2 10 4 1")
+  tab = small_test_at_10m("0 2 10 4 1")
   tab.click("Remove run 1")
   expect tab.value("Run 1, centre") == "" and tab.count(css(".level")) == 0
 }
 
 test "runs are pasted, added and removed in the setting that's showing" {
-  tab = small_test("0 2 10 4 1")
+  tab = small_test_at_10m("0 2 10 4 1")
   tab.click("Add a setting")
   tab.paste("Run 1, centre", "0 1 6 3 0\n0 3 8 5 0")
   tab.click("Remove run 1")

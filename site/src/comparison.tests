@@ -1,11 +1,11 @@
 import test_tabs { BrowserTab, css }
-import ./helpers { enter, small_test, type_run }
+import ./helpers { enter, small_test_at_10m, type_run }
 
 with test_tabs
 
 // Setting B overlaps at 6 m to 3, 3, 2 whichever way it's driven, which is a CV of 17.7%.
 fn two_settings() -> BrowserTab {
-  tab = small_test("1 2 4 3 2")
+  tab = small_test_at_10m("1 2 4 3 2")
   tab.click("Add a setting")
   type_run(tab, 1, "1 2 2 2 1")
   tab.type("Pass width", "3")
@@ -26,7 +26,7 @@ test "each setting is scored both ways, and the most even is marked" {
 }
 
 test "a setting with no complete run has no score, and doesn't win" {
-  tab = small_test("1 2 4 3 2")
+  tab = small_test_at_10m("1 2 4 3 2")
   tab.type("Pass width", "3")
   tab.click("Add a setting")
   expect row(tab, 1) == ["42 : 58", "20.5% ✗", "None", "0.0% ✓", "6 m"]
@@ -36,7 +36,7 @@ test "a setting with no complete run has no score, and doesn't win" {
 }
 
 test "a setting whose only run is mostly guesses has no score, and doesn't win" {
-  tab = small_test("0 4 10 4 0")
+  tab = small_test_at_10m("0 4 10 4 0")
   tab.click("Add a setting")
   type_run(tab, 1, "x x 5 x x")
   expect row(tab, 2) == ["No complete run", "", "", "", ""]
@@ -85,7 +85,7 @@ test "the chart and the tabs follow the way of driving" {
 }
 
 test "a setting that wins on a row that's too short for it is marked, while another is showing" {
-  tab = small_test("0 2 4 3 0")
+  tab = small_test_at_10m("0 2 4 3 0")
   tab.click("Add a setting")
   type_run(tab, 1, "5 6 7 6 5")
   tab.click(css("[role=tab]:first-child"))
@@ -95,7 +95,7 @@ test "a setting that wins on a row that's too short for it is marked, while anot
 
 test "each setting's row of the table is marked just when its own tab warns of a short row" {
   set_time_limit(120s)
-  tab = small_test(each("0 2 4 3 0", "1 2 4 3 0"))
+  tab = small_test_at_10m(each("0 2 4 3 0", "1 2 4 3 0"))
   tab.click("Add a setting")
   type_run(tab, 1, each("1 5 10 5 1", "1 5 10 5 1.01", "5 5"))
   marks = [1, 2].map(

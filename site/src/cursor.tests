@@ -1,6 +1,6 @@
 // Moving through the grid by the keys, and typing in the cell that they reach.
 import test_tabs { css, open_tab }
-import ./helpers { entries, press_keys, saved_job, small_test, with_runs }
+import ./helpers { entries, press_keys, saved_job, small_test_at_10m, small_test_at_4m }
 import ./sheet { max_runs }
 
 with test_tabs
@@ -29,14 +29,14 @@ test "typing replaces the entry in a cell that the keys have moved to" {
 }
 
 test "an entry can be typed a key at a time" {
-  tab = small_test("1 2 4 3 2")
+  tab = small_test_at_10m("1 2 4 3 2")
   tab.press_in("Run 1, 2 m left", "enter")
   for key in ["1", "2", ".", "5", "enter"] { tab.press(key) }
   expect tab.value("Run 1, centre") == "12.5"
 }
 
 test "Enter in the last cell moves on to Add a run, and another starts the next run" {
-  tab = with_runs([""])
+  tab = small_test_at_4m([""])
   tab.focus("Run 1, 4 m left")
   press_keys(tab, "0 enter 2 enter 1 0 enter 4 enter 1 enter")
   is_on_the_button = tab.is_focused("Add a run")
@@ -50,7 +50,7 @@ test "each catch goes in its own cell, and digits after the last go in none" {
   set_time_limit(120s)
   run_count = each(1, 2, max_runs - 1, max_runs)
   wheels = each("", "4 m right", "2 m right,4 m right", "4 m left,centre")
-  tab = with_runs(List.filled(run_count, "9 9 9 9 9"))
+  tab = small_test_at_4m(List.filled(run_count, "9 9 9 9 9"))
   for place in wheels.split(',') {
     if not place.is_empty() { tab.click("Wheel at {place}") }
   }

@@ -1,10 +1,10 @@
 import test_tabs { css, open_blank_tab }
-import ./helpers { enter, saved_text, small_test }
+import ./helpers { enter, saved_text, small_test_at_10m }
 
 with test_tabs
 
 test "the spacing and the target take a decimal comma" {
-  tab = small_test("0 4 10 4 0")
+  tab = small_test_at_10m("0 4 10 4 0")
   enter(tab, "Spacing, m", "0,5")
   enter(tab, "Target CV", "12,5")
   expect tab.texts(css(".widths :is(h2, p)")) == ["Widths that meet 12.5%", "1 m"]

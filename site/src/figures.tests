@@ -1,11 +1,11 @@
 import test_tabs { css }
-import ./helpers { small_test, type_run }
+import ./helpers { small_test_at_10m, type_run }
 
 with test_tabs
 
 // Back and forth, the totals are 7, 4, 7, 6 at 4 m, and 2, 2, 4, 3, 4, 3, 4, 2 at 8 m.
 test "every width is listed, with its CV for both ways of driving" {
-  tab = small_test("1 2 4 3 2")
+  tab = small_test_at_10m("1 2 4 3 2")
   tab.click("The CV at every width")
   expect tab.texts(css(".every-width tbody tr"))
     == ["4 m 20.5% ✗ 16.7% ✗", "6 m 20.5% ✗ 0.0% ✓", "8 m 28.9% ✗ 23.6% ✗", "10 m 42.5% ✗ 42.5% ✗"]
@@ -13,7 +13,7 @@ test "every width is listed, with its CV for both ways of driving" {
 
 // The two runs average to 1, 2.5, 4, 3 and 2, where the 2.5 is an estimate.
 test "the workings show each tray once for each pass" {
-  tab = small_test("2 x 4 3 1")
+  tab = small_test_at_10m("2 x 4 3 1")
   tab.click("Add a run")
   type_run(tab, 2, "0 x 4 3 3")
   tab.type("Pass width", "3")

@@ -1,11 +1,11 @@
 // A run that isn't complete isn't counted, and the page says why.
 import test_tabs { css }
-import ./helpers { averages, enter, small_test, type_run }
+import ./helpers { averages, enter, small_test_at_10m, type_run }
 
 with test_tabs
 
 test "a run with a blank or a slip isn't counted, and the page says why" {
-  tab = small_test("0 2 10 4 1")
+  tab = small_test_at_10m("0 2 10 4 1")
   tab.click("Add a run")
   type_run(tab, 2, "0 8 8")
   expect tab.has_text(css(".flaws"), "Run 2 isn't counted: 2 trays are still blank.")
@@ -20,7 +20,7 @@ test "a run with a blank or a slip isn't counted, and the page says why" {
 
 test "a dash is a slip, whether it's typed or pasted, and the page says to type 0 or x" {
   is_typed = each(true, false)
-  tab = small_test(if is_typed { "- 4 10 4 -" } else { "" })
+  tab = small_test_at_10m(if is_typed { "- 4 10 4 -" } else { "" })
   if not is_typed { tab.paste("Run 1, 4 m left", "-\t4\t10\t4\t-") }
   expect tab.count(css(".score")) == 0 and tab.count(css(".run [aria-invalid=true]")) == 2
   expect tab.has_text(css(".flaws"), "Run 1 isn't counted: 2 entries aren't a weight")
@@ -30,12 +30,12 @@ test "a dash is a slip, whether it's typed or pasted, and the page says to type 
 }
 
 test "a run that caught nothing isn't counted" {
-  tab = small_test("0 0 x 0 0")
+  tab = small_test_at_10m("0 0 x 0 0")
   expect tab.texts(css(".flaws li")) == ["Run 1 isn't counted: no tray caught anything."]
 }
 
 test "a run that's mostly guesses isn't counted, and the page says how much was weighed" {
-  tab = small_test("0 4 10 4 0")
+  tab = small_test_at_10m("0 4 10 4 0")
   tab.click("Add a run")
   type_run(tab, 2, "x x 5 x x")
   expect tab.texts(css(".score")) == ["101.9%"] and tab.texts(css(".widths p")) == ["4 m"]
@@ -45,7 +45,7 @@ test "a run that's mostly guesses isn't counted, and the page says how much was 
 }
 
 test "wheels and spills together can leave too few trays weighed" {
-  tab = small_test("1 9 5 9 1")
+  tab = small_test_at_10m("1 9 5 9 1")
   tab.click("Wheel at 2 m left")
   tab.click("Wheel at 2 m right")
   tab.type("Pass width", "3")
@@ -56,7 +56,7 @@ test "wheels and spills together can leave too few trays weighed" {
 }
 
 test "a run with exactly half of its trays weighed counts" {
-  tab = small_test("1 x x 4")
+  tab = small_test_at_10m("1 x x 4")
   enter(tab, "Trays", "4")
   expect tab.texts(averages) == ["1.0", "≈2.0", "≈3.0", "4.0"]
   expect tab.texts(css(".evenness > *")) == ["Variation (CV) at 8 m", "44.8%", "Misses the target"]

@@ -10,7 +10,8 @@ pub const storage_key = "tray-tests"
 pub const example_name = "Example: twin-disc spreader, CAN"
 pub const averages = css(".averages td")
 
-// The trays of `small_test`, which are 2 m apart.
+// A small test can be worked out by hand. It has these five trays, 2 m apart, and no wheels, and is
+// driven back and forth.
 const places = ["4 m left", "2 m left", "centre", "2 m right", "4 m right"]
 
 pub fn enter(tab: BrowserTab, field: Str, text: Str) {
@@ -53,8 +54,9 @@ pub fn open_saved(job: Job, browser: Str = "tab") -> BrowserTab {
   tab
 }
 
-// Opens a test that's small enough to work out by hand, with five trays, one run and no wheels.
-pub fn small_test(catches: Str, is_phone: Bool = false) -> BrowserTab {
+// Starts a small test, and types one run. The width is left at the example's 18 m, so it's scored at
+// the nearest that five trays allow.
+pub fn small_test_at_10m(catches: Str, is_phone: Bool = false) -> BrowserTab {
   tab = open_blank_tab()
   if is_phone {
     tab.add_touch_screen()
@@ -71,9 +73,9 @@ pub fn small_test(catches: Str, is_phone: Bool = false) -> BrowserTab {
   tab
 }
 
-// A small test with several runs, which is driven back and forth at 4 m.
-pub fn with_runs(runs: [Str], is_phone: Bool = false) -> BrowserTab {
-  tab = small_test("", is_phone: is_phone)
+// Starts a small test, pastes its runs, and sets the width.
+pub fn small_test_at_4m(runs: [Str], is_phone: Bool = false) -> BrowserTab {
+  tab = small_test_at_10m("", is_phone: is_phone)
   tab.paste("Run 1, 4 m left", runs.join("\n"))
   tab.type("Pass width", "2")
   tab

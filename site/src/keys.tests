@@ -1,17 +1,14 @@
 // Wherever the cursor is, the keys for undo and redo do what the buttons do, unless there's
 // unfinished typing. The last two tests try that in every field, and after every kind of edit.
 import test_tabs { BrowserTab, css, open_tab, role }
-import ./helpers {
-  click_elsewhere, enter, entries, open_saved, press_keys, saved_job, sheet_of, small_test,
-  with_runs,
-}
+import ./helpers { click_elsewhere, enter, entries, open_saved, press_keys, saved_job, sheet_of, small_test_at_10m, small_test_at_4m }
 import ./job { Job, Plan }
 import ./sheet { Sheet }
 
 with test_tabs
 
 test "the keys undo and redo an entry without leaving the grid" {
-  tab = small_test("1 2 4 3 2")
+  tab = small_test_at_10m("1 2 4 3 2")
   enter(tab, "Run 1, centre", "9")
   enter(tab, "Run 1, 2 m right", "8")
   tab.press("ctrl+z")
@@ -23,7 +20,7 @@ test "the keys undo and redo an entry without leaving the grid" {
 }
 
 test "while a cell is being edited, the keys don't undo an earlier entry" {
-  tab = small_test("1 2 4 3 2")
+  tab = small_test_at_10m("1 2 4 3 2")
   tab.type("Run 1, centre", "9")
   tab.press("ctrl+z")
   expect tab.value("Run 1, 4 m right") == "2"
@@ -67,7 +64,7 @@ test "Ctrl+Z takes back a new setting, and not the test's name" {
 
 test "Ctrl+Z in a name takes back a turn, and Undo goes on from there" {
   set_time_limit(120s)
-  tab = with_runs(["0 2 10 4 1", "0 3 9 5 1"])
+  tab = small_test_at_4m(["0 2 10 4 1", "0 3 9 5 1"])
   tab.click("Run 1, 2 m right")
   press_keys(tab, "backspace enter")
   tab.click("Turn round run 1")
@@ -81,7 +78,7 @@ test "Ctrl+Z in a name takes back a turn, and Undo goes on from there" {
 
 test "Ctrl+Z in a dialog changes nothing behind it" {
   set_time_limit(120s)
-  tab = small_test("1 2 4 3 2")
+  tab = small_test_at_10m("1 2 4 3 2")
   enter(tab, "Name of setting A", "Tilted")
   tab.click("Tests")
   tab.click("Delete this test")
@@ -91,7 +88,7 @@ test "Ctrl+Z in a dialog changes nothing behind it" {
 }
 
 test "typing replaces an entry that Ctrl+Z has brought back under the cursor" {
-  tab = small_test("1 2 4 3 2")
+  tab = small_test_at_10m("1 2 4 3 2")
   enter(tab, "Run 1, centre", "")
   press_keys(tab, "left ctrl+z 5 enter")
   expect entries(tab, 1) == ["1", "2", "5", "3", "2"]
@@ -99,7 +96,7 @@ test "typing replaces an entry that Ctrl+Z has brought back under the cursor" {
 
 test "after typing is taken back, more goes where that began" {
   set_time_limit(120s)
-  tab = small_test("1 2 4 3 2")
+  tab = small_test_at_10m("1 2 4 3 2")
   enter(tab, "Name of this test", "Murphy")
   press_keys(tab, "left x x ctrl+z e enter")
   expect tab.value("Name of this test") == "Murphey"
@@ -109,14 +106,14 @@ test "after typing is taken back, more goes where that began" {
 }
 
 test "Ctrl+Z takes back a number that was refused, and only that" {
-  tab = small_test("1 2 4 3 2")
+  tab = small_test_at_10m("1 2 4 3 2")
   enter(tab, "Trays", "200")
   tab.press("ctrl+z")
   expect tab.value("Trays") == "5" and entries(tab, 1) == ["1", "2", "4", "3", "2"]
 }
 
 test "Ctrl+Z takes back a paste that replaced some typing" {
-  tab = small_test("1 2 4 3 2")
+  tab = small_test_at_10m("1 2 4 3 2")
   tab.type("Run 1, centre", "7")
   tab.paste("Run 1, centre", "8 9")
   tab.press("ctrl+z")
@@ -124,7 +121,7 @@ test "Ctrl+Z takes back a paste that replaced some typing" {
 }
 
 test "Enter finishes typing that changed nothing, so Ctrl+Z undoes the step before" {
-  tab = small_test("1 2 4 3 2")
+  tab = small_test_at_10m("1 2 4 3 2")
   enter(tab, "Trays", "5")
   tab.press("ctrl+z")
   expect entries(tab, 1) == ["1", "2", "4", "3", ""]

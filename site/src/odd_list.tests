@@ -1,5 +1,5 @@
 import test_tabs { css }
-import ./helpers { enter, mistyped_example, setting_c, with_runs }
+import ./helpers { enter, mistyped_example, setting_c, small_test_at_4m }
 
 with test_tabs
 
@@ -31,7 +31,7 @@ test "the example has no odd catch, until one is mistyped, and none once its run
 }
 
 test "a hundredth of a gram can make a catch odd, which doesn't change its score" {
-  tab = with_runs(["0 3 6 3 0", "0 3 6 3 0", "0 5 6 3 0"])
+  tab = small_test_at_4m(["0 3 6 3 0", "0 3 6 3 0", "0 5 6 3 0"])
   expect tab.count(marked) == 0 and tab.texts(css(".score")) == ["9.2%"]
   enter(tab, "Run 3, 2 m left", "5.01")
   expect tab.texts(listed) == ["Run 3 at 2 m left: 5.01 g, against a median of 3 g."]
@@ -39,7 +39,7 @@ test "a hundredth of a gram can make a catch odd, which doesn't change its score
 }
 
 test "with two runs both catches are odd, and their median is shown exactly" {
-  tab = with_runs(["0 3 6 3 0", "0 30 6 3 0"])
+  tab = small_test_at_4m(["0 3 6 3 0", "0 30 6 3 0"])
   expect tab.texts(css(".score")) == ["91.7%"]
     and tab.texts(listed) == [
       "Run 1 at 2 m left: 3 g, against a median of 16.5 g.",
@@ -57,12 +57,12 @@ test "a spill isn't odd, and nor are runs that were blown opposite ways" {
     ["3 6 6 3 0", "0 3 6 6 3"]
   }
 
-  tab = with_runs(runs)
+  tab = small_test_at_4m(runs)
   expect tab.count(marked) == 0 and tab.count(listed) == 0
 }
 
 test "every odd catch is marked, and the first five are listed, by run and then from the left" {
-  tab = with_runs(["0 3 6 9 8", "7 9 6 3 0", "0 3 0 3 0", "0 3 6 3 0", "0 3 6 3 0"])
+  tab = small_test_at_4m(["0 3 6 9 8", "7 9 6 3 0", "0 3 0 3 0", "0 3 6 3 0", "0 3 6 3 0"])
   first_five: List<Text> = [
     "Run 1 at 2 m right: 9 g, against a median of 3 g.",
     "Run 1 at 4 m right: 8 g, against a median of 0 g.",

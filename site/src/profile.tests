@@ -1,5 +1,5 @@
 import test_tabs { BrowserTab, css }
-import ./helpers { enter, small_test, type_run }
+import ./helpers { enter, small_test_at_10m, type_run }
 
 with test_tabs
 
@@ -20,7 +20,7 @@ fn whole(near: F64) -> Int {
 }
 
 test "the curves show each pass and their total, with the neighbour mirrored" {
-  tab = small_test("1 2 4 3 2")
+  tab = small_test_at_10m("1 2 4 3 2")
   tab.type("Pass width", "3")
   expect curve(tab, "polygon.own", 5.5) == [(-1, 0), (0, 1), (1, 2), (2, 4), (3, 3), (4, 2), (5, 0)]
   expect curve(tab, "polygon.own + .mirrored", 5.5)
@@ -37,7 +37,7 @@ test "the curves show each pass and their total, with the neighbour mirrored" {
 
 // The drawing's top is 5.5 g, and the band runs from 5 g down to 3 g.
 test "the band follows the stripes' limit" {
-  tab = small_test("1 2 4 3 2")
+  tab = small_test_at_10m("1 2 4 3 2")
   tab.type("Pass width", "3")
   enter(tab, "Stripes past", "25")
   expect tab.attribute(css("rect.band"), "y") == "9.09"
@@ -45,7 +45,7 @@ test "the band follows the stripes' limit" {
 }
 
 test "when circling, the neighbour has the same shape" {
-  tab = small_test("1 2 4 3 2")
+  tab = small_test_at_10m("1 2 4 3 2")
   tab.type("Pass width", "3")
   tab.click("Circling")
   expect curve(tab, "polygon.own + polygon", 5.06)
@@ -53,7 +53,7 @@ test "when circling, the neighbour has the same shape" {
 }
 
 test "the average is for one run, however many there are" {
-  tab = small_test("1 2 4 3 2")
+  tab = small_test_at_10m("1 2 4 3 2")
   tab.click("Add a run")
   type_run(tab, 2, "2 4 8 6 4")
   tab.type("Pass width", "3")

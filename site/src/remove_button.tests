@@ -1,6 +1,6 @@
 // A button that removes something is left standing for the next one, under the same pointer.
 import test_tabs { css, open_tab }
-import ./helpers { saved_job, with_runs }
+import ./helpers { saved_job, small_test_at_4m }
 
 with test_tabs
 
@@ -32,7 +32,7 @@ const buttons: List<Text> = ["Add a run", "Remove setting"]
 test "no double click loses a run that one click would keep" {
   set_time_limit(120s)
   shown = each(0..3)
-  tab = with_runs(["1 1 1 1 1", "2 2 2 2 2", "3 3 3 3 3"])
+  tab = small_test_at_4m(["1 1 1 1 1", "2 2 2 2 2", "3 3 3 3 3"])
   for setting in 1..3 {
     tab.click("Add a setting")
     tab.paste("Run 1, centre", [1, 2, 3].map(run => "{setting}{run} ".repeat(5)).join("\n"))

@@ -1,5 +1,5 @@
 import test_tabs { css }
-import ./helpers { enter, mistyped_example, own_figures, setting_c, small_test, with_runs }
+import ./helpers { enter, mistyped_example, own_figures, setting_c, small_test_at_10m, small_test_at_4m }
 
 with test_tabs
 
@@ -16,7 +16,7 @@ test "each of the example's runs has its own figures, which follow a slip of the
 }
 
 test "a run's figures follow the width, the way of driving and the target" {
-  tab = with_runs(["3 6 6 3 0", "0 3 6 6 3"])
+  tab = small_test_at_4m(["3 6 6 3 0", "0 3 6 6 3"])
   tab.type("Pass width", "3")
   expect tab.has_text(css(".own-figures thead"), "CV at 6 m")
   expect own_figures(tab) == [["40.9% ✗", "67 : 33", "18.0 g"], ["40.9% ✗", "33 : 67", "18.0 g"]]
@@ -27,14 +27,14 @@ test "a run's figures follow the width, the way of driving and the target" {
 }
 
 test "a total includes its run's estimates, and an incomplete run has no figures" {
-  tab = with_runs(["0 3 6 3 0", "0 3 x 3 0", each("0 3 6o 3 0", "x x 6 x 0", "0 0 0 0 0")])
+  tab = small_test_at_4m(["0 3 6 3 0", "0 3 x 3 0", each("0 3 6o 3 0", "x x 6 x 0", "0 0 0 0 0")])
   expect own_figures(tab)
     == [["0.0% ✓", "50 : 50", "12.0 g"], ["33.4% ✗", "50 : 50", "≈9.0 g"], ["", "", ""]]
 }
 
 test "the figures and their buttons fit a phone, even for the heaviest runs" {
   set_time_limit(120s)
-  tab = small_test("", is_phone: true)
+  tab = small_test_at_10m("", is_phone: true)
   enter(tab, "Trays", "150")
   tab.paste(css("#cell-0-0"), ("x " + "9999.99 ".repeat(149) + "\n").repeat(2))
   tab.tap("Set aside run 2")
@@ -44,7 +44,7 @@ test "the figures and their buttons fit a phone, even for the heaviest runs" {
 
 test "each run's buttons are whole, and big enough for a finger, on a narrow phone too" {
   set_time_limit(120s)
-  tab = with_runs(["0 3 x 3 0", "0 2 100 4 1"], is_phone: true)
+  tab = small_test_at_4m(["0 3 x 3 0", "0 2 100 4 1"], is_phone: true)
   tab.resize(each(360, 390, 640), 800)
   tab.tap("Set aside run 2")
   buttons = tab.bounding_boxes(css(".own-figures td button"))

@@ -2,7 +2,7 @@
 // another's work.
 import json
 import test_tabs { BrowserTab, css, open_blank_tab, open_tab }
-import ./helpers { choose, enter, example_name, saved_library, saved_text, small_test, storage_key }
+import ./helpers { choose, enter, example_name, saved_library, saved_text, small_test_at_10m, storage_key }
 
 with test_tabs
 
@@ -152,7 +152,7 @@ test "a tab isn't warned of its own new run when another tab saves" {
 }
 
 test "two tabs keep each other's entries" {
-  first = small_test("1 2 4 3 2")
+  first = small_test_at_10m("1 2 4 3 2")
   second = open_tab("/")
   first.type("Run 1, centre", "7")
   enter(second, "Run 1, 2 m left", "5")
@@ -163,7 +163,7 @@ test "two tabs keep each other's entries" {
 }
 
 test "Delete spares a test that another tab opened meanwhile" {
-  first = small_test("1 2 4 3 2")
+  first = small_test_at_10m("1 2 4 3 2")
   second = open_tab("/")
   choose(first, "Delete this test")
   choose(second, example_name)
@@ -174,7 +174,7 @@ test "Delete spares a test that another tab opened meanwhile" {
 }
 
 test "Delete spares a test that another tab changed meanwhile" {
-  first = small_test("1 2 4 3 2")
+  first = small_test_at_10m("1 2 4 3 2")
   choose(first, "Delete this test")
   enter(open_tab("/"), "Run 1, centre", "9")
   first.click("Delete")
@@ -183,7 +183,7 @@ test "Delete spares a test that another tab changed meanwhile" {
 }
 
 test "a test is all there after a reload, even a slip" {
-  tab = small_test("1 2 4 3 2o")
+  tab = small_test_at_10m("1 2 4 3 2o")
   enter(tab, "Name of this test", "Byrne")
   tab.click("Circling")
   tab.type("Pass width", "4")

@@ -1,6 +1,6 @@
 // Setting a run aside, and bringing it back.
 import test_tabs { BrowserTab, css, open_tab }
-import ./helpers { enter, mistyped_example, open_file, own_figures, small_test, with_runs }
+import ./helpers { enter, mistyped_example, open_file, own_figures, small_test_at_10m, small_test_at_4m }
 
 with test_tabs
 
@@ -23,7 +23,7 @@ test "setting the mistyped run aside mends the score, and loses nothing" {
 }
 
 test "a run's estimate leaves the average with it" {
-  tab = with_runs(["0 3 6 3 0", "0 3 x 3 0", "0 3 6 3 0"])
+  tab = small_test_at_4m(["0 3 6 3 0", "0 3 x 3 0", "0 3 6 3 0"])
   expect tab.texts(css(".averages td"))[2] == "≈5.0" and tab.texts(score) == ["9.1%"]
   tab.click("Set aside run 2")
   expect tab.texts(css(".averages td"))[2] == "6.0" and tab.texts(score) == ["0.0%"]
@@ -35,7 +35,7 @@ fn expect_run_1_aside(tab: BrowserTab) {
 }
 
 test "the mark stays with its run through a removal, a paste, a reload and a file" {
-  tab = with_runs(["0 3 6 3 0", "0 2 10 4 1", "0 4 10 4 0"])
+  tab = small_test_at_4m(["0 3 6 3 0", "0 2 10 4 1", "0 4 10 4 0"])
   tab.click("Set aside run 2")
   expect tab.texts(score) == ["6.7%"]
   tab.click("Remove run 1")
@@ -59,7 +59,7 @@ test "the mark stays with its run through a removal, a paste, a reload and a fil
 }
 
 test "the mark stays when the trays change or the run is edited, and new runs have none" {
-  tab = with_runs(["0 3 6 3 0", "0 4 10 4 0"])
+  tab = small_test_at_4m(["0 3 6 3 0", "0 4 10 4 0"])
   tab.click("Set aside run 1")
   enter(tab, "Trays", "3")
   enter(tab, "Run 1, centre", "9")
@@ -71,7 +71,7 @@ test "the mark stays when the trays change or the run is edited, and new runs ha
 }
 
 test "an incomplete run that's set aside is reported only as set aside" {
-  tab = with_runs(["0 3 6 3 0", "0 3 6o 3 0", "0 3"])
+  tab = small_test_at_4m(["0 3 6 3 0", "0 3 6o 3 0", "0 3"])
   tab.click("Set aside run 2")
   expect tab.texts(css(".flaws b")) == ["Run 2 is set aside.", "Run 3 isn't counted:"]
   expect tab.texts(basis) == ["From 1 run. 1 run isn't counted. 1 run is set aside."]
@@ -80,7 +80,7 @@ test "an incomplete run that's set aside is reported only as set aside" {
 }
 
 test "the keyboard sets a run aside and brings it back, and keeps its place" {
-  tab = small_test("0 2 10 4 1")
+  tab = small_test_at_10m("0 2 10 4 1")
   key = each("enter", "space")
   tab.press_in("Set aside run 1", key)
   expect tab.count(marked) == 1 and tab.is_focused("Bring back run 1")
@@ -92,7 +92,7 @@ test "the keyboard sets a run aside and brings it back, and keeps its place" {
 
 test "one tap sets a run aside or brings it back, and keeps the catch that's being typed" {
   set_time_limit(120s)
-  tab = small_test("0 2 10 4", is_phone: true)
+  tab = small_test_at_10m("0 2 10 4", is_phone: true)
   tab.type("Run 1, 4 m right", "1")
   tab.tap("Set aside run 1")
   expect tab.count(marked) == 1 and own_figures(tab)[0][2] == "17.0 g"
@@ -102,7 +102,7 @@ test "one tap sets a run aside or brings it back, and keeps the catch that's bei
 }
 
 test "a run that another tab sets aside is set aside here, and what's being typed is kept" {
-  tab = with_runs(["0 3 6 3 0", "0 4 10 4 0"])
+  tab = small_test_at_4m(["0 3 6 3 0", "0 4 10 4 0"])
   tab.type("Run 1, centre", "7")
   open_tab("/").click("Set aside run 1")
   tab.press("enter")

@@ -1,5 +1,5 @@
 import test_tabs { css, open_tab }
-import ./helpers { enter, small_test }
+import ./helpers { enter, small_test_at_10m }
 
 with test_tabs
 
@@ -7,7 +7,7 @@ const mark = "Mark as spilled"
 
 test "a tray can be marked as spilled by touch alone, and Undo brings back its catch" {
   set_time_limit(120s)
-  tab = small_test("0 2 10 4 1", is_phone: true)
+  tab = small_test_at_10m("0 2 10 4 1", is_phone: true)
   tab.tap("Run 1, centre")
   if each(false, true) { tab.tap(css("#catches")) }  // This puts the number pad away.
   expect tab.texts(css(".spill .key")) == ["Run 1 at centre"]
@@ -19,7 +19,7 @@ test "a tray can be marked as spilled by touch alone, and Undo brings back its c
 
 test "a mark replaces what was being typed, even if that finishes or spoils the run" {
   set_time_limit(120s)
-  tab = small_test("0 2 10 4 " + each("", "1", "x"), is_phone: true)
+  tab = small_test_at_10m("0 2 10 4 " + each("", "1", "x"), is_phone: true)
   tab.type("Run 1, 4 m right", each("7", "7.."))
   tab.tap(mark)
   expect tab.texts(css(".estimate")) == ["≈4.0"]
@@ -28,7 +28,7 @@ test "a mark replaces what was being typed, even if that finishes or spoils the 
 }
 
 test "a mark goes in just one run of one setting" {
-  tab = small_test("0 2 10 4 1")
+  tab = small_test_at_10m("0 2 10 4 1")
   tab.click("Add a setting")
   tab.paste("Run 1, centre", "1 9 3 4 5\n1 9 3 4 5")
   tab.click("Run 2, 2 m left")
@@ -41,7 +41,7 @@ test "a mark goes in just one run of one setting" {
 
 test "there's nothing to mark until a cell is picked, or once it may stand for another tray" {
   set_time_limit(120s)
-  tab = small_test("0 2 10 4 1")
+  tab = small_test_at_10m("0 2 10 4 1")
   tab.click("Add a run")
   tab.reload()
   expect tab.is_disabled(mark)

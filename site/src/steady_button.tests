@@ -1,12 +1,12 @@
 // A press reaches its button, even if it finishes a catch and so moves the page.
 import test_tabs { css, wait }
-import ./helpers { averages, small_test }
+import ./helpers { averages, small_test_at_10m }
 
 with test_tabs
 
 // Finishing an entry changes the page between the press and the release of the mouse.
 test "a click that finishes a run still reaches its button" {
-  tab = small_test("0 2 4 3")
+  tab = small_test_at_10m("0 2 4 3")
   tab.resize(1280, 1400)
   tab.type("Run 1, 4 m right", each("0", "2"))
   tab.point_at("Add a run", 20, 15)
@@ -19,7 +19,7 @@ test "a click that finishes a run still reaches its button" {
 // Finishing the run fills in the verdict, which is above the grid on a phone.
 test "one tap on Add a run keeps the catch that's being typed, and adds the run" {
   set_time_limit(120s)
-  tab = small_test("0 2 10 4", is_phone: true)
+  tab = small_test_at_10m("0 2 10 4", is_phone: true)
   tab.type("Run 1, 4 m right", "1")
   tab.tap("Add a run")
   expect tab.count(css(".run")) == 2 and tab.is_focused("Run 2, 4 m left")

@@ -1,10 +1,10 @@
 import test_tabs { BrowserTab, css, open_blank_tab, open_tab }
-import ./helpers { enter, open_file, small_test, storage_key }
+import ./helpers { enter, open_file, small_test_at_10m, storage_key }
 
 with test_tabs
 
 test "a file carries a whole test to another computer" {
-  tab = small_test("1 x 4 3 2")
+  tab = small_test_at_10m("1 x 4 3 2")
   enter(tab, "Name of this test", "Byrne: 8/1")
   tab.click("Circling")
   tab.click("Save as a file")
@@ -21,14 +21,14 @@ test "a file carries a whole test to another computer" {
 }
 
 test "a file that isn't a test changes nothing" {
-  tab = small_test("1 2 4 3 2")
+  tab = small_test_at_10m("1 2 4 3 2")
   open_file(tab, "notes.json", each("", "1,2,3", `{"name":"A"}`).bytes)
   expect tab.has_text(css(".toasts"), "“notes.json” isn't a test that this page saved.")
   expect tab.value("Run 1, centre") == "4"
 }
 
 test "a file of a test that's already here becomes a test of its own" {
-  tab = small_test("1 2 4 3 2")
+  tab = small_test_at_10m("1 2 4 3 2")
   enter(tab, "Name of this test", "Byrne")
   tab.click("Save as a file")
   open_file(tab, "byrne.json", tab.downloads()[0].body)

@@ -1,5 +1,5 @@
 import test_tabs { css, open_tab }
-import ./helpers { averages, enter, small_test, type_run }
+import ./helpers { averages, enter, small_test_at_10m, type_run }
 
 with test_tabs
 
@@ -14,7 +14,7 @@ test "a wheel's tray shows an estimate from its neighbours, and can't be typed i
 }
 
 test "just the trays that are left out are hatched, and show no weight until there's an estimate" {
-  tab = small_test("1 2 4 x")
+  tab = small_test_at_10m("1 2 4 x")
   tab.click("Wheel at 2 m left")
   expect tab.attribute("Wheel at 2 m left", "aria-pressed") == "true"
   expect tab.attribute("Wheel at centre", "aria-pressed") == "false"
@@ -26,13 +26,13 @@ test "just the trays that are left out are hatched, and show no weight until the
 }
 
 test "an estimate beside a trace doesn't show as zero" {
-  tab = small_test("0 x 0.01 4 0")
+  tab = small_test_at_10m("0 x 0.01 4 0")
   expect tab.texts(css(".estimate")) == ["≈0.01"]
   expect tab.texts(css(".averages .estimated")) == ["≈0.01"]
 }
 
 test "the average and the tubes follow the runs" {
-  tab = small_test("0 2 10 4 1")
+  tab = small_test_at_10m("0 2 10 4 1")
   tab.click("Add a run")
   expect tab.is_focused("Run 2, 4 m left")
   type_run(tab, 2, "0 3 30 x 0")
@@ -44,7 +44,7 @@ test "the average and the tubes follow the runs" {
 }
 
 test "a 0 under a wheel is estimated, and comes back if the wheel is taken away" {
-  tab = small_test("0 0 10 4 1")
+  tab = small_test_at_10m("0 0 10 4 1")
   tab.click("Wheel at 2 m left")
   expect tab.texts(averages) == ["0", "≈5.0", "10.0", "4.0", "1.0"]
   tab.click("Wheel at 2 m left")

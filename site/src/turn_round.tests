@@ -1,6 +1,6 @@
 // Turning round a run that was typed from the wrong end.
 import test_tabs { css, open_tab }
-import ./helpers { enter, entries, own_figures, saved_text, small_test, with_runs }
+import ./helpers { enter, entries, own_figures, saved_text, small_test_at_10m, small_test_at_4m }
 
 with test_tabs
 
@@ -29,7 +29,7 @@ test "one run the wrong way round turns the example's miss into a pass, until it
 }
 
 test "an only run scores the same both ways, its stripe changes sides, and one Undo brings it back" {
-  tab = with_runs(["0 2 10 4 1"])
+  tab = small_test_at_4m(["0 2 10 4 1"])
   light = css(".stripes li.thin")
   expect tab.texts(score) == ["33.8%"] and own_figures(tab)[0][1] == "41 : 59"
   expect tab.has_text(light, "where left meets left")
@@ -42,7 +42,7 @@ test "an only run scores the same both ways, its stripe changes sides, and one U
 }
 
 test "a run that's turned to match the others has no odd catch, and is saved" {
-  tab = with_runs(["0 2 10 6 1", "0 2 10 6 1", "1 6 10 2 0"])
+  tab = small_test_at_4m(["0 2 10 6 1", "0 2 10 6 1", "1 6 10 2 0"])
   tab.type("Pass width", "3")
   expect tab.texts(score) == ["42.4%"] and tab.count(odd) == 2
   tab.click("Turn round run 3")
@@ -53,7 +53,7 @@ test "a run that's turned to match the others has no odd catch, and is saved" {
 }
 
 test "a spill is turned with the rest, and is estimated in its new tray" {
-  tab = with_runs(["0 x 10 4 1"])
+  tab = small_test_at_4m(["0 x 10 4 1"])
   tab.click("Turn round run 1")
   expect entries(tab, 1) == ["1", "4", "10", "x", "0"]
   expect tab.name_of(css(".run .estimated input")) == "Run 1, 2 m right"
@@ -61,7 +61,7 @@ test "a spill is turned with the rest, and is estimated in its new tray" {
 }
 
 test "an incomplete run is turned just as it was typed, and still isn't counted" {
-  tab = small_test("2,50 10 1o")
+  tab = small_test_at_10m("2,50 10 1o")
   tab.click("Turn round run 1")
   expect entries(tab, 1) == ["", "", "1o", "10", "2,50"]
   expect tab.texts(css(".flaws b")) == ["Run 1 isn't counted:"] and tab.count(score) == 0
@@ -69,7 +69,7 @@ test "an incomplete run is turned just as it was typed, and still isn't counted"
 }
 
 test "a run that's set aside is turned, and stays set aside" {
-  tab = with_runs(["0 3 6 3 0", "0 2 10 4 1"])
+  tab = small_test_at_4m(["0 3 6 3 0", "0 2 10 4 1"])
   tab.click("Set aside run 2")
   tab.click("Turn round run 2")
   expect entries(tab, 2) == ["1", "4", "10", "2", "0"] and tab.texts(score) == ["0.0%"]
@@ -77,7 +77,7 @@ test "a run that's set aside is turned, and stays set aside" {
 }
 
 test "with no centre tray, every entry moves" {
-  tab = small_test("1 5 8 6")
+  tab = small_test_at_10m("1 5 8 6")
   enter(tab, "Trays", "4")
   expect own_figures(tab)[0][1] == "30 : 70"
   tab.click("Turn round run 1")
@@ -86,7 +86,7 @@ test "with no centre tray, every entry moves" {
 
 test "one tap turns a run, along with the catch that's being typed" {
   set_time_limit(120s)
-  tab = small_test("0 2 10 4", is_phone: true)
+  tab = small_test_at_10m("0 2 10 4", is_phone: true)
   tab.type("Run 1, 4 m right", "1")
   tab.tap("Turn round run 1")
   expect entries(tab, 1) == ["1", "4", "10", "2", "0"]
@@ -97,7 +97,7 @@ test "one tap turns a run, along with the catch that's being typed" {
 }
 
 test "a click keeps the catch that's being typed, whichever run it's in" {
-  tab = with_runs(["0 2 10 4 1", "0 3 6 5 2"])
+  tab = small_test_at_4m(["0 2 10 4 1", "0 3 6 5 2"])
   tab.type("Run 1, 4 m left", "7")
   tab.click("Turn round run 1")
   tab.type("Run 1, 4 m left", "8")
@@ -107,7 +107,7 @@ test "a click keeps the catch that's being typed, whichever run it's in" {
 }
 
 test "the keyboard turns a run, and keeps its place" {
-  tab = small_test("0 2 10 4 1")
+  tab = small_test_at_10m("0 2 10 4 1")
   tab.press_in("Turn round run 1", each("enter", "space"))
   expect entries(tab, 1) == ["1", "4", "10", "2", "0"] and tab.is_focused("Turn round run 1")
   tab.press("ctrl+z")
@@ -115,7 +115,7 @@ test "the keyboard turns a run, and keeps its place" {
 }
 
 test "a run that another tab turns is turned here, and what's being typed stays in its tray" {
-  tab = with_runs(["0 2 10 4 1"])
+  tab = small_test_at_4m(["0 2 10 4 1"])
   tab.type("Run 1, 2 m left", "7")
   open_tab("/").click("Turn round run 1")
   tab.press("enter")
@@ -132,7 +132,7 @@ test "a turn is refused just when the wheels differ on the two sides, whatever t
     ("2 m left,4 m right", true),
   )
 
-  tab = small_test(catches)
+  tab = small_test_at_10m(catches)
   for place in wheels.split(',') { tab.click("Wheel at {place}") }
   (typed, saved) = (entries(tab, 1), saved_text(tab))
   tab.click("Turn round run 1")
@@ -146,7 +146,7 @@ test "a turn is refused just when the wheels differ on the two sides, whatever t
 
 test "the last of twelve runs of 150 trays is turned, and no other" {
   set_time_limit(120s)
-  tab = small_test("")
+  tab = small_test_at_10m("")
   enter(tab, "Trays", "150")
   typed = List.filled_by(150, tray => "{9850 + tray}.99")
   tab.paste(css("#cell-0-0"), "{typed.join(" ")}\n".repeat(12))
@@ -155,7 +155,7 @@ test "the last of twelve runs of 150 trays is turned, and no other" {
 }
 
 test "with a wheel on one side only, the turn is refused, and leaves no step to undo" {
-  tab = with_runs(["1 0 10 4 2"])
+  tab = small_test_at_4m(["1 0 10 4 2"])
   tab.click("Wheel at 2 m left")
   tab.click("Turn round run 1")
   expect tab.texts(score) == ["18.2%"]
@@ -166,7 +166,7 @@ test "with a wheel on one side only, the turn is refused, and leaves no step to 
 }
 
 test "with a wheel on each side, the run turns, and scores the same" {
-  tab = with_runs(["1 0 10 4 2"])
+  tab = small_test_at_4m(["1 0 10 4 2"])
   for side in ["left", "right"] { tab.click("Wheel at 2 m {side}") }
   expect entries(tab, 1) == ["1", "10", "2"] and tab.texts(css(".estimate")) == ["≈5.5", "≈6.0"]
   expect tab.texts(score) == ["6.8%"]

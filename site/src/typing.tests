@@ -1,8 +1,6 @@
 // What becomes of a half-typed field when the dealer is interrupted, or leaves the page.
 import test_tabs { BrowserTab, css, open_tab }
-import ./helpers {
-  choose, enter, entries, press_keys, saved_job, small_test, storage_key, with_runs,
-}
+import ./helpers { choose, enter, entries, press_keys, saved_job, small_test_at_10m, small_test_at_4m, storage_key }
 
 with test_tabs
 
@@ -59,7 +57,7 @@ test "an interruption before any key makes no difference to the catch" {
   set_time_limit(120s)
   (keys, expected) = each(("1 0 . 7", "10.7"), ("1 1", "11"), ("backspace 4 5 left 3", "435"))
   (at, interruption) = (each(0..=keys.words().list().size), each(Interruption.all))
-  tab = with_runs(["0 2 11 4 1"])
+  tab = small_test_at_4m(["0 2 11 4 1"])
   tab.press_in("Run 1, 2 m left", "enter")
   for position, key in "{keys} enter".words().list() {
     if position == at { interrupt(tab, "Run 1, centre", interruption) }
@@ -70,7 +68,7 @@ test "an interruption before any key makes no difference to the catch" {
 }
 
 test "after a look at another tab, clicking or moving into the cell still selects its entry" {
-  tab = with_runs(["0 2 11 4 1"])
+  tab = small_test_at_4m(["0 2 11 4 1"])
   tab.type("Run 1, centre", "1")
   look_away(tab, "Run 1, centre", () => {})
   match each("keys", "Run 1, 2 m left", "Circling") {
@@ -83,7 +81,7 @@ test "after a look at another tab, clicking or moving into the cell still select
 }
 
 test "digits aren't joined on to an entry that another tab has put in the cell" {
-  tab = with_runs(["0 2 11 4 1"])
+  tab = small_test_at_4m(["0 2 11 4 1"])
   tab.type("Run 1, centre", "1")
   look_away(tab, "Run 1, centre", () => enter(open_tab("/"), "Run 1, centre", "8"))
   press_keys(tab, "7 enter")
@@ -110,7 +108,7 @@ test "after a look at another tab, Trays does what it would have done" {
   set_time_limit(120s)
   keys = each("enter", "tab", "0 enter", "0 0 enter", "0 0 tab", "backspace tab", "ctrl+z tab")
   outcomes = [false, true].map(is_interrupted => {
-    tab = with_runs(["0 2 10 4 1"])
+    tab = small_test_at_4m(["0 2 10 4 1"])
     tab.type("Trays", "3")
     if is_interrupted { look_away_from_trays(tab) }
     press_keys(tab, keys)
@@ -124,7 +122,7 @@ test "after a look at another tab, Trays does what it would have done" {
 }
 
 test "an entry that wasn't finished with Enter stays with its own test" {
-  tab = small_test("1 2 4 3 2")
+  tab = small_test_at_10m("1 2 4 3 2")
   enter(tab, "Name of this test", "Byrne")
   tab.type("Run 1, centre", "9")
   tab.click("New test")
@@ -134,7 +132,7 @@ test "an entry that wasn't finished with Enter stays with its own test" {
 }
 
 test "a catch that wasn't finished with Enter is there after a reload" {
-  tab = small_test("1 2 4 3")
+  tab = small_test_at_10m("1 2 4 3")
   tab.type("Run 1, 4 m right", "7")
   tab.reload()
   expect tab.value("Run 1, 4 m right") == "7"
@@ -158,7 +156,7 @@ test "what's typed in any text field is saved, however the page is left" {
 }
 
 test "a half-typed number of trays doesn't cut the row when the page is left" {
-  tab = small_test("1 2 4 3 2")
+  tab = small_test_at_10m("1 2 4 3 2")
   tab.type("Trays", "3")
   tab.reload()
   expect tab.value("Run 1, 4 m right") == "2"

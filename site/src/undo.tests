@@ -1,6 +1,6 @@
 // What Undo and Redo take back, and how far they reach. Their keys are in keys.tests.
 import test_tabs { css, open_tab, role }
-import ./helpers { choose, enter, example_name, small_test }
+import ./helpers { choose, enter, example_name, small_test_at_10m }
 
 with test_tabs
 
@@ -17,7 +17,7 @@ test "Undo brings back a setting, and shows the one that it changes" {
 }
 
 test "Undo can't reach into another test, or over another tab's work" {
-  tab = small_test("1 2 4 3 2")
+  tab = small_test_at_10m("1 2 4 3 2")
   expect not tab.is_disabled("Undo")
   enter(open_tab("/"), "Run 1, centre", "9")
   expect tab.is_disabled("Undo")
@@ -27,7 +27,7 @@ test "Undo can't reach into another test, or over another tab's work" {
 }
 
 test "going to another test, or deleting this one, leaves nothing to undo" {
-  tab = small_test("1 2 4 3 2")
+  tab = small_test_at_10m("1 2 4 3 2")
   if each(true, false) {
     choose(tab, example_name)
   } else {

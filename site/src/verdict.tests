@@ -1,5 +1,5 @@
 import test_tabs { css }
-import ./helpers { enter, small_test }
+import ./helpers { enter, small_test_at_10m }
 
 with test_tabs
 
@@ -10,7 +10,7 @@ const listed = css(".stripes li")
 const lopsided = "1 2 4 3 2"
 
 test "a lopsided spreader stripes back and forth, but not when circling" {
-  tab = small_test(lopsided)
+  tab = small_test_at_10m(lopsided)
   tab.type("Pass width", "3")
   expect tab.texts(css(".evenness > *")) == ["Variation (CV) at 6 m", "20.5%", "Misses the target"]
   expect tab.texts(listed) == [
@@ -26,7 +26,7 @@ test "a lopsided spreader stripes back and forth, but not when circling" {
 
 // When circling, the CVs at 4, 6, 8 and 10 m are 16.7%, 0%, 23.6% and 42.5%.
 test "the widths that are reported follow the target" {
-  tab = small_test(lopsided)
+  tab = small_test_at_10m(lopsided)
   tab.click("Circling")
   expect tab.texts(css(".widths > *"))
     == ["Widths that meet 15.0%", "6 m", "Drive at the widest, 6 m"]
@@ -38,7 +38,7 @@ test "the widths that are reported follow the target" {
 }
 
 test "widths that aren't next to each other are listed apart, and there may be none" {
-  tab = small_test("1 2 2 2 1")
+  tab = small_test_at_10m("1 2 2 2 1")
   expect tab.texts(css(".widths p")) == ["4 and 8 m"]
   for place in ["4 m left", "2 m left", "2 m right", "4 m right"] {
     enter(tab, "Run 1, {place}", "0")
@@ -48,7 +48,7 @@ test "widths that aren't next to each other are listed apart, and there may be n
 }
 
 test "the stripes follow their own limit" {
-  tab = small_test(lopsided)
+  tab = small_test_at_10m(lopsided)
   tab.click("Circling")
   tab.type("Pass width", "4")
   expect tab.texts(listed) == [
@@ -61,7 +61,7 @@ test "the stripes follow their own limit" {
 
 // When circling at 10 m, the totals are the catches themselves, and their average is 10.
 test "a limit that's lowered shows fainter stripes, each on its own side" {
-  tab = small_test("10 9 10 11 10")
+  tab = small_test_at_10m("10 9 10 11 10")
   tab.click("Circling")
   tab.type("Pass width", "5")
   expect tab.count(listed) == 0 and tab.count(css(".stripe-mark")) == 0
@@ -76,7 +76,7 @@ test "a limit that's lowered shows fainter stripes, each on its own side" {
 
 // The two are equally glaring, so they're listed from left to right.
 test "when circling, a stripe on the join is listed once" {
-  tab = small_test("7 12 12 12 7")
+  tab = small_test_at_10m("7 12 12 12 7")
   tab.click("Circling")
   tab.type("Pass width", "5")
   expect tab.texts(listed) == [
@@ -86,7 +86,7 @@ test "when circling, a stripe on the join is listed once" {
 }
 
 test "a CV has the colour of a pass just when it meets the target" {
-  tab = small_test(lopsided)
+  tab = small_test_at_10m(lopsided)
   tab.type("Pass width", "3")
   expect tab.count(css(".evenness.met")) == 0 and tab.count(css(".tab-score .met")) == 0
   enter(tab, "Target CV", "20.5")
@@ -94,7 +94,7 @@ test "a CV has the colour of a pass just when it meets the target" {
 }
 
 test "a wheel's tray is scored by its estimate" {
-  tab = small_test("1 2 0 2 1")
+  tab = small_test_at_10m("1 2 0 2 1")
   tab.type("Pass width", "4")
   expect tab.texts(score) == ["57.8%"]
   tab.click("Wheel at centre")
@@ -102,14 +102,14 @@ test "a wheel's tray is scored by its estimate" {
 }
 
 test "there's no score until a run is complete" {
-  tab = small_test("1 2 4 3")
+  tab = small_test_at_10m("1 2 4 3")
   expect tab.is_visible("Nothing spread yet") and tab.count(score) == 0
   enter(tab, "Run 1, 4 m right", "2")
   expect not tab.is_visible("Nothing spread yet") and tab.count(score) == 1
 }
 
 test "the verdict says what it rests on" {
-  tab = small_test("0 x 4 3 0")
+  tab = small_test_at_10m("0 x 4 3 0")
   expect tab.texts(css(".basis")) == ["From 1 run, with 1 tray estimated."]
   tab.click("Add a run")
   enter(tab, "Run 1, 4 m right", "2")
