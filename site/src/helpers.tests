@@ -116,3 +116,8 @@ pub fn saved_text(tab: BrowserTab) -> Text? { tab.stored(:local, storage_key) }
 pub fn saved_library(tab: BrowserTab) -> Library { json.decode<Library>(saved_text(tab) else "") }
 
 pub fn saved_job(tab: BrowserTab) -> Job { saved_library(tab).open_job() }
+
+// The runs of all the open test's settings.
+pub fn saved_runs(tab: BrowserTab) -> List<List<Text>> {
+  saved_job(tab).sheet.settings.flat_map(setting => setting.runs)
+}

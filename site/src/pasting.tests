@@ -1,6 +1,8 @@
 // Pasting into the grid, on the page.
 import test_tabs { css, open_tab }
-import ./helpers { averages, enter, saved_text, small_test_at_10m, type_run }
+import ./helpers {
+  averages, enter, entries, saved_runs, saved_text, small_test_at_10m, small_test_at_4m, type_run,
+}
 
 with test_tabs
 
@@ -104,4 +106,16 @@ test "five whole runs on five trays aren't taken for runs side by side" {
   tab = small_test_at_10m("0 2 10 4 1")
   tab.paste("Run 1, 4 m left", "1\t2\t6\t3\t1\n".repeat(5))
   expect tab.count(css(".run")) == 5 and tab.texts(averages) == ["1.0", "2.0", "6.0", "3.0", "1.0"]
+}
+
+test "a paste can fill the twelfth run, and one that needs a thirteenth changes nothing" {
+  set_time_limit(120s)
+  tab = small_test_at_4m(List.filled(11, "0 2 10 4 1"))
+  before = saved_runs(tab)
+  tab.paste("Run 11, 4 m left", "0 3 6 3 0\n".repeat(3))
+  expect tab.has_text(css(".toasts"), "Nothing was pasted. A setting can have up to 12 runs.")
+  expect saved_runs(tab) == before
+  tab.paste("Run 11, 4 m left", "0 3 6 3 0\n".repeat(2))
+  expect [11, 12].all(run => entries(tab, run) == ["0", "3", "6", "3", "0"])
+  expect tab.is_disabled("Add a run")
 }

@@ -1,7 +1,7 @@
 // The farmer's copy, on upright A4.
 import test_tabs { BrowserTab, css }
 import ./example { example_job }
-import ./helpers { averages, open_saved, own_figures, sheet_of }
+import ./helpers { averages, enter, open_saved, own_figures, sheet_of, small_test_at_4m }
 import ./job { Job, Plan }
 import ./layout { Spacing }
 import ./sheet { Cell, Sheet }
@@ -106,10 +106,23 @@ test "the bands of the largest test give back every run" {
 test "the printed averages and estimates are those on the screen, which shows no bands" {
   set_time_limit(120s)
   tab = printed(example_job().sheet)
-  averages = read_row(tab, "tfoot tr", "Average")
+  on_paper = read_row(tab, "tfoot tr", "Average")
   expect read_run(tab, 0)[13..18] == ["12.5", "≈12.4", "12.3", "≈12.6", "12.9"]
   tab.set_printing(false)
-  expect averages == tab.texts(css(".averages td")) and not tab.is_visible(css(".bands"))
+  expect on_paper == tab.texts(averages) and not tab.is_visible(css(".bands"))
+}
+
+test "a capital X in an end tray is estimated alike on the screen and on paper" {
+  set_time_limit(120s)
+  tab = small_test_at_4m(["0 2 10 4 1"])
+  enter(tab, "Run 1, 4 m left", "X")
+  on_screen = tab.texts(averages)
+  expect tab.texts(css(".estimate")) == ["≈2.0"]
+    and on_screen == ["≈2.0", "2.0", "10.0", "4.0", "1.0"]
+  expect own_figures(tab) == [["39.8% ✗", "47 : 53", "≈19.0 g"]]
+  tab.set_printing(true)
+  expect read_run(tab, 0) == ["≈2.0", "2", "10", "4", "1"]
+  expect read_row(tab, "tfoot tr", "Average") == on_screen
 }
 
 test "a run that isn't counted is printed as it stands, even with a long slip" {

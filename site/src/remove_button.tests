@@ -1,6 +1,6 @@
 // A button that removes something is left standing for the next one, under the same pointer.
 import test_tabs { css, open_tab }
-import ./helpers { saved_job, small_test_at_4m }
+import ./helpers { saved_job, saved_runs, small_test_at_4m }
 
 with test_tabs
 
@@ -45,7 +45,7 @@ test "no double click loses a run that one click would keep" {
     left = [false, true].map(is_double => {
       tab.click(css("[role=tab]:nth-child({shown + 1})"))
       if is_double { tab.double_click(button) } else { tab.click(button) }
-      runs = saved_job(tab).sheet.settings.flat_map(setting => setting.runs)
+      runs = saved_runs(tab)
       while saved_job(tab) != before { tab.click("Undo") }
       runs.filter(cells => cells[0] != "")
     })

@@ -1,4 +1,4 @@
-import test_tabs { role }
+import test_tabs { css, open_tab, role }
 import ./helpers { choose, enter, example_name, small_test_at_10m }
 
 with test_tabs
@@ -26,4 +26,26 @@ test "a test is only deleted if the dealer is sure, and there's always one to ty
   choose(tab, "Delete this test")
   tab.click("Delete")
   expect tab.is_visible("Nothing spread yet") and tab.value("Run 1, centre") == ""
+}
+
+const showing = css("[role=tab][aria-selected=true] :is(.letter, .tab-score)")
+
+test "a new test keeps the plan, and a test opens at setting A unless it's open already" {
+  set_time_limit(120s)
+  tab = open_tab("/")
+  tab.click("Circling")
+  enter(tab, "Target CV", "10")
+  enter(tab, "Stripes past", "20")
+  tab.click("New test")
+  expect tab.attribute("Circling", "aria-pressed") == "true"
+    and tab.texts(css("output")) == ["18 m"]
+  expect tab.value("Target CV") == "10.0" and tab.value("Stripes past") == "20"
+
+  tab.click("Add a setting")
+  expect tab.texts(showing)[0] == "B"
+  choose(tab, example_name)
+  expect tab.texts(showing) == ["A", "9.3% ✓"]
+  tab.click(css("[role=tab]:nth-child(3)"))
+  choose(tab, example_name)
+  expect tab.texts(showing)[0] == "C"
 }

@@ -1,6 +1,10 @@
 // What becomes of a half-typed field when the dealer is interrupted, or leaves the page.
 import test_tabs { BrowserTab, css, open_tab }
-import ./helpers { choose, enter, entries, press_keys, saved_job, small_test_at_10m, small_test_at_4m, storage_key }
+import ./example { example_job }
+import ./helpers {
+  choose, click_elsewhere, enter, entries, example_name, press_keys, saved_job, saved_runs,
+  small_test_at_10m, small_test_at_4m, storage_key,
+}
 
 with test_tabs
 
@@ -88,6 +92,23 @@ test "digits aren't joined on to an entry that another tab has put in the cell" 
   expect entries(tab, 1) == ["0", "2", "7", "4", "1"]
 }
 
+test "after a look at another tab, Ctrl+Z takes back half a catch, and a target can be finished" {
+  set_time_limit(120s)
+  tab = open_tab("/")
+  tab.click("Run 2, 4 m left")
+  tab.press("1")
+  look_away(tab, "Run 2, 4 m left", () => {})
+  tab.press("ctrl+z")
+  click_elsewhere(tab)
+  if each(false, true) { tab.reload() }
+  expect tab.value("Run 2, 4 m left") == "11" and tab.texts(css(".score")) == ["20.9%"]
+
+  tab.type("Target CV", "2")
+  look_away(tab, "Target CV", () => {})
+  press_keys(tab, "5 enter")
+  expect tab.texts(css(".widths :is(h2, p)")) == ["Widths that meet 25.0%", "2–20 m"]
+}
+
 // Before the blur, a browser also sends a change for what has been typed.
 fn look_away_from_trays(tab: BrowserTab) {
   tab.fire_event("Trays", "change")
@@ -160,4 +181,16 @@ test "a half-typed number of trays doesn't cut the row when the page is left" {
   tab.type("Trays", "3")
   tab.reload()
   expect tab.value("Run 1, 4 m right") == "2"
+}
+
+test "a number of trays that's finished by New test goes into both tests" {
+  set_time_limit(120s)
+  tab = open_tab("/")
+  tab.type("Trays", "33")
+  tab.click("New test")
+  expect tab.value("Trays") == "33" and saved_runs(tab) == [List.filled(33, "")]
+  choose(tab, example_name)
+  expect tab.value("Trays") == "33"
+  before = example_job().sheet.settings.flat_map(setting => setting.runs)
+  expect saved_runs(tab) == before.map(cells => [""] + cells + [""])
 }
