@@ -1,5 +1,5 @@
 import test_tabs { css, open_tab }
-import ./helpers { enter, small_test_at_10m }
+import ./helpers { averages, enter, small_test_at_10m }
 
 with test_tabs
 
@@ -55,6 +55,6 @@ test "the dealer is told if the browser can't save, and can carry on" {
   tab.set_storage_full(true)
   enter(tab, "Run 1, centre", "9")
   enter(tab, "Run 1, 2 m right", "8")
-  expect tab.texts(css(".averages td")) == ["1.0", "2.0", "9.0", "8.0", "2.0"]
+  expect tab.texts(averages) == ["1.0", "2.0", "9.0", "8.0", "2.0"]
   expect tab.has_text(css("body"), "saved")
 }

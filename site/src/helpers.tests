@@ -54,8 +54,8 @@ pub fn open_saved(job: Job, browser: Str = "tab") -> BrowserTab {
   tab
 }
 
-// Starts a small test, and types one run. The width is left at the example's 18 m, so it's scored at
-// the nearest that five trays allow.
+// Starts a small test, and types one run. The width is left at the example's 18 m, so it's scored
+// at the nearest that five trays allow.
 pub fn small_test_at_10m(catches: Str, is_phone: Bool = false) -> BrowserTab {
   tab = open_blank_tab()
   if is_phone {
@@ -106,7 +106,7 @@ pub fn own_figures(tab: BrowserTab) -> List<List<Text>> {
 // What a run's fields hold, from left to right. A wheel's tray has no field.
 pub fn entries(tab: BrowserTab, run: Int) -> List<Text> {
   List
-    .filled_by(tab.count(css(".averages td")), tray => css("#cell-{run - 1}-{tray}"))
+    .filled_by(tab.count(averages), tray => css("#cell-{run - 1}-{tray}"))
     .filter(field => tab.count(field) == 1)
     .map(field => tab.value(field))
 }

@@ -1,7 +1,10 @@
 // Wherever the cursor is, the keys for undo and redo do what the buttons do, unless there's
 // unfinished typing. The last two tests try that in every field, and after every kind of edit.
 import test_tabs { BrowserTab, css, open_tab, role }
-import ./helpers { click_elsewhere, enter, entries, open_saved, press_keys, saved_job, sheet_of, small_test_at_10m, small_test_at_4m }
+import ./helpers {
+  averages, click_elsewhere, enter, entries, open_saved, press_keys, saved_job, sheet_of,
+  small_test_at_10m, small_test_at_4m,
+}
 import ./job { Job, Plan }
 import ./sheet { Sheet }
 
@@ -12,7 +15,7 @@ test "the keys undo and redo an entry without leaving the grid" {
   enter(tab, "Run 1, centre", "9")
   enter(tab, "Run 1, 2 m right", "8")
   tab.press("ctrl+z")
-  expect tab.texts(css(".averages td")) == ["1.0", "2.0", "9.0", "3.0", "2.0"]
+  expect tab.texts(averages) == ["1.0", "2.0", "9.0", "3.0", "2.0"]
   tab.press("ctrl+z")
   expect tab.value("Run 1, centre") == "4"
   tab.press("ctrl+shift+z")

@@ -183,7 +183,9 @@ fn Trial.sheet(self) -> Sheet {
   Sheet.of(layout, settings) else panic("each run has a cell for each tray")
 }
 
-fn Trial.open(self, plan: Plan) -> BrowserTab { open_saved(Job { name: "", sheet: @sheet(), plan }) }
+fn Trial.open(self, plan: Plan) -> BrowserTab {
+  open_saved(Job { name: "", sheet: @sheet(), plan })
+}
 
 // The target is 15%.
 fn marked(cv: Int?) -> Text {
@@ -235,9 +237,9 @@ test "the averages, and their marks, are the model's" (trial: Trial, is_second: 
   tab.click(css("[role=tab]:nth-child({setting + 1})"))
   runs = trial.counted_runs(setting)
   expect tab.count(css(".flaws li")) == trial.settings[setting].size - runs.size
-  averages = tab.texts(css(".averages td"))
+  shown = tab.texts(averages)
   if runs.is_empty() {
-    expect averages == List.filled(trial.tray_count, "")
+    expect shown == List.filled(trial.tray_count, "")
     return
   }
 
@@ -245,8 +247,8 @@ test "the averages, and their marks, are the model's" (trial: Trial, is_second: 
   expect tab.has_text(css(".basis"), "From {runs.size} run")
   expect estimated == 0 or tab.has_text(css(".basis"), "with {estimated} tray")
   for tray, total in trial.totals(setting) {
-    expect averages[tray].starts_with("≈") == runs.any(run => trial.is_left_out(run, tray))
-    figure = averages[tray].replace("≈", "")
+    expect shown[tray].starts_with("≈") == runs.any(run => trial.is_left_out(run, tray))
+    figure = shown[tray].replace("≈", "")
     grams = F64(total) / 100.0 / F64(runs.size)
     expect (figure == "0") == (total == 0)
     expect ((figure.replace("<", "").to_float() else panic("not a weight")) - grams).abs() < 0.0501

@@ -58,11 +58,11 @@ test "a number of trays that's refused gets a notice, however it's finished" {
   tab = small_test_at_10m("0 2 10 4 1")
   tab.type("Trays", "200")
   tab.press(each("enter", "tab"))
-  expect tab.has_text(css("body"), "This isn't valid") and tab.count(css(".averages td")) == 5
+  expect tab.has_text(css("body"), "This isn't valid") and tab.count(averages) == 5
 }
 
 test "a number of trays may have spaces round it, or be in another script" {
   tab = small_test_at_10m("0 2 10 4 1")
   enter(tab, "Trays", each(" 7 ", "٧"))
-  expect tab.count(css(".averages td")) == 7
+  expect tab.count(averages) == 7
 }

@@ -1,5 +1,7 @@
 import test_tabs { css }
-import ./helpers { enter, mistyped_example, own_figures, setting_c, small_test_at_10m, small_test_at_4m }
+import ./helpers {
+  enter, mistyped_example, own_figures, setting_c, small_test_at_10m, small_test_at_4m,
+}
 
 with test_tabs
 

@@ -2,7 +2,9 @@
 // another's work.
 import json
 import test_tabs { BrowserTab, css, open_blank_tab, open_tab }
-import ./helpers { choose, enter, example_name, saved_library, saved_text, small_test_at_10m, storage_key }
+import ./helpers {
+  averages, choose, enter, example_name, saved_library, saved_text, small_test_at_10m, storage_key,
+}
 
 with test_tabs
 
@@ -76,7 +78,7 @@ test "a tab says so when it's too far behind to make a change, and can then make
   expect tab.has_text(css(".toasts"), "Another tab had changed this test")
   expect tab.value("Run 1, centre") == "4"
   enter(tab, "Run 1, centre", "7")
-  expect tab.texts(css(".averages td")) == ["1.0", "5.0", "7.0", "3.0", "2.0"]
+  expect tab.texts(averages) == ["1.0", "5.0", "7.0", "3.0", "2.0"]
 }
 
 test "a catch stays with its test when another tab opens a different one" {
@@ -158,7 +160,7 @@ test "two tabs keep each other's entries" {
   enter(second, "Run 1, 2 m left", "5")
   first.press("enter")
   for tab in [first, second] {
-    expect tab.texts(css(".averages td")) == ["1.0", "5.0", "7.0", "3.0", "2.0"]
+    expect tab.texts(averages) == ["1.0", "5.0", "7.0", "3.0", "2.0"]
   }
 }
 

@@ -1,6 +1,8 @@
 // Setting a run aside, and bringing it back.
 import test_tabs { BrowserTab, css, open_tab }
-import ./helpers { enter, mistyped_example, open_file, own_figures, small_test_at_10m, small_test_at_4m }
+import ./helpers {
+  averages, enter, mistyped_example, open_file, own_figures, small_test_at_10m, small_test_at_4m,
+}
 
 with test_tabs
 
@@ -24,9 +26,9 @@ test "setting the mistyped run aside mends the score, and loses nothing" {
 
 test "a run's estimate leaves the average with it" {
   tab = small_test_at_4m(["0 3 6 3 0", "0 3 x 3 0", "0 3 6 3 0"])
-  expect tab.texts(css(".averages td"))[2] == "≈5.0" and tab.texts(score) == ["9.1%"]
+  expect tab.texts(averages)[2] == "≈5.0" and tab.texts(score) == ["9.1%"]
   tab.click("Set aside run 2")
-  expect tab.texts(css(".averages td"))[2] == "6.0" and tab.texts(score) == ["0.0%"]
+  expect tab.texts(averages)[2] == "6.0" and tab.texts(score) == ["0.0%"]
   expect own_figures(tab)[1] == ["33.4% ✗", "50 : 50", "≈9.0 g"]
 }
 

@@ -1,5 +1,5 @@
 import test_tabs { css, open_tab }
-import ./helpers { enter, small_test_at_10m }
+import ./helpers { averages, enter, small_test_at_10m }
 
 with test_tabs
 
@@ -34,7 +34,7 @@ test "a mark goes in just one run of one setting" {
   tab.click("Run 2, 2 m left")
   tab.click(mark)
   expect tab.value("Run 2, 2 m left") == "x"
-  expect tab.texts(css(".averages td")) == ["1.0", "≈5.5", "3.0", "4.0", "5.0"]
+  expect tab.texts(averages) == ["1.0", "≈5.5", "3.0", "4.0", "5.0"]
   tab.click(css("[role=tab]:first-child"))
   expect tab.count(css(".estimate")) == 0
 }

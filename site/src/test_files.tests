@@ -1,5 +1,5 @@
 import test_tabs { BrowserTab, css, open_blank_tab, open_tab }
-import ./helpers { enter, open_file, small_test_at_10m, storage_key }
+import ./helpers { averages, enter, open_file, small_test_at_10m, storage_key }
 
 with test_tabs
 
@@ -14,7 +14,7 @@ test "a file carries a whole test to another computer" {
   other = open_tab("/", browser: "office")
   open_file(other, "byrne.json", file.body)
   expect other.value("Name of this test") == "Byrne: 8/1"
-  expect other.texts(css(".averages td")) == ["1.0", "≈2.5", "4.0", "3.0", "2.0"]
+  expect other.texts(averages) == ["1.0", "≈2.5", "4.0", "3.0", "2.0"]
   expect other.attribute("Circling", "aria-pressed") == "true"
   other.click("Tests")
   expect other.is_visible("Example: twin-disc spreader, CAN")
