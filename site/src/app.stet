@@ -21,17 +21,6 @@ import ./verdict { Verdict }
 // A test can't be brought back, so no handler deletes one without asking.
 claim before Library.remove(_, _) { dialog.confirm returned true }
 
-// A field is saved when the dealer leaves it, but he may leave or print the page first. The fields
-// for numbers are passed over, since half of a number of trays would cut the row.
-task finish_typing {
-  loop {
-    await Window.wait_for(["visibilitychange", "pagehide", "beforeprint"])
-    for (id, _) in Window.find(":is(.run input, #setting-name, #test-name):focus", "id") {
-      typing.save(id)
-    }
-  }
-}
-
 view Page() {
   <main on.mount={typing.follow(element)} on.keydown={keys.press(event)}>
     <Toolbar/>

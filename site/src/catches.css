@@ -1,7 +1,7 @@
 .fields { display: flex; flex: 0 1 29rem; gap: 0.6rem; }
 .fields label { flex: none; width: 5.2rem; gap: 0.15rem; font-size: 0.8rem; }
 .fields .name { flex: 1; min-width: 0; }
-.fields input { width: 100%; min-width: 0; }
+.fields :global(input) { width: 100%; min-width: 0; }
 
 footer { display: flex; justify-content: space-between; margin: 0; flex-wrap: wrap; align-items: center; gap: 0.5rem 1rem; }
 footer .key { flex: 1 1 20rem; }

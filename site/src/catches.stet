@@ -1,6 +1,6 @@
 // The card in which the dealer lays out his trays and types their catches.
 import icons { Icon }
-import ./decimal_fields { TypedSpacing, read_units }
+import ./decimal_fields { TypedSpacing }
 import ./odd_list { OddList }
 import ./printed_grid { PrintedGrid }
 import ./remove_button { RemoveButton }
@@ -89,9 +89,10 @@ fn add_run() {
 view SettingField() {
   <label class="name">
     "Name of setting {letter(state.selected)}"
-    <input
+    <typing.Input
       id="setting-name"
-      key={(state.selected, typing.edition("setting-name"))}
+      kind={:name}
+      key={state.selected}
       placeholder="Vanes, PTO speed, height…"
       autocomplete="off"
       value={state.setting.name}
@@ -101,53 +102,22 @@ view SettingField() {
 }
 
 view RowFields() {
-  <TraysField key={typing.edition("trays")}/>
+  <label>
+    "Trays"
+    <typing.TraysInput
+      id="trays"
+      saved={() => state.layout.tray_count()}
+      on.save={state.resize(value)}
+    />
+  </label>
   <label>
     "Spacing, m"
-    <input
+    <typing.Input
       id="spacing"
-      key={typing.edition("spacing")}
+      kind={:number}
       inputmode="decimal"
       value={TypedSpacing { spacing: state.layout.spacing }}
       on.change={state.set_spacing(value.spacing)}
-    />
-  </label>
-}
-
-// Half of a number could cut the row. The browser sends a change when the dealer only looks at
-// another tab, so this keeps its changes to itself, and waits for Enter or for the cursor to leave.
-view TraysField() {
-  var typed = state.layout.tray_count()
-
-  task follow_the_row {
-    restart on state.layout.tray_count()
-
-    @typed = state.layout.tray_count()
-  }
-
-  // While the text isn't a number of trays, the var has an earlier one.
-  fn finish(text: Str) {
-    if read_units(text.trim(), 0) != @typed { return }
-    state.resize(@typed)
-    typing.finish()
-    @typed = state.layout.tray_count()
-  }
-
-  fn leave(text: Str) {
-    if typing.has_cursor("trays") { return }
-    finish(text)
-    @typed = state.layout.tray_count()
-  }
-
-  <label>
-    "Trays"
-    <input
-      id="trays"
-      inputmode="numeric"
-      value={edit @typed}
-      on.change={event.stop_propagation()}
-      on.keydown={if event.key == "Enter" { finish(value) }}
-      on.blur={leave(value)}
     />
   </label>
 }

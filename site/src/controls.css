@@ -5,7 +5,7 @@
 .limits { display: flex; flex-wrap: wrap; gap: 0.5rem 1rem; }
 .limits label { display: flex; align-items: center; gap: 0.5rem; white-space: nowrap; }
 .limits .input { width: 5.4rem; }
-.limits input { width: 100%; min-width: 0; }
+.limits :global(input) { width: 100%; min-width: 0; }
 
 output {
   min-width: 3.6rem;

@@ -49,9 +49,9 @@ view Limits() {
     <label>
       "Target CV"
       <span class="input">
-        <input
+        <typing.Input
           id="target"
-          key={typing.edition("target")}
+          kind={:number}
           aria-label="Target CV"
           inputmode="decimal"
           value={TypedTarget { target: state.plan.target }}
@@ -63,9 +63,9 @@ view Limits() {
     <label>
       "Stripes past ±"
       <span class="input">
-        <input
+        <typing.Input
           id="stripe-limit"
-          key={typing.edition("stripe-limit")}
+          kind={:number}
           aria-label="Stripes past"
           inputmode="numeric"
           value={state.plan.stripe_limit}

@@ -1,7 +1,6 @@
 // The page's keyboard shortcuts.
 import widgets/shortcuts { Command }
 import ./state
-import ./tray_cell
 import ./typing
 
 type Action = undo | redo
@@ -21,7 +20,7 @@ pub fn press(event: KeyEvent) {
     // It's all taken back at once, so there's never a part of it to redo.
     if wanted is :undo { typing.take_back() }
   } else {
-    tray_cell.select_if_changed()
+    typing.select_if_changed()
     match wanted {
       :undo => state.undo()
       :redo => state.redo()

@@ -3,8 +3,8 @@ hgroup { display: block; }
 h1 { display: flex; align-items: center; gap: 0.45rem; margin: 0; color: var(--primary-text); font-size: 1.45rem; }
 hgroup p { margin: 0; font-size: 0.82rem; }
 
-input { flex: 1 1 15rem; width: auto; min-width: 0; font-weight: 600; }
-input:not(:hover, :focus) { border-color: var(--border); }
+.test-name { flex: 1 1 15rem; width: auto; min-width: 0; font-weight: 600; }
+.test-name:not(:hover, :focus) { border-color: var(--border); }
 
 .buttons { display: flex; flex-wrap: wrap; align-items: center; gap: 0.25rem; }
 

@@ -14,9 +14,11 @@ pub view Toolbar() {
       <h1><Icon name={icons.tractor}/>"Tray Test"</h1>
       <p>"Find the pass width that spreads evenly"</p>
     </hgroup>
-    <input
+    <typing.Input
       id="test-name"
-      key={(saved.edition, typing.edition("test-name"))}
+      kind={:name}
+      key={saved.edition}
+      class="test-name"
       aria-label="Name of this test"
       placeholder="Farm, spreader and fertilizer"
       autocomplete="off"

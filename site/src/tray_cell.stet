@@ -35,18 +35,18 @@ pub view TrayCell(cell: Cell, typed: Str, tray: Tray?) {
 
   <td class.estimated={@is_wheel or @entry is :left_out} class.odd={@is_odd}>
     if not @is_wheel {
-      <input
+      <typing.Input
         id={id_of(cell)}
-        key={typing.edition(id_of(cell))}
+        kind={:cell}
         aria-label="Run {cell.run + 1}, {@place}"
         aria-invalid={@entry is :unreadable}
         aria-description={if @is_odd { some("Odd catch") } else { none }}
+        class="entry"
         class.blank={@entry is :blank}
         inputmode="decimal"
         enterkeyhint="next"
         autocomplete="off"
         value={typed}
-        on.mount={select_on_focus(element)}
         on.focus={spill.aim_at(cell)}
         on.change={state.set_cell(cell, value)}
         on.paste={paste_here(event)}
@@ -60,21 +60,6 @@ pub view TrayCell(cell: Cell, typed: Str, tray: Tray?) {
       <span class="odd-mark" aria-hidden="true">{odd_mark}</span>
     }
   </td>
-}
-
-// Typing then replaces a cell's entry, as it does in a spreadsheet.
-fn select_on_focus(field: HTMLInputElement) {
-  field.on_focus(_ => if not typing.is_resuming(field) { field.select() })
-}
-
-// So it does if the entry is about to be changed under the cursor, by an undo or a redo.
-pub action select_if_changed() {
-  overlap if running
-
-  field = document.query_selector(".run input:focus")?.as<HTMLInputElement>() else return
-  before = field.value
-  await next_draw()
-  if field.value != before { field.select() }
 }
 
 pub fn focus_run(run: Size) { focus(first_cell(state.layout.wheels, run) else return) }
