@@ -8,7 +8,7 @@ import ./standings { is_most_even, variations_of }
 import ./state
 import ./variation { Variation }
 import ./width_chart { WidthChart }
-import ./words { balance_text, odd_count_text, spans_text }
+import ./words { balance_text, odd_count_text, spans_text, width_text }
 
 // A row of the table. The figures are none for a setting that has no counted run.
 pub data Standing {
@@ -35,7 +35,7 @@ fn variations(driving: Driving) -> List<Int?> {
 }
 
 pub view Comparison() {
-  live at_width = "at {state.layout.width_text(state.route.width)} m"
+  live at_width = "at {width_text(state.route.width, state.layout)} m"
   live columns = [
     column("letter", "Setting"),
     column("left_percent", "Left : right"),

@@ -5,6 +5,7 @@ import ./overlap { Driving }
 import ./state
 import ./typing
 import ./widths { narrowest }
+import ./words { width_text }
 
 pub view Controls() {
   <div class="controls">
@@ -26,7 +27,7 @@ view DrivingChoice() {
 }
 
 view WidthSlider() {
-  live metres = "{state.layout.width_text(state.route.width)} m"
+  live metres = "{width_text(state.route.width, state.layout)} m"
 
   <div class="width">
     <label for="width">"Pass width"</label>

@@ -3,6 +3,7 @@ import ./plot { across, crop_colour, ground_in_view, passes_in_view, share, trac
 import ./spans { Span }
 import ./state
 import ./stripes { deviation, striped, Shade }
+import ./words { width_text }
 
 // Any more tractors than this would be drawn on top of each other.
 const max_tractors = 11
@@ -50,7 +51,7 @@ view Crop(totals: List<Int>) {
 // An arrow from the middle pass to the next, with the width on it.
 view Dimension() {
   <div class="dimension" style.width="{share(@ground, state.route.width)}%">
-    <span>"{state.layout.width_text(state.route.width)} m"</span>
+    <span>"{width_text(state.route.width, state.layout)} m"</span>
   </div>
 }
 

@@ -9,7 +9,7 @@ import ./state
 import ./stripes { deviation }
 import ./variation { Variation }
 import ./widths { narrowest }
-import ./words { fine_grams, signed_percent }
+import ./words { fine_average_text, fine_grams, signed_percent, tray_place, width_text }
 
 pub view Figures() {
   if state.outcome is some(outcome) {
@@ -53,7 +53,7 @@ view EveryWidth(outcome: Outcome) {
   <data_table.Table table={@table} label="The CV at every width" cards={false} class="every-width">
     view cell(row, field) {
       match field {
-        "width" => "{state.layout.width_text(row.width)} m"
+        "width" => "{width_text(row.width, state.layout)} m"
         "back_and_forth" => <Variation variation={row.back_and_forth}/>
         else => <Variation variation={row.circling}/>
       }
@@ -92,7 +92,7 @@ view Workings(pattern: Pattern) {
   <data_table.Table table={@table} label="How the overlap adds up" cards={false} class="workings">
     view cell(row, field) {
       match field {
-        "spot" => "{state.layout.place_text(state.layout.offset(row.spot))}"
+        "spot" => "{tray_place(row.spot, state.layout)}"
         "catches" => "{catches_text(pattern, row.spot)}"
         "total" => "{fine_grams(pattern.average(row.total))}"
         else => "{signed_percent(row.deviation)}"
@@ -117,8 +117,7 @@ fn catches_text(pattern: Pattern, spot: Int) -> Text {
   List
     .filled_by(passes.end - passes.first, at => {
       tray = state.route.tray_over(pattern.totals.size, passes.first + at, spot)
-      mark = if pattern.has_estimate[tray] { "≈" } else { "" }
-      "{mark}{fine_grams(pattern.average(pattern.totals[tray]))}"
+      fine_average_text(pattern, tray)
     })
     .join(" + ")
 }

@@ -19,27 +19,6 @@ pub fn Layout.tray_count(self) -> TrayCount { @wheels.size }
 // How far a tray or a spot is to the right of the tractor's line, in half spacings.
 pub fn Layout.offset(self, tray: Int) -> Int { 2 * tray - (@tray_count() - 1) }
 
-// A number of half spacings in metres.
-pub fn Layout.halves_text(self, halves: Int) -> Text {
-  thousandths_text(halves.abs() * @spacing.units * 5)
-}
-
-// It has no needless zeros, as in "18" or "0.125".
-pub fn thousandths_text(thousandths: Int) -> Text {
-  var text = "{thousandths / 1000}.{(thousandths % 1000).zero_pad(3)}"
-  while text.ends_with("0") { text.truncate(text.size - 1) }
-  text.strip_suffix(".") else text
-}
-
-pub fn Layout.width_text(self, width: Int) -> Text { @halves_text(2 * width) }
-
-// A place in words, such as "4 m left".
-pub fn Layout.place_text(self, offset: Int) -> Text {
-  if offset == 0 { return "centre" }
-  side = if offset < 0 { "left" } else { "right" }
-  "{@halves_text(offset)} m {side}"
-}
-
 pub fn Layout.distance(self, width: Int) -> Metres { Metres.units(@spacing.units * width) }
 
 // The width that's nearest to a distance, of those that this row can score.

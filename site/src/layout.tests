@@ -1,9 +1,11 @@
+import ./words { tray_place, width_text }
+
 fn row(tray_count: TrayCount, spacing: Spacing) -> Layout {
   Layout { spacing, wheels: List.filled(tray_count, false) }
 }
 
 fn places(layout: Layout) -> List<Text> {
-  List.filled_by(layout.tray_count(), tray => layout.place_text(layout.offset(tray)))
+  List.filled_by(layout.tray_count(), tray => tray_place(tray, layout))
 }
 
 test "a row is centred on the tractor, with or without a middle tray" {
@@ -12,7 +14,7 @@ test "a row is centred on the tractor, with or without a middle tray" {
 }
 
 test "a width is shown in metres" {
-  expect row(50, 0.5).width_text(40) == "20" and row(50, 0.5).width_text(21) == "10.5"
+  expect width_text(40, row(50, 0.5)) == "20" and width_text(21, row(50, 0.5)) == "10.5"
 }
 
 test "a distance snaps to a width that the row can score" {

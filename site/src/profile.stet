@@ -3,7 +3,7 @@
 import ./pattern { Pattern }
 import ./plot { across, down, ground_in_view, passes_in_view, tractor_line }
 import ./state
-import ./words { grams }
+import ./words { grams, width_text }
 
 live tray_count = state.layout.tray_count()
 live ground = ground_in_view(@tray_count)
@@ -96,7 +96,7 @@ view Axis() {
     for pass in @passes.first..=@passes.last {
       if pass % @step != 0 { continue }
       <span style.left="{across(@ground, tractor_line(state.route, pass, @tray_count)).clamp(3.0, 97.0)}%">
-        "{state.layout.width_text(pass * state.route.width)} m"
+        "{width_text(pass * state.route.width, state.layout)} m"
       </span>
     }
   </div>

@@ -5,7 +5,7 @@ import ./agreement { pattern_alone, variation_alone }
 import ./state
 import ./steady_button { SteadyButton }
 import ./variation { Variation }
-import ./words { balance_text, total_text }
+import ./words { balance_text, total_text, width_text }
 
 // The figures are none for a run that isn't complete.
 pub data RunRow { run: Int, name: Text, variation: Int?, balance: Text?, total: Text? }
@@ -26,7 +26,7 @@ live rows = List.filled_by(state.readings.size, run => {
 pub view RunTable() {
   live columns = [
     column("name", "On its own", sortable: false),
-    column("variation", "CV at {state.layout.width_text(state.route.width)} m", sortable: false),
+    column("variation", "CV at {width_text(state.route.width, state.layout)} m", sortable: false),
     column("balance", "Left : right", sortable: false, numeric: true),
     column("total", "Total", sortable: false, numeric: true),
     actions_column("Turn round, set aside or bring back", width: 180),

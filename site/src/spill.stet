@@ -3,6 +3,7 @@ import ./saved
 import ./sheet { Cell, Shape }
 import ./state
 import ./steady_button { SteadyButton }
+import ./words { tray_place }
 
 // A cell only stands for the same tray of the same run while all of these stay as they are.
 data Grid { edition: Int, setting: Int, shape: Shape }
@@ -33,7 +34,7 @@ pub view SpillButton() {
     </SteadyButton>
     <span class="key">
       if @target is some(cell) {
-        "Run {cell.run + 1} at {state.layout.place_text(state.layout.offset(cell.tray))}"
+        "Run {cell.run + 1} at {tray_place(cell.tray, state.layout)}"
       } else {
         "Pick a cell in the grid first."
       }

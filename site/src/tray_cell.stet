@@ -8,14 +8,14 @@ import ./sheet { Cell, max_runs }
 import ./spill
 import ./state
 import ./typing
-import ./words { estimate_text, odd_mark }
+import ./words { estimate_text, odd_mark, tray_place }
 
 // `tray` is none until the run is complete.
 pub view TrayCell(cell: Cell, typed: Str, tray: Tray?) {
   live entry = Entry.parse(typed)
   live is_wheel = state.layout.wheels[cell.tray]
   live is_odd = state.odd_cells.has(cell)
-  live place = state.layout.place_text(state.layout.offset(cell.tray))
+  live place = tray_place(cell.tray, state.layout)
 
   // A single value is left to the browser, which puts it at the caret.
   fn paste_here(event: TextEvent) {

@@ -6,7 +6,7 @@ import ./run { Reading }
 import ./sheet { Cell }
 import ./state
 import ./tray_cell { TrayCell }
-import ./words { average_text, grams }
+import ./words { average_text, grams, halves_text, tray_place }
 
 live tray_count = state.layout.tray_count()
 
@@ -18,7 +18,7 @@ pub live longest_average =
   state.pattern.map(pattern => grams(pattern.average(pattern.peak())).size) else 0
 
 pub live longest_position =
-  [1, 3].map(inward => state.layout.halves_text(@tray_count - inward).size + 1).max() else 0
+  [1, 3].map(inward => halves_text(@tray_count - inward, state.layout).size + 1).max() else 0
 
 pub view TrayGrid() {
   <div class="scroller screen-only">
@@ -68,7 +68,7 @@ view Positions() {
   <tr class="positions">
     <th scope="row">"Metres"</th>
     for tray in 0..@tray_count {
-      <th scope="col" aria-label={state.layout.place_text(state.layout.offset(tray))}>
+      <th scope="col" aria-label={tray_place(tray, state.layout)}>
         <Position tray={tray}/>
       </th>
     }
@@ -78,7 +78,7 @@ view Positions() {
 pub view Position(tray: Int) {
   live offset = state.layout.offset(tray)
 
-  {state.layout.halves_text(@offset)}
+  {halves_text(@offset, state.layout)}
   if @offset != 0 {
     <small>
       if @offset < 0 { "L" } else { "R" }
@@ -93,7 +93,7 @@ view Wheels() {
       <td>
         <button
           class="plain"
-          aria-label="Wheel at {state.layout.place_text(state.layout.offset(tray))}"
+          aria-label="Wheel at {tray_place(tray, state.layout)}"
           aria-pressed={is_wheel}
           on.click={state.toggle_wheel(tray)}
         >

@@ -5,7 +5,7 @@ import ./state
 import ./stripes { stripes_of_pass }
 import ./tray_cell
 import ./widths { Scores }
-import ./words { disagreement_text, odd_count_text, percent, spans_text, stripe_place }
+import ./words { disagreement_text, odd_count_text, percent, spans_text, stripe_place, width_text }
 
 pub view Verdict() {
   <div class="verdict">
@@ -40,7 +40,7 @@ view Evenness(variation: Int) {
   live is_met = variation <= state.target
 
   <div class="evenness" class.met={@is_met} role="status">
-    <h2>"Variation (CV) at {state.layout.width_text(state.route.width)} m"</h2>
+    <h2>"Variation (CV) at {width_text(state.route.width, state.layout)} m"</h2>
     <p class="score">{percent(variation)}</p>
     <p class="outcome">
       <Icon name={if @is_met { icons.circle_check } else { icons.circle_x }}/>
@@ -69,7 +69,7 @@ view Widths(scores: Scores) {
     <p>{spans_text(scores.meeting(state.target), state.layout)}</p>
     if scores.widest(state.target) is some(widest) {
       <button class="link screen-only" on.click={state.set_width(widest)}>
-        "Drive at the widest, {state.layout.width_text(widest)} m"
+        "Drive at the widest, {width_text(widest, state.layout)} m"
       </button>
     }
   </div>
@@ -92,7 +92,7 @@ view Stripes(pattern: Pattern) {
       for stripe in @stripes key stripe.centre {
         <li class.thin={stripe.shade is :light}>
           <b>"{stripe.shade.label} by up to {stripe.worst.abs()}%"</b>
-          ", {state.layout.width_text(stripe.size)} m wide, "
+          ", {width_text(stripe.size, state.layout)} m wide, "
           {stripe_place(stripe, state.route, state.layout)}
         </li>
       }

@@ -4,7 +4,7 @@ import ./sheet { letter }
 import ./spans { Span }
 import ./state
 import ./widths { Scores, narrowest }
-import ./words { percent }
+import ./words { percent, width_text }
 
 live widths = Span { first: narrowest, last: state.layout.tray_count() }
 
@@ -95,7 +95,7 @@ view Axis() {
   <div class="axis" aria-hidden="true">
     for width in @widths.first..=@widths.last {
       if width % tick_step(@widths.size()) != 0 { continue }
-      <span style.left="{across(@widths, F64(width))}%">"{state.layout.width_text(width)} m"</span>
+      <span style.left="{across(@widths, F64(width))}%">"{width_text(width, state.layout)} m"</span>
     }
   </div>
 }

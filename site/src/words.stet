@@ -2,7 +2,7 @@
 import ./agreement { Disagreement }
 import ./estimate { Tray }
 import ./evenness { Tenths }
-import ./layout { Layout, thousandths_text }
+import ./layout { Layout }
 import ./odd { OddCatch }
 import ./overlap { Route }
 import ./paste { Misfit }
@@ -11,6 +11,29 @@ import ./run { Flaw }
 import ./sheet { max_runs }
 import ./spans { Span }
 import ./stripes { Stripe }
+
+// It has no needless zeros, as in "18" or "0.125".
+fn thousandths_text(thousandths: Int) -> Text {
+  var text = "{thousandths / 1000}.{(thousandths % 1000).zero_pad(3)}"
+  while text.ends_with("0") { text.truncate(text.size - 1) }
+  text.strip_suffix(".") else text
+}
+
+// A number of half spacings in metres.
+pub fn halves_text(halves: Int, layout: Layout) -> Text {
+  thousandths_text(halves.abs() * layout.spacing.units * 5)
+}
+
+pub fn width_text(width: Int, layout: Layout) -> Text { halves_text(2 * width, layout) }
+
+// Where a tray or a spot is, such as "4 m left".
+pub fn tray_place(tray: Int, layout: Layout) -> Text { place_text(layout.offset(tray), layout) }
+
+fn place_text(offset: Int, layout: Layout) -> Text {
+  if offset == 0 { return "centre" }
+  side = if offset < 0 { "left" } else { "right" }
+  "{halves_text(offset, layout)} m {side}"
+}
 
 // One place is as fine as most scales, but a trace gets more, so that it never shows as zero.
 pub fn grams(weight: F64) -> Text {
@@ -21,20 +44,27 @@ pub fn fine_grams(weight: F64) -> Text {
   if weight == 0.0 { "0" } else if weight < 0.01 { "<0.01" } else { weight.to_fixed(2) }
 }
 
+// Every figure that rests on an estimate gets its ≈ here.
+fn marked(figure: Str, is_estimated: Bool) -> Text {
+  if is_estimated { "≈{figure}" } else { figure }
+}
+
 // There's no estimate until the run is complete.
 pub fn estimate_text(tray: Tray?) -> Text {
-  "≈{tray.map(known => grams(F64(known.weight) / 100.0)) else "?"}"
+  marked(tray.map(known => grams(F64(known.weight) / 100.0)) else "?", is_estimated: true)
 }
 
 pub fn average_text(pattern: Pattern, tray: Int) -> Text {
-  mark = if pattern.has_estimate[tray] { "≈" } else { "" }
-  "{mark}{grams(pattern.average(pattern.totals[tray]))}"
+  marked(grams(pattern.average(pattern.totals[tray])), pattern.has_estimate[tray])
+}
+
+pub fn fine_average_text(pattern: Pattern, tray: Int) -> Text {
+  marked(fine_grams(pattern.average(pattern.totals[tray])), pattern.has_estimate[tray])
 }
 
 // All that one run's trays hold.
 pub fn total_text(run: Pattern) -> Text {
-  mark = if run.has_estimate.has(true) { "≈" } else { "" }
-  "{mark}{grams(run.average(run.totals.sum()))} g"
+  marked("{grams(run.average(run.totals.sum()))} g", run.has_estimate.has(true))
 }
 
 pub fn balance_text(left_percent: Int) -> Text { "{left_percent} : {100 - left_percent}" }
@@ -50,7 +80,7 @@ pub fn odd_count_text(count: Int) -> Text { count.with_noun("odd catch", "odd ca
 
 // The weights are exact, since a hundredth of a gram can make a catch odd.
 pub fn odd_catch_text(odd: OddCatch, layout: Layout) -> Text {
-  place = layout.place_text(layout.offset(odd.cell.tray))
+  place = tray_place(odd.cell.tray, layout)
   (weight, median) = (thousandths_text(10 * odd.weight), thousandths_text(5 * odd.twice_median))
   "Run {odd.cell.run + 1} at {place}: {weight} g, against a median of {median} g."
 }
@@ -78,8 +108,8 @@ pub fn signed_percent(whole: Int) -> Text {
 // Widths in metres, such as "2–11, 14 and 17–21 m".
 pub fn spans_text(spans: [Span], layout: Layout) -> Text {
   var parts = spans.map(span => {
-    first = layout.width_text(span.first)
-    if span.size() == 1 { first } else { "{first}–{layout.width_text(span.last)}" }
+    first = width_text(span.first, layout)
+    if span.size() == 1 { first } else { "{first}–{width_text(span.last, layout)}" }
   })
 
   last = parts.pop() else return "None"
@@ -88,7 +118,7 @@ pub fn spans_text(spans: [Span], layout: Layout) -> Text {
 
 pub fn stripe_place(stripe: Stripe, route: Route, layout: Layout) -> Text {
   if stripe.centre == 0 { return "behind the tractor" }
-  if stripe.centre.abs() != route.width { return "centred {layout.place_text(stripe.centre)}" }
+  if stripe.centre.abs() != route.width { return "centred {place_text(stripe.centre, layout)}" }
   if route.driving is :circling { return "where the passes join" }
   if stripe.centre < 0 { "where left meets left" } else { "where right meets right" }
 }
