@@ -16,13 +16,13 @@ table {
 
 table + table { margin-top: 12pt; }
 
-th, td { height: 14pt; padding: 0; border: 0; font-size: inherit; text-align: center; vertical-align: middle; }
-th, td { color: var(--foreground); white-space: normal; overflow-wrap: anywhere; }
+tr > :global(:is(th, td)) { height: 14pt; padding: 0; border: 0; font-size: inherit; text-align: center; vertical-align: middle; }
+tr > :global(:is(th, td)) { color: var(--foreground); white-space: normal; overflow-wrap: anywhere; }
 th[scope="row"] { width: var(--label); color: var(--muted-foreground); font-weight: 500; text-align: start; }
-th[scope="col"], tfoot td { font-weight: 650; }
+th[scope="col"], tfoot :global(td) { font-weight: 650; }
 th :global(small) { font-size: inherit; }
-.set-aside small { display: block; color: var(--foreground); font-size: 8pt; font-weight: 650; line-height: 1.25; }
+.set-aside :global(small) { display: block; color: var(--foreground); font-size: 8pt; font-weight: 650; line-height: 1.25; }
 
 tbody td { border: 1px solid var(--border); }
-td.estimated { color: var(--estimate); }
+tr > :global(.estimated) { color: var(--estimate); }
 td.slip { color: var(--destructive); text-decoration: underline; }

@@ -1,4 +1,4 @@
-small { display: block; color: var(--estimate); font-size: 0.75rem; font-weight: 650; line-height: 1; }
+:global(.own-figures small) { display: block; color: var(--estimate); font-size: 0.75rem; font-weight: 650; line-height: 1; }
 .buttons { display: grid; grid-template-columns: 1fr 1fr; gap: 0.4rem; }
 
 :global(main .own-figures table) { min-width: 0 !important; table-layout: auto; }

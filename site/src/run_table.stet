@@ -2,6 +2,7 @@
 import fields
 import extra/data_table { actions_column, column }
 import ./agreement { pattern_alone, variation_alone }
+import ./grid { RunName }
 import ./state
 import ./steady_button { SteadyButton }
 import ./variation { Variation }
@@ -36,7 +37,7 @@ pub view RunTable() {
   <data_table.Table table={@table} label="Each run on its own" cards={false} class="own-figures">
     view cell(row, field) {
       match field {
-        "name" => <Name row={row}/>
+        "name" => <RunName run={row.run}/>
         "variation" => if row.variation is some(variation) { <Variation variation={variation}/> }
         "balance" => "{row.balance else ""}"
         "total" => "{row.total else ""}"
@@ -44,11 +45,6 @@ pub view RunTable() {
       }
     }
   </data_table.Table>
-}
-
-view Name(row: RunRow) {
-  {row.name}
-  if state.setting.set_aside.has(row.run) { " " <small>"set aside"</small> }
 }
 
 view TurnButton(run: Int) {

@@ -1,20 +1,16 @@
 // One tray's cell in one run.
 import browser
 import ./cursor { Move, first_cell, moved }
-import ./entry { Entry }
-import ./estimate { Tray }
+import ./grid { Figure }
 import ./paste { runs_in }
 import ./sheet { Cell, max_runs }
 import ./spill
 import ./state
 import ./typing
-import ./words { estimate_text, odd_mark, tray_place }
+import ./words { odd_mark, tray_place }
 
-// `tray` is none until the run is complete.
-pub view TrayCell(cell: Cell, typed: Str, tray: Tray?) {
-  live entry = Entry.parse(typed)
-  live is_wheel = state.layout.wheels[cell.tray]
-  live is_odd = state.odd_cells.has(cell)
+pub view TrayCell(cell: Cell, figure: Figure) {
+  live has_field = not state.layout.wheels[cell.tray]
   live place = tray_place(cell.tray, state.layout)
 
   // A single value is left to the browser, which puts it at the caret.
@@ -33,30 +29,30 @@ pub view TrayCell(cell: Cell, typed: Str, tray: Tray?) {
     typing.drop(id_of(cell))
   }
 
-  <td class.estimated={@is_wheel or @entry is :left_out} class.odd={@is_odd}>
-    if not @is_wheel {
+  <td class.estimated={figure.look is :estimate(_)} class.odd={figure.look is :odd}>
+    if @has_field {
       <typing.Input
         id={id_of(cell)}
         kind={:cell}
         aria-label="Run {cell.run + 1}, {@place}"
-        aria-invalid={@entry is :unreadable}
-        aria-description={if @is_odd { some("Odd catch") } else { none }}
+        aria-invalid={figure.look is :slip}
+        aria-description={if figure.look is :odd { some("Odd catch") } else { none }}
         class="entry"
-        class.blank={@entry is :blank}
+        class.blank={figure.look is :blank}
         inputmode="decimal"
         enterkeyhint="next"
         autocomplete="off"
-        value={typed}
+        value={figure.typed}
         on.focus={spill.aim_at(cell)}
         on.change={state.set_cell(cell, value)}
         on.paste={paste_here(event)}
         on.keydown={press(cell, event, value)}
       />
     }
-    if @is_wheel or @entry is :left_out {
-      <span class="estimate">{estimate_text(tray)}</span>
+    if figure.look is :estimate(text) {
+      <span class="estimate">{text}</span>
     }
-    if @is_odd {
+    if figure.look is :odd {
       <span class="odd-mark" aria-hidden="true">{odd_mark}</span>
     }
   </td>

@@ -25,23 +25,8 @@ table tr > th:first-child {
   text-align: start;
 }
 
-.tube {
-  position: relative;
-  height: 4.5rem;
-  width: min(62%, 2rem);
-  margin-inline: auto;
-  overflow: hidden;
-  border-radius: 2px 2px 0.7rem 0.7rem;
-  background: var(--muted);
-  print-color-adjust: exact;
-}
-
-.level { position: absolute; inset: 0; transition: top 200ms; }
-.level:not(.estimated) { background: var(--setting, var(--primary)); }
-.level.estimated { background: repeating-linear-gradient(135deg, var(--estimate) 0 2px, #0000 2px 5px); }
-
 .positions th { height: 1.6rem; color: var(--foreground); font-size: inherit; font-weight: 600; }
-.positions small { color: var(--muted-foreground); font-size: 0.8em; }
+.positions :global(small) { color: var(--muted-foreground); font-size: 0.8em; }
 
 .wheels button { display: grid; place-content: center; width: 100%; height: 1.6rem; min-height: 0; padding: 0; }
 .tyre { width: 0.7rem; height: 1.1rem; border: 1px dashed var(--input); border-radius: 3px; opacity: 0.6; }
@@ -58,16 +43,11 @@ table .run :global(td) { height: 2rem; border: solid var(--border); border-width
 table .run:first-child :global(td) { border-top-width: 1px; }
 table .run th { border-right: 1px solid var(--border); }
 .run th span { display: inline-block; width: 3.2rem; line-height: 1.1; vertical-align: middle; }
-.run th small { display: block; color: var(--foreground); font-size: 0.68rem; font-weight: 650; }
+.run th :global(small) { display: block; color: var(--foreground); font-size: 0.68rem; font-weight: 650; }
 .run th button { width: 1.5rem; height: 1.5rem; min-width: 0; min-height: 0; padding: 0; vertical-align: middle; }
-.averages td { height: 1.9rem; font-weight: 650; }
+.averages :global(td) { height: 1.9rem; font-weight: 650; }
 
 /* A phone zooms in on a field whose text is under 16 pixels. */
 @media (pointer: coarse) {
   table { font-size: 1rem; }
-}
-
-/* Each printed band has its own tubes. */
-@media print {
-  .tube { height: 28pt; }
 }
