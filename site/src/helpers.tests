@@ -4,7 +4,9 @@ import test_tabs { BrowserTab, css, open_blank_tab, open_tab }
 import ./job { Job }
 import ./layout { Layout, Spacing }
 import ./library { Library }
-import ./sheet { Setting, Sheet }
+import ./paste { paste }
+import ./pasted_text { split_into_runs }
+import ./sheet { Cell, Setting, Sheet }
 
 pub const storage_key = "tray-tests"
 pub const example_name = "Example: twin-disc spreader, CAN"
@@ -120,4 +122,16 @@ pub fn saved_job(tab: BrowserTab) -> Job { saved_library(tab).open_job() }
 // The runs of all the open test's settings.
 pub fn saved_runs(tab: BrowserTab) -> List<List<Text>> {
   saved_job(tab).sheet.settings.flat_map(setting => setting.runs)
+}
+
+pub const one_wheel = [false, true, false, false, false]
+pub const no_wheels = [false, false, false, false, false]
+
+// Pastes over a run of five 9s, with no page, and gives each run as "1|2|3|4|5".
+pub fn pasted(text: Str, tray: Size, wheels: List<Bool> = one_wheel) -> List<Text> {
+  layout = Layout { spacing: 1, wheels }
+  var sheet =
+    Sheet.of(layout, [Setting { name: "", runs: [List.filled(5, "9")] }]) else panic("it fits")
+  paste(edit sheet, 0, Cell { run: 0, tray }, split_into_runs(text, wheels))
+  sheet.settings[0].runs.map(cells => cells.join("|"))
 }

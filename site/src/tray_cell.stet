@@ -2,7 +2,7 @@
 import browser
 import ./cursor { Move, first_cell, moved }
 import ./grid { Figure }
-import ./paste { runs_in }
+import ./pasted_text { split_into_runs }
 import ./sheet { Cell, max_runs }
 import ./spill
 import ./state
@@ -15,7 +15,7 @@ pub view TrayCell(cell: Cell, figure: Figure) {
 
   // A single value is left to the browser, which puts it at the caret.
   fn paste_here(event: TextEvent) {
-    runs = runs_in(event.text, state.layout.wheels) catch misfit {
+    runs = split_into_runs(event.text, state.layout.wheels) catch misfit {
       event.prevent_default()
       state.report_misfit(misfit)
       return
