@@ -41,12 +41,10 @@ view Page() {
 }
 
 view OnTheField() {
-  live totals = state.pattern.map(pattern => state.route.overlap(pattern.totals))
-
   <section class="card stack" aria-label="On the field">
     <Controls/>
     <div class="outlook">
-      <div><Field totals={@totals}/><Profile/></div>
+      <div><Field totals={state.overlapped}/><Profile/></div>
       <Verdict/>
     </div>
   </section>

@@ -1,6 +1,7 @@
 // The card in which the dealer lays out his trays and types their catches.
 import icons { Icon }
 import ./decimal_fields { TypedSpacing }
+import ./edits
 import ./odd_list { OddList }
 import ./printed_grid { PrintedGrid }
 import ./remove_button { RemoveButton }
@@ -48,7 +49,7 @@ pub view Catches() {
       <RemoveButton
         class="ghost screen-only"
         disabled={state.sheet.settings.size == 1}
-        on.remove={state.remove_setting()}
+        on.remove={edits.remove_setting()}
       >
         <Icon name={icons.trash}/>"Remove setting"
       </RemoveButton>
@@ -82,7 +83,7 @@ view Notices() {
 }
 
 fn add_run() {
-  state.add_run()
+  edits.add_run()
   tray_cell.focus_run(state.setting.runs.size - 1)
 }
 
@@ -96,7 +97,7 @@ view SettingField() {
       placeholder="Vanes, PTO speed, height…"
       autocomplete="off"
       value={state.setting.name}
-      on.change={state.rename_setting(value)}
+      on.change={edits.rename_setting(value)}
     />
   </label>
 }
@@ -107,7 +108,7 @@ view RowFields() {
     <typing.TraysInput
       id="trays"
       saved={() => state.layout.tray_count()}
-      on.save={state.resize(value)}
+      on.save={edits.resize(value)}
     />
   </label>
   <label>
@@ -117,7 +118,7 @@ view RowFields() {
       kind={:number}
       inputmode="decimal"
       value={TypedSpacing { spacing: state.layout.spacing }}
-      on.change={state.set_spacing(value.spacing)}
+      on.change={edits.set_spacing(value.spacing)}
     />
   </label>
 }

@@ -1,6 +1,7 @@
 // The controls for how the field is driven.
 import icons { Icon }
 import ./decimal_fields { TypedTarget }
+import ./edits
 import ./overlap { Driving }
 import ./state
 import ./typing
@@ -18,7 +19,7 @@ pub view Controls() {
 view DrivingChoice() {
   <div class="segmented" role="group" aria-label="Way of driving">
     for driving in Driving.all {
-      <button aria-pressed={state.plan.driving == driving} on.click={state.set_driving(driving)}>
+      <button aria-pressed={state.plan.driving == driving} on.click={edits.set_driving(driving)}>
         <Icon name={if driving is :circling { icons.rotate_cw } else { icons.arrow_up_down }}/>
         {driving.label}
       </button>
@@ -39,7 +40,7 @@ view WidthSlider() {
       max={state.layout.tray_count()}
       aria-valuetext={@metres}
       value={Int(state.route.width)}
-      on.input={state.set_width(value)}
+      on.input={edits.set_width(value)}
     />
     <output for="width">{@metres}</output>
   </div>
@@ -56,7 +57,7 @@ view Limits() {
           aria-label="Target CV"
           inputmode="decimal"
           value={TypedTarget { target: state.plan.target }}
-          on.change={state.set_target(value.target)}
+          on.change={edits.set_target(value.target)}
         />
         <span>"%"</span>
       </span>
@@ -70,7 +71,7 @@ view Limits() {
           aria-label="Stripes past"
           inputmode="numeric"
           value={state.plan.stripe_limit}
-          on.change={state.set_stripe_limit(value)}
+          on.change={edits.set_stripe_limit(value)}
         />
         <span>"%"</span>
       </span>

@@ -12,12 +12,14 @@ import ./widths { narrowest }
 import ./words { fine_average_text, fine_grams, signed_percent, tray_place, width_text }
 
 pub view Figures() {
-  if state.outcome is some(outcome) {
+  if state.outcome is some(outcome) and state.overlapped is some(totals) {
     <section class="card stack figures" aria-labelledby="figures">
       <h2 id="figures">"The figures for “{state.sheet.title(state.selected)}”"</h2>
       <div class="folds">
         <Folded title="The CV at every width"><EveryWidth outcome={outcome}/></Folded>
-        <Folded title="How the overlap adds up"><Workings pattern={outcome.pattern}/></Folded>
+        <Folded title="How the overlap adds up">
+          <Workings pattern={outcome.pattern} totals={totals}/>
+        </Folded>
       </div>
     </section>
   }
@@ -65,13 +67,12 @@ pub data SpotRow { spot: Int, total: Int, deviation: Int }
 pub SpotRow is fields.Fields
 
 // One repeat of the field, from the left edge of the middle pass.
-view Workings(pattern: Pattern) {
-  live totals = state.route.overlap(pattern.totals)
+view Workings(pattern: Pattern, totals: List<Int>) {
   live start = (pattern.totals.size - state.route.width) / 2
-  live rows = List.filled_by(@totals.size, at => SpotRow {
+  live rows = List.filled_by(totals.size, at => SpotRow {
     spot: @start + at,
-    total: @totals[(@start + at) % @totals.size],
-    deviation: deviation(@totals, @start + at),
+    total: totals[(@start + at) % totals.size],
+    deviation: deviation(totals, @start + at),
   })
 
   live columns = [

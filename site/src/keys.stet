@@ -1,6 +1,6 @@
 // The page's keyboard shortcuts.
 import widgets/shortcuts { Command }
-import ./state
+import ./edits
 import ./typing
 
 type Action = undo | redo
@@ -22,8 +22,8 @@ pub fn press(event: KeyEvent) {
   } else {
     typing.select_if_changed()
     match wanted {
-      :undo => state.undo()
-      :redo => state.redo()
+      :undo => edits.undo()
+      :redo => edits.redo()
     }
   }
 

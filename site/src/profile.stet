@@ -10,8 +10,8 @@ live ground = ground_in_view(@tray_count)
 
 pub view Profile() {
   <div class="profile">
-    if state.pattern is some(pattern) {
-      <Curves pattern={pattern}/>
+    if state.pattern is some(pattern) and state.overlapped is some(totals) {
+      <Curves pattern={pattern} totals={totals}/>
     } else {
       <p class="key">"Each pass, and what they add up to, will be drawn here."</p>
     }
@@ -33,11 +33,10 @@ pub view Profile() {
   </p>
 }
 
-view Curves(pattern: Pattern) {
-  live totals = state.route.overlap(pattern.totals)
-  live mean = F64(@totals.sum()) / F64(@totals.size)
+view Curves(pattern: Pattern, totals: List<Int>) {
+  live mean = F64(totals.sum()) / F64(totals.size)
   live allowance = @mean * F64(state.plan.stripe_limit) / 100.0
-  live top = 1.1 * max(F64(@totals.max() else 0), @mean + @allowance)
+  live top = 1.1 * max(F64(totals.max() else 0), @mean + @allowance)
   live passes = state.route.passes_over(@tray_count, @ground.first, @ground.last + 1)
 
   <svg
@@ -59,7 +58,7 @@ view Curves(pattern: Pattern) {
         points={pass_outline(pattern, pass, @top)}
       />
     }
-    <polyline class="total" points={total_line(@totals, @top)}/>
+    <polyline class="total" points={total_line(totals, @top)}/>
   </svg>
 }
 

@@ -2,6 +2,7 @@
 import fields
 import extra/data_table { actions_column, column }
 import ./agreement { pattern_alone, variation_alone }
+import ./edits
 import ./grid { RunName }
 import ./state
 import ./steady_button { SteadyButton }
@@ -51,7 +52,7 @@ view TurnButton(run: Int) {
   <SteadyButton
     class="small screen-only"
     aria-label="Turn round run {run + 1}"
-    on.press={state.turn_round(run)}
+    on.press={edits.turn_round(run)}
   >
     "Turn round"
   </SteadyButton>
@@ -63,7 +64,7 @@ view AsideButton(run: Int) {
   <SteadyButton
     class="small screen-only"
     aria-label="{@label} run {run + 1}"
-    on.press={state.toggle_set_aside(run)}
+    on.press={edits.toggle_set_aside(run)}
   >
     {@label}
   </SteadyButton>

@@ -1,6 +1,7 @@
 // A tab for each machine setting.
 import icons { Icon }
 import widgets/tabs
+import ./edits
 import ./sheet { letter, max_settings }
 import ./state
 import ./variation { Variation }
@@ -33,7 +34,7 @@ pub view SettingTabs() {
 }
 
 fn add_setting() {
-  state.add_setting()
+  edits.add_setting()
   Window.focus("setting-name")
 }
 

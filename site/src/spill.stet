@@ -1,4 +1,5 @@
 // Marks a tray as spilled by touch, since a phone's number pad may have no x.
+import ./edits
 import ./saved
 import ./sheet { Cell, Shape }
 import ./state
@@ -25,7 +26,7 @@ pub fn aim_at(cell: Cell) { @aimed = (@grid, cell) }
 
 // The button has the focus by now, so the cell shows its estimate and can't save its typing over
 // the x.
-fn mark_spilled() { state.set_cell(@target else return, "x") }
+fn mark_spilled() { edits.set_cell(@target else return, "x") }
 
 pub view SpillButton() {
   <div class="row spill screen-only">

@@ -27,7 +27,6 @@ pub action open(file: File) {
     return
   }
 
-  saved.add(job)
-  state.select(0)
+  state.add_job(job)
   toasts.show("Opened “{job.title()}”.", kind: :success)
 }

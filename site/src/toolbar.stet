@@ -3,6 +3,7 @@ import icons { Icon }
 import uploads
 import widgets/dialog
 import widgets/menus
+import ./edits
 import ./saved
 import ./state
 import ./test_files
@@ -23,13 +24,13 @@ pub view Toolbar() {
       placeholder="Farm, spreader and fertilizer"
       autocomplete="off"
       value={saved.job.name}
-      on.change={state.rename_job(value)}
+      on.change={edits.rename_job(value)}
     />
     <div class="buttons screen-only">
-      <Tool name="Undo" disabled={not saved.history.can_undo()} on.click={state.undo()}>
+      <Tool name="Undo" disabled={not saved.history.can_undo()} on.click={edits.undo()}>
         <Icon name={icons.undo_2}/>
       </Tool>
-      <Tool name="Redo" disabled={not saved.history.can_redo()} on.click={state.redo()}>
+      <Tool name="Redo" disabled={not saved.history.can_redo()} on.click={edits.redo()}>
         <Icon name={icons.redo_2}/>
       </Tool>
       <uploads.FileButton
@@ -64,7 +65,7 @@ view TestsMenu() {
   <menus.Menu class="ghost" popup_label="Tests">
     view label() { "Tests" <Icon name={icons.chevron_down}/> }
     for job in saved.library.jobs key job.id {
-      <menus.RadioItem checked={job.id == saved.job.id} on.click={open_test(job.id)}>
+      <menus.RadioItem checked={job.id == saved.job.id} on.click={state.open_job(job.id)}>
         {job.title()}
       </menus.RadioItem>
     }
@@ -75,15 +76,8 @@ view TestsMenu() {
   </menus.Menu>
 }
 
-fn open_test(id: Text) {
-  if id == saved.job.id { return }
-  saved.switch_to(id)
-  state.select(0)
-}
-
 fn start_test() {
-  saved.add(saved.blank_job())
-  state.select(0)
+  state.add_job(saved.blank_job())
   Window.focus("test-name")
 }
 
@@ -99,6 +93,5 @@ action delete_test() {
   )
 
   if not is_sure { return }
-  saved.remove(doomed)
-  state.select(0)
+  state.remove_job(doomed)
 }

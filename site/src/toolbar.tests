@@ -1,5 +1,5 @@
 import test_tabs { css, open_tab, role }
-import ./helpers { choose, enter, example_name, small_test_at_10m }
+import ./helpers { choose, enter, example_name, open_file, setting_c, small_test_at_10m }
 
 with test_tabs
 
@@ -48,4 +48,16 @@ test "a new test keeps the plan, and a test opens at setting A unless it's open 
   tab.click(css("[role=tab]:nth-child(3)"))
   choose(tab, example_name)
   expect tab.texts(showing)[0] == "C"
+}
+
+test "a file opens at setting A, and so does the test that's left after a deletion" {
+  set_time_limit(120s)
+  tab = setting_c()
+  tab.click("Save as a file")
+  open_file(tab, "example.json", tab.downloads()[0].body)
+  expect tab.texts(showing)[0] == "A"
+  tab.click(css("[role=tab]:nth-child(2)"))
+  choose(tab, "Delete this test")
+  tab.click("Delete")
+  expect tab.texts(showing)[0] == "A"
 }

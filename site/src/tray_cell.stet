@@ -1,6 +1,7 @@
 // One tray's cell in one run.
 import browser
 import ./cursor { Move, first_cell, moved }
+import ./edits
 import ./grid { Figure }
 import ./pasted_text { split_into_runs }
 import ./sheet { Cell, max_runs }
@@ -17,13 +18,13 @@ pub view TrayCell(cell: Cell, figure: Figure) {
   fn paste_here(event: TextEvent) {
     runs = split_into_runs(event.text, state.layout.wheels) catch misfit {
       event.prevent_default()
-      state.report_misfit(misfit)
+      edits.report_misfit(misfit)
       return
     }
 
     if runs.sum(cells => cells.size) <= 1 { return }
     event.prevent_default()
-    if not state.paste_runs(cell, runs) { return }
+    if not edits.paste_runs(cell, runs) { return }
 
     // Unfinished typing would otherwise be saved over the paste.
     typing.drop(id_of(cell))
@@ -44,7 +45,7 @@ pub view TrayCell(cell: Cell, figure: Figure) {
         autocomplete="off"
         value={figure.typed}
         on.focus={spill.aim_at(cell)}
-        on.change={state.set_cell(cell, value)}
+        on.change={edits.set_cell(cell, value)}
         on.paste={paste_here(event)}
         on.keydown={press(cell, event, value)}
       />

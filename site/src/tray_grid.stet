@@ -1,5 +1,6 @@
 // The grid of catches, with a column for each tray and a row for each run.
 import icons { Icon }
+import ./edits
 import ./grid { Averages, Figure, Position, RunName, Tube }
 import ./remove_button { RemoveButton }
 import ./sheet { Cell }
@@ -64,7 +65,7 @@ view Wheels() {
           class="plain"
           aria-label="Wheel at {tray_place(tray, state.layout)}"
           aria-pressed={is_wheel}
-          on.click={state.toggle_wheel(tray)}
+          on.click={edits.toggle_wheel(tray)}
         >
           <span class="tyre"></span>
         </button>
@@ -80,7 +81,7 @@ view Run(run: Size, figures: List<Figure>) {
       <RemoveButton
         class="ghost icon small screen-only"
         aria-label="Remove run {run + 1}"
-        on.remove={state.remove_run(run)}
+        on.remove={edits.remove_run(run)}
       >
         <Icon name={icons.x}/>
       </RemoveButton>

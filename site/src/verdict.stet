@@ -1,5 +1,6 @@
 // What the field comes to, in figures and words.
 import icons { Icon }
+import ./edits
 import ./pattern { Pattern }
 import ./state
 import ./stripes { stripes_of_pass }
@@ -9,11 +10,11 @@ import ./words { disagreement_text, odd_count_text, percent, spans_text, stripe_
 
 pub view Verdict() {
   <div class="verdict">
-    if state.outcome is some(outcome) {
+    if state.outcome is some(outcome) and state.overlapped is some(totals) {
       <Evenness variation={outcome.variation(state.route)}/>
       <Warnings/>
       <Widths scores={outcome.scores(state.plan.driving)}/>
-      <Stripes pattern={outcome.pattern}/>
+      <Stripes totals={totals}/>
       <Basis pattern={outcome.pattern}/>
     } else if not state.setting.set_aside.is_empty() {
       <div role="status">
@@ -68,20 +69,16 @@ view Widths(scores: Scores) {
     <h2>"Widths that meet {percent(state.target)}"</h2>
     <p>{spans_text(scores.meeting(state.target), state.layout)}</p>
     if scores.widest(state.target) is some(widest) {
-      <button class="link screen-only" on.click={state.set_width(widest)}>
+      <button class="link screen-only" on.click={edits.set_width(widest)}>
         "Drive at the widest, {width_text(widest, state.layout)} m"
       </button>
     }
   </div>
 }
 
-view Stripes(pattern: Pattern) {
-  live stripes = stripes_of_pass(
-    state.route.overlap(pattern.totals),
-    state.route,
-    pattern.totals.size,
-    state.plan.stripe_limit,
-  )
+view Stripes(totals: List<Int>) {
+  live stripes =
+    stripes_of_pass(totals, state.route, state.layout.tray_count(), state.plan.stripe_limit)
 
   <div class="stripes" role="region" aria-label="Stripes" tabindex="0">
     <h2>"Stripes, seen from the cab"</h2>

@@ -1,4 +1,5 @@
 // Each setting's CV against the pass width, and under that the widths at which it meets the target.
+import ./edits
 import ./plot { across, down, share, tick_step }
 import ./sheet { letter }
 import ./spans { Span }
@@ -56,7 +57,7 @@ pub view WidthChart() {
 // The slider does the same for the keyboard.
 fn pick(event: PointerEvent) {
   position = (event.x / event.width * F64(@widths.size())).floor()
-  state.set_width(narrowest + position.to_int_clamped(0, @widths.size() - 1))
+  edits.set_width(narrowest + position.to_int_clamped(0, @widths.size() - 1))
 }
 
 view Curves() {

@@ -131,3 +131,18 @@ pub fn misfit_text(misfit: Misfit) -> Text {
       "Nothing was pasted. These look like runs side by side. Paste one column at a time."
   }
 }
+
+pub const hidden_catch_notice = "A pasted catch is under a wheel, so it isn't counted. Check the wheels, and the trays beside them."
+
+pub const shifted_notice =
+  "To keep the row centred, every catch has moved by half a spacing, which can change the "
+    + "scores. Add or remove trays in pairs to leave the catches in place."
+
+pub fn lost_entries_text(lost: Int) -> Text {
+  "{lost.with_noun("entry", "entries")} went with the end trays. Undo will restore the row."
+}
+
+pub fn refused_turn_text(run: Int) -> Text {
+  "Run {run + 1} can't be turned round, because the wheels aren't the same on both sides. "
+    + "There's no telling where the gap belongs, so type the run again from the other end."
+}
