@@ -52,16 +52,7 @@ pub fn fill_gaps(row: [Catch?]) -> List<Tray> {
     if row[at] is some(weight) { tray.weight == weight }
   }
 
-  // An estimate lies between its two neighbours.
-  claim every left in 0..row.size {
-    every right in 0..row.size {
-      if row[left] is some(a) and row[right] is some(b) and is_gap(row, left, right) {
-        every at in left + 1..right { min(a, b) <= result[at].weight <= max(a, b) }
-      }
-    }
-  }
-
-  // It's on the straight line between them, rounded up.
+  // An estimate is on the straight line between its two neighbours, rounded up.
   claim every left in 0..row.size {
     every right in 0..row.size {
       if row[left] is some(a) and row[right] is some(b) and is_gap(row, left, right) {

@@ -27,14 +27,13 @@ pub fn Pattern.of(runs: [List<Tray>], tray_count: Size) -> Pattern? {
   spec caught = runs.sum(run => run.sum(tray => tray.weight))
   claim (result is none) == (caught <= 0)
 
-  // Each tray has its catch from every run, and no catch is lost or counted twice.
+  // No catch is lost or counted twice.
   claim if result is some(pattern) {
-    pattern.totals.size == tray_count
-      and pattern.totals.sum() == caught
-      and every at, total in pattern.totals { total == runs.sum(run => run[at].weight) }
+    pattern.totals.size == tray_count and pattern.totals.sum() == caught
   }
 
-  // The average divides by the number of runs, and is marked just where some run has an estimate.
+  // Each tray has its catch from every run. Its average divides by the number of runs, and is
+  // marked just where some run has an estimate.
   claim if result is some(pattern) { pattern.is_of(runs) }
 
   var totals = List.filled(tray_count, 0)

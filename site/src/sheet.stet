@@ -101,10 +101,8 @@ pub fn Sheet.pattern(self, setting: Int) -> Pattern? {
 
   // Every score, width, stripe and average comes from the pattern, so none rests on a run in which
   // most trays were estimated.
-  claim if result is some(pattern) {
-    counted = @counted_runs(setting)
-    pattern.is_of(counted)
-      and every run in counted { 2 * run.count(tray => tray.is_estimated) <= run.size }
+  claim if result is not none {
+    every run in @counted_runs(setting) { 2 * run.count(tray => tray.is_estimated) <= run.size }
   }
 
   spec runs = @counted_runs(setting)
