@@ -1,6 +1,6 @@
 // The card in which the dealer lays out his trays and types their catches.
 import icons { Icon }
-import ./decimal_fields { TypedSpacing }
+import ./typed_numbers { TypedSpacing }
 import ./edits
 import ./odd_list { OddList }
 import ./printed_grid { PrintedGrid }

@@ -1,6 +1,6 @@
 // The controls for how the field is driven.
 import icons { Icon }
-import ./decimal_fields { TypedTarget }
+import ./typed_numbers { TypedTarget }
 import ./edits
 import ./overlap { Driving }
 import ./state

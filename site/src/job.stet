@@ -1,4 +1,5 @@
-// One machine's test, with what the dealer wants to know from it.
+// One machine's test, with what the dealer wants to know from it. The page calls it a test. The
+// code calls it a job, since `test` is Stet's word for the program's own tests.
 import json { Json }
 import ./evenness { is_cv_of }
 import ./layout { Metres }

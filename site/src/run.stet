@@ -23,7 +23,7 @@ pub fn entries_of(cells: [Text], wheels: [Bool]) -> List<Entry> {
 }
 
 pub fn read_run(entries: [Entry]) -> Reading {
-  // A run counts once each tray is weighed or left out, no more than half are left out, and
+  // A run is complete once each tray is weighed or left out, no more than half are left out, and
   // something was caught. So a blank or a slip is never taken for zero.
   spec is_typed = every entry in entries { entry is :caught(_) | :left_out }
   spec has_catch = any entry in entries { entry is :caught(weight) and weight > 0 }

@@ -4,7 +4,7 @@
 // browser sends that at Enter, when the cursor leaves, and when the dealer looks at another tab or
 // window. The field's kind says the rest. If half a number could do harm, draw a `TraysInput`.
 import browser
-import ./decimal_fields { read_units }
+import ./typed_numbers { read_units }
 import ./layout { TrayCount }
 
 // A field that `is_saved_early` also gets a change when the page is hidden, left or printed. One

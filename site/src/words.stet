@@ -1,4 +1,4 @@
-// How the page words its figures.
+// How the page words its figures and its notices.
 import ./agreement { Disagreement }
 import ./estimate { Tray }
 import ./evenness { Tenths }
@@ -132,7 +132,8 @@ pub fn misfit_text(misfit: Misfit) -> Text {
   }
 }
 
-pub const hidden_catch_notice = "A pasted catch is under a wheel, so it isn't counted. Check the wheels, and the trays beside them."
+pub const hidden_catch_notice = "A pasted catch is under a wheel, so it isn't counted. "
+  + "Check the wheels, and the trays beside them."
 
 pub const shifted_notice =
   "To keep the row centred, every catch has moved by half a spacing, which can change the "

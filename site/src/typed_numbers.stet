@@ -1,5 +1,6 @@
-// What the fields for the spacing and the target hold. A field for a plain Decimal only takes a
-// comma in a language that writes one, but a number pad may have no point in any language.
+// Reads the numbers that are typed for the spacing, the target and Trays. The first two have types
+// of their own, since a field for a plain Decimal only takes a comma in a language that writes one,
+// and a number pad may have no point in any language.
 import decimal
 import unicode
 import ./job { Percent, Target }
