@@ -1,131 +1,162 @@
 # Tray Test
 
-A web page for checking a fertilizer spreader. Drive past a row of trays, type what each one caught, and it shows how evenly a field would be covered at each pass width, where the crop would stripe, and which machine setting does best. It runs in the browser, with no server.
+Tray Test is a web page that helps a dealer check a fertilizer spreader. You drive past a row of trays, and type what each one caught. The page overlaps that pattern with the passes beside it, and shows how evenly a field would be covered at each pass width, where the crop would stripe, and which machine setting does best.
 
-It's written in Stet, whose pages are experimental. It has only been tried in Chromium.
+The score is the *CV*, or coefficient of variation. It says how much the fertilizer varies from one spot of ground to another, as a percentage of the average. A CV of 0% is perfectly even, so lower is better.
 
-    stet run --watch    # serves it at http://127.0.0.1:8080, and needs Node 22.15 or later
-    stet test           # runs the tests, some of them in Chromium
-    stet prove          # proves the claims
-    stet release        # writes the site to site/dist
+## Starting it
 
-## Using it
+Run `stet run --watch`, which needs Node 22.15 or later, and open http://127.0.0.1:8080. To publish the page, run `stet release` and copy site/dist to a web host. All the work is done in the browser.
 
-The first visit shows a made-up example. For a real spreader, press **New test**.
+## Testing a spreader
 
-1. Give the number of trays and their spacing, and click the wheel above each tray that you left out.
-2. Type each run's catches in grams, from left to right as the driver sees them, or paste them from a spreadsheet. Type `0` for an empty tray, and `x` for a spilled one. If your keypad has no x, tap the cell and then **Mark as spilled**.
-3. Choose back and forth or circling, set your target, and slide the pass width.
-4. Check each run's own figures, under the grid. Look again at any catch that's marked ◆, and **Set aside** a run that went wrong. If one was typed from the wrong end, **Turn round** mends it.
-5. After adjusting the machine, **Add a setting** and run again to compare.
+A *run* is one drive past the trays. A *setting* is one adjustment of the machine, with its runs, and a *test* has all the settings for one spreader. The first visit shows a made-up test, called the example. Start from there.
 
-Tests are kept in the browser, and can be saved as files or printed. **Undo** takes back a change to the trays, runs or settings, until you open another test or another tab saves. Each tab has its own test open. A catch or a name that's still being typed is saved when the page is left or printed.
+1. Press **New test**.
+2. Type `9` in **Trays** and `2` in **Spacing**, pressing Enter after each.
+3. Leave the wheels at 2 m left and 2 m right. Those trays are taken out to let the tractor through. For other trays, you would click the wheel above each.
+4. Click the first cell of run 1. Type the catches in grams, from left to right as the driver sees them, pressing Enter after each: `0 2 6 10 8 5 1`. The page estimates the wheels' trays as ≈8.0 and ≈9.0.
+5. Slide **Pass width** to 12 m. The CV is **22.3%**, which misses the target of 15%. The widths that meet it are **4–6 m**.
+6. This spreader throws to its right, so driving back and forth lays one heavy side on another. Choose **Circling**. The CV falls to **13.1%**, and the widths are **4–12 m**.
 
-Wherever the cursor is, Ctrl+Z does just what **Undo** does, which may be nothing, and Ctrl+Shift+Z or Ctrl+Y does what **Redo** does. The exception is a field with unfinished typing, or a number that was refused. There Ctrl+Z takes back all of that typing for good, and the keys for Redo do nothing. The browser's own Undo, in its menus, takes back unfinished typing and nothing else.
+On a real machine, press **Add a run** for each further drive, and check the runs' own figures under the grid. After adjusting the machine, press **Add a setting** and run again to compare. Tests are kept in the browser, and can be saved as files or printed.
 
-Clicking or moving into a cell selects its entry. Coming back from another tab or window doesn't, so you can carry on typing, unless another tab has changed that entry. The half that was saved meanwhile is a step of its own to undo. A number in Trays waits for Enter, or for the cursor to go elsewhere on the page.
+## Known limits
 
-Enter saves a catch and moves to the next cell. From the last one that can be typed in, it moves to **Add a run**, so another Enter starts the next run. With 12 runs it just leaves the cell.
+- The page has only been tried in Chromium, and not on a real phone.
+- A number that's still being typed, such as the target or the spacing, is printed beside figures that don't use it. Press Enter before you print. A test's name is cut off on paper at about 55 characters.
+- The comparison doesn't say that a setting has incomplete runs. Only that setting's own tab does.
+- A paste can be misread, so check where it lands. `1,200.5` becomes two catches, and `0,5, 2,5, 9` becomes five. Blank lines after a short column can move it to the first tray. Runs side by side are taken for rows if they have headings, or as many columns as a whole run has values.
+- Going between an odd and an even number of trays leaves the wheels lopsided, and a test with no catches gets no warning.
+- **Mark as spilled** can offer an old cell again if a change is reversed, as when a setting is removed and another added. That may now be another setting's catch.
+- A refused number, such as `200` trays or `10%`, only gets "This isn't valid." Trays can drop a blank or a refused number with no notice.
+- A name loses a trailing space if you look at another tab just then.
+- On a phone, the first tap after typing a catch can miss a wheel, a run's × or **Remove setting**. A scroll that starts on the slider changes the width.
+- Ctrl+Z after a change of width takes back the edit before it, with no notice.
+- A browser that's killed may lose the last minute's work, and if two tabs save within a few milliseconds, one save can be lost.
+- If the browser's saved text is damaged, none of its tests can be opened. The text is kept under the key `tray-tests.unread`, but the page can't bring it back.
 
-A double click on **Remove setting**, or on a run's ×, removes just one. Two separate clicks remove two, and it's the browser that tells which it was.
+## The rules, and which are proved
 
-## The rules that it keeps
+What follows the word **Proved** holds for every input, whenever the calculation finishes. **Every other rule is only tested.** The proofs cover the calculations and the edits, and not the screen. So it's only tested that each control does its job on the open test, and that each answer is worded and drawn properly.
 
-These are proved for every input, whenever the calculation finishes. The proofs cover the calculations and the edits, and not the screen. That each button, key and field does its own job on the open test, and that the answer is worded and drawn properly, is only tested.
+### The row of trays
 
-A *counted* run is one that's complete and isn't set aside. The *CV*, or coefficient of variation, scores how evenly the overlapped passes cover the ground, and lower is better.
+- A test has 3 to 150 trays and up to 6 settings, each with up to 12 runs. Its settings share one row, which is centred on the tractor's line. The spacing is from 0.1 to 5 m, to two places.
+- Trays are added or removed at both ends. Going between an odd and an even number moves each catch by half a spacing, with a passing warning. That's right if the trays were miscounted, and wrong if one was added at an end. On the example, going from 31 trays to 30 turns 2.9% into 8.5%.
+- **Proved:** Wheels and catches move together when the number of trays changes. Each tray that stays keeps its place to within half a spacing, new trays are blank, and every entry that's cut off is counted.
+- **Proved:** Editing a cell, wheel, spacing, run or setting leaves the rest of the sheet alone.
 
-- **Back-and-forth driving mirrors alternate passes, and circling mirrors none.** (overlap.stet)
-- **Every tray's catch counts exactly once.** Each spot of ground gets what every pass that reaches it drops there. The field repeats after one pass when circling and two when driving back and forth, and a repeat adds up to exactly the trays' catch for each of those passes. Adding runs together loses nothing either. (overlap.stet, pattern.stet)
-- **A tray that's left out is estimated, and never read as zero.** A wheel's tray is left out whatever was typed there. Just those trays and the spilled ones are marked as estimates, and an average is marked just where one of its runs is. An estimate is on the straight line between its nearest weighed neighbours, or copies its only one. It comes to zero only if they caught nothing. (estimate.stet, run.stet, pattern.stet)
-- **A blank or unreadable entry isn't a zero.** A run is complete just when it has no blank or unreadable entry (a *slip*), has at least half of its trays weighed, and caught something. A weight that's written like `12.50` is read as itself, and nothing with a letter or a sign is read as a weight. Only `x` or `X` is a spill. `-` is a slip, since a spreadsheet may show 0 that way. Other spellings, and slips such as `1.2.3`, are only tested. (entry.stet, run.stet)
-- **No score, width, stripe or average rests on a run in which most trays were estimated.** Wheels and spills count together, and exactly half is allowed. Such a run is reported with the number of its trays that were weighed, unless it has a slip or a blank. (run.stet, sheet.stet)
-- **A setting's CV is that of its own counted runs, at the chosen width and way of driving.** If the row can't score that width, it's the nearest one that it can. A setting has a CV just when it has a counted run, and the number of runs that it gives is right. The division that turns a total into average grams is only tested. (job.stet, standings.stet, sheet.stet)
-- **A run that's set aside might as well not be there.** Taking it out leaves the same pattern, which gives the averages, estimate marks, scores, widths, stripes, balance and the warning of a short row. It leaves the same counted runs and odd catches too. The notices of incomplete runs are only tested. (set_aside.stet)
-- **Setting a run aside, or bringing it back, changes nothing but its mark.** The mark stays with its run when another is removed, the trays change, or a cell is typed or pasted. A new run has none. (sheet.stet, paste.stet)
-- **A turn that's made moves each of the run's entries, as typed, to the tray opposite, and changes nothing else on the sheet.** Turning it twice leaves the sheet as it was. (sheet.stet)
-- **No turn brings out what was under a wheel, or stops a weighed catch from counting.** The run is read as just the same entries, in reverse. A turn is refused just when the wheels aren't the same on both sides, and then nothing changes. That the page says why, and leaves no step to undo, is only tested. (sheet.stet)
-- **A run's own CV is the one that it would get as the only run, and the runs disagree just when one of them is on the other side of the target from their setting.** The number that meet it on their own is right too. That it's the setting's own counted runs and CV which are compared is only tested, as is a run's total in grams. (agreement.stet)
-- **A weighed catch in a counted run is odd just when it differs from its tray's median by more than a third of the row's largest median.** Each is found once, by run and then from the left, with its weight and its tray's median. None is odd unless another run weighed something else in that tray. That each is marked in its own cell, and that the marks and warnings change no figure on the page, is only tested. (odd.stet)
-- **A width that's scored is reported just when it meets the target.** Only whole numbers of spacings are scored, from two up to the length of the row. So with trays 2 m apart, "4–20 m" says nothing of 15 m. The CV is rounded up to 0.1%, which never turns a miss into a pass, or the reverse. A setting is the most even just when another has a CV, and none shows a lower one, so two can tie. (evenness.stet, widths.stet, standings.stet)
-- **Ground is marked as striped just when it's further from the average than the limit.** Every stripe, anywhere in the field, is listed once, at its place as seen from the cab. Each one in the list is a whole stripe, with its true shade, width and worst deviation. (stripes.stet)
-- **Wheels and catches move together when the number of trays changes.** Each tray that stays keeps its place on the ground to within half a spacing, new trays are blank, and every entry that's cut off is counted. (sheet.stet, layout.stet)
-- **Each pasted value lands once, in order, and no other cell changes.** The trays are chosen from the row's length and the cursor, by the rule under "The rules that the brief left open", so check that they're the ones you meant. A row that fits from the cursor on never lands to the left of it. If any row doesn't fit, nothing is pasted. A column's empty cells keep their places among its values. (paste.stet)
-  - Splitting the text into rows and values is only tested, as is telling a column from rows. So is how many blank lines at a column's foot count, and those can make it a whole run, which starts at the first tray.
-  - Every value that lands under a wheel is checked, so that the page can warn of a catch there. Telling which values are catches is only tested, and a 0 gets no warning.
-- **Runs side by side aren't pasted as rows, if their shape gives them away.** That takes two or more columns, exactly one line for every tray or for every tray but the wheels', and no line with as many values as a whole run. A block with a line of headings can be taken for rows. That a refusal changes nothing, and that no other block is refused this way, is only tested. (paste.stet)
-- **The printed bands have every tray exactly once, from left to right.** That each band shows its own places, runs and averages, whole and at 7 points or more on upright A4, is only tested. (bands.stet)
-- **Editing a cell, wheel, spacing, run or setting leaves the rest of the sheet alone.** (sheet.stet)
-- **A change or a deletion touches one test, and only if that's still saved as the tab knew it.** Otherwise nothing changes. Keeping each tab on its own test is only tested. A browser has no lock, so two saves within a few milliseconds can still lose one. (library.stet)
-- **A test is only deleted after a yes in a dialog.** This rests on Stet's experimental model of a page. That it's the test which the dialog named is only tested, as is that saving and reloading lose no test. Removing a run, a setting or trays asks nothing. (app.stet)
+### Catches and estimates
 
-The balance of left and right, and when a row counts as too short, are proved too. (pattern.stet)
+- A catch is up to 9,999.99 g. Type `0` for an empty tray, and `x` for a spilled one. An entry that can't be read, such as `1.2.3`, is a *slip*.
+- A comma in a catch, the spacing or the target is its decimal point. `1,200` could mean 1.2 or 1200, so it's a slip in the grid, and is refused elsewhere.
+- **Proved:** A weight that's written like `12.50` is read as itself, and nothing with a letter or a sign is read as a weight. Only `x` or `X` is a spill. A `-` is a slip, since a spreadsheet may show 0 that way.
+- **Proved:** A wheel's tray is left out, whatever was typed there. Just those trays and the spilled ones are estimated and marked as estimates, and an average is marked just where one of its runs is. Drawing that mark, as ≈ and hatching, is only tested.
+- **Proved:** An estimate is on the straight line between its nearest weighed neighbours, rounded up to 0.01 g, or copies its only one. It's zero only if they caught nothing.
+- **Proved:** A run is *complete* just when it has no blank or slip, has at least half of its trays weighed, and caught something. Wheels and spills both count as unweighed. So no blank or slip is read as zero, and no figure rests on a run that's mostly estimates.
+- The page says why a run isn't complete. **Proved:** If too few trays were weighed, the reason gives their number, unless the run also has a slip or a blank.
 
-**Checked as it runs.** A saved test or a file is refused unless each run has one cell for each tray, only runs that it has are set aside, and its numbers of trays, runs and settings are within the limits below. An overflow would stop the calculation, and not give a wrong figure.
+### Scores, widths and stripes
 
-**Only tested.** The rest, which includes that the heaviest and longest rows never overflow, undo, saving, starting a new test, the keys, marking a spill by touch, that one tap reaches a button, that a double click removes just one, that older tests and files open, reading the spacing and the target, and all that's drawn, such as the ≈ and the hatching on an estimate. The page tests read figures and drawings back, and compare them with answers that were worked out by hand. model.tests also opens generated sheets, and compares the CVs, averages, disagreements and odd catches on the page with a slow, plain model. It does so after turning a run too, for all but the averages. printing.tests reads the bands back and measures them at the paper's width. How they fall on the sheets was only looked at.
+A run is *counted* when it's complete and isn't set aside. A setting's counted runs are averaged.
 
-That no key for undo or redo leaves the sheet in a state that it was never in is only tested: undo_keys.tests draws sessions of edits, and compares the keys with the buttons. So is that a catch holds just what was typed for it, which carrying_on.tests tries past the last cell and across interruptions. Its tabs can't really lose the focus, so it sends the events that Chromium does. A real change of tab, carrying on after a print, and the browser's own Undo command were only tried by hand.
+- **Proved:** Driving back and forth mirrors alternate passes, and circling mirrors none.
+- **Proved:** Every tray's catch counts exactly once. Each spot gets what every pass that reaches it drops there. The field repeats after one pass when circling and two when driving back and forth, and a repeat adds up to exactly the trays' catch for each pass. Adding runs together loses nothing. Dividing that total into average grams is only tested.
+- **Proved:** A setting has a CV just when it has a counted run. It's the CV of just those runs, whose number is given rightly, at the chosen width and way of driving. If the row can't score that width, it takes the nearest that it can.
+- The CV divides by the number of spots, since one repeat is the whole field. Software that divides by one fewer is a little higher, so with 18 spots, 14.8% here is about 15.2% there.
+- The target and the stripe limit both start at 15%. The target can be from 1 to 50%, to one place, and the limit is a whole number in that range.
+- **Proved:** The widths that are scored are the whole numbers of spacings, from two up to the length of the row. Each is reported just when it meets the target. The CV is rounded up to 0.1%, which never turns a miss into a pass, or the reverse.
+- No catch is split, so with trays 2 m apart, "4–20 m" says nothing of 15 m. To score 21 m, space them 0.5, 1 or 1.5 m apart.
+- **Proved:** A setting is the most even just when another has a CV and none shows a lower one, so two can tie.
+- **Proved:** Ground is striped just when it's further from the average than the limit. Every stripe is listed once and whole, with its place as seen from the cab, and its true shade, width and worst deviation.
+- **Proved:** The left : right balance is each side's share of the catch. The row is too short just when an end tray catches over a tenth as much as the fullest.
+- A row that's too short is still scored, with a warning that's also in the comparison.
 
-## Checking the runs against each other
+### Checking the runs against each other
 
-A run is *counted* when it's complete and isn't set aside.
+- Each complete run shows its own CV, whether that meets the target, its balance and its total. The total includes any estimates, and then has a ≈.
+- **Proved:** A run's own CV is the one that it would get as the only run. The runs *disagree* just when one is on the other side of the target from their setting, and the number that meet it is right. That it's the setting's own counted runs and CV which are compared is only tested.
+- When the runs disagree, the verdict gives that number, and the comparison marks the CV, for each way of driving.
+- **Proved:** A weighed catch in a counted run is *odd* just when it differs from its tray's median by more than a third of the row's largest median. A median is of the counted runs' weighed catches, and is halfway between the middle two of an even number, with no rounding. Each odd catch is found once, by run and then from the left, with its weight and median. None is odd unless another run weighed something else in that tray.
+- If only two runs weighed a tray, the page can't tell which is wrong, so both catches are odd, or neither.
+- An odd catch is marked ◆, and is still scored as typed. The first five are listed, and the verdict and the comparison say how many there are.
 
-- **Each complete run has its own figures:** its CV at the chosen width and way of driving, whether that meets the target, and its left : right balance, as if it were the setting's only run. Its total includes its estimates, and has a ≈ if there are any.
-- **The runs disagree** when a counted run meets the target and its setting misses it, or the reverse. The verdict then says how many meet it on their own, and the comparison marks that CV, for each way of driving.
-- **A weighed catch in a counted run is odd** when it differs from its tray's median by more than a third of the row's largest median. The median is that of the tray's weighed catches in the counted runs, and is halfway between the middle two of an even number. Nothing is rounded. An estimate is never odd, and is in no median.
-- An odd catch is marked ◆ in the grid, and the first five are listed, by run and then from the left. The verdict and the comparison say how many there are. They're still scored as typed.
-- **With one run nothing is odd. With two, the page can't tell which is wrong, so both catches are odd, or neither.** The same goes for a tray that was only weighed in one or two of the runs.
-- **Only the dealer sets a run aside.** The setting's figures and warnings are then what they'd be without it, and the verdict and the comparison say how many are set aside. With no counted run there's no CV.
-- A run that's set aside keeps its number, its entries and its own figures, can be edited, and is one of the 12. If it's incomplete, it's reported only as set aside, though a slip is still marked in its cell.
-- The mark stays with its run when another is removed, the trays change or something is pasted over it. It can be undone, and is saved. A new run isn't set aside, and nor is the blank one that's left when the only run is removed, or any run of an older test or file.
-- The printed copy has the runs' figures, the warnings and both kinds of mark, at 7 points or more.
-- One tap on **Add a run**, **Set aside** or **Bring back** keeps what was being typed, and does its job.
+### Setting a run aside
 
-## Turning a run round
+Press **Set aside** for a run that went wrong. The page never does that itself.
 
-You need **Turn round** when you drove a run back the other way, and then collected the trays from the same end as before. That run is typed right to left, and cancels the lean that you're looking for: on the example's setting A, one such run turns a miss of 20.9% into a pass of 7.6%. The sign is a run whose balance leans the other way from the rest, such as 58 : 42 among runs of 42 : 58, often with odd catches or a warning that the runs disagree. A change of wind can look the same, so go by how the trays were collected.
+- **Proved:** Such a run might as well not be there. Taking it out would leave the same counted runs, odd catches and pattern, and all the setting's figures and warnings come from those.
+- **Proved:** Setting a run aside, or bringing it back, changes nothing but its mark. The mark stays with its run when another is removed, the trays change, or a cell is typed or pasted. A new run has no mark, and nor has the blank one that replaces an only run.
+- The run keeps its number and its own figures, can be edited, and is one of the 12. If it's incomplete, it's reported only as set aside, though a slip is still marked. The verdict and the comparison say how many runs are set aside.
 
-- **It swaps the run end for end.** Each entry moves to the tray that's as far from the centre on the other side, just as it was typed, even an `x`, a slip or a blank. A centre tray's stays where it is.
-- **Nothing changes on the sheet but that one run's entries, and turning it twice leaves it as it was.** It works on an incomplete run, and on one that's set aside, which stays so. The run keeps its number.
-- The wheels stay where they are, and what was typed under them is turned with the rest.
-- **A run can't be turned if the wheels aren't the same on both sides,** whatever it holds, since the page can't know where its gap belongs. The page says so, changes nothing and leaves no step to undo. Type the run again from the other end.
-- The figures, marks and warnings follow from the entries as they then stand. The run gets no mark for having been turned, and the page never turns one itself.
-- It's one step to undo, and is saved like any other edit. A run that's the same from both ends doesn't change, so that leaves no step to undo.
-- One tap is enough while a catch is being typed, and that catch is turned with the rest. The button names its run to a screen reader, and isn't printed.
+### Turning a run round
 
-## The rules that the brief left open
+If you drove back the other way but collected the trays from the same end, that run was typed from right to left, and needs **Turn round**. Such a run cancels the lean that you're looking for. On the example's setting A, it turns a miss of 20.9% into a pass of 7.6%. The sign is a balance of 58 : 42 among runs of 42 : 58, often with odd catches or runs that disagree. A change of wind can look the same, so the page never turns a run itself.
 
-- The CV divides by the number of spots, since one repeat is the whole field. Software that divides by one fewer is a little higher: with 18 spots, 14.8% here is about 15.2% there, and misses a target of 15%.
-- The target and the stripe limit both start at 15%, and can be changed.
-- Widths are whole numbers of tray spacings, from two up to the length of the row, so no catch is ever split. To score 21 m, space the trays 0.5, 1 or 1.5 m apart, and not 2 m.
-- The row is centred on the tractor's line, and all of a test's settings share it. A change to the number of trays adds or removes them at both ends. Going from an odd number to an even one, or back, moves each catch by half a spacing. The page makes the change, and warns of it. That's right if the trays were miscounted, and wrong if one was added at an end: on the example, 31 to 30 trays turns 2.9% into 8.5%.
-- A setting's counted runs are averaged. The others are left out, and the page says why.
-- An estimate is on the straight line between its two neighbours, rounded up to 0.01 g. At the end of a row, it copies its one neighbour. Between two empty trays it's 0, and is shown as ≈0.
-- **Mark as spilled** puts an `x` in the cell where the cursor last was, which is named beside it. After a change to the number of trays, runs or settings, a cell has to be picked again.
-- A saved test or a file with a `-` in it still opens, and shows that slip.
-- A comma in a weight, the spacing or the target is its decimal point. `1,200` could mean 1.2 or 1200, so it's a slip in the grid, and is refused elsewhere. The spacing is from 0.1 to 5 m, to two places, and the target from 1 to 50%, to one.
-- A pasted row with a value for every tray, or for every tray but the wheels', is a whole run. Any other starts at the cursor and doesn't skip the wheels, and so does one that fits there when the cursor is past the first cell. The page warns if a catch lands under a wheel.
-- A pasted row of empty cells blanks its run's, unless it's at the foot of the block. An empty line between rows is passed over. To find runs side by side, a block's lines are counted both with and without the empty rows at its foot.
-- A paste with no tabs is a column if most of its lines are one cell, and a `-` counts as a cell. It's one run, even if it has a slip. Its empty cells keep their trays, but empty lines at its foot only count if they make up a whole run. A line such as `12,5` or `100,200` is one cell, except among rows that are separated by commas.
-- If an end tray catches over a tenth as much as the fullest, the page warns that the row is too short, in the comparison too, but still scores it.
-- If another tab deletes the open test, or adds or removes its trays, runs or settings, the page says so and drops the cursor, with anything half typed.
-- The printed grid, runs' figures and odd catches are those of the setting that's showing. The grid is at 9 points. Its bands are sized for upright A4, and have fewer trays when the figures are longer. A long slip wraps in its cell. Scaling the page down in the print dialog makes it all smaller.
-- The tests are stored together in the browser. One that's killed may lose the last minute. If the saved text is ever damaged, none of its tests can be opened, though it's kept under the key `tray-tests.unread`.
-- A test has 3 to 150 trays and up to 6 settings, each with up to 12 runs. A catch is up to 9,999.99 g.
+- **Proved:** A turn moves each of the run's entries, just as it was typed, to the tray opposite. That includes a slip, a blank and what's under a wheel, in any run. Nothing else on the sheet changes, and a second turn leaves it as it was.
+- **Proved:** The run is then read as the same entries in reverse, so nothing comes out from under a wheel, and no weighed catch stops counting.
+- **Proved:** A turn is refused just when the wheels aren't the same on both sides, and then nothing changes.
+- The page explains a refusal, and you then type the run again from the other end. A run gets no mark for having been turned.
 
-## The code
+### Typing
 
-It's all in site/src. The longer proofs' lemmas are in site/src/proofs, and proofs/found has the searches that `stet prove` saved.
+- Clicking or moving into a cell selects its entry. Coming back from another tab or window doesn't, so you can carry on, unless another tab has changed that entry.
+- Enter saves a catch and moves to the next cell. From the last one it moves to **Add a run**, or with 12 runs just leaves the cell.
+- A half-typed catch or name is saved when the page is hidden, left or printed. A number in Trays waits for Enter, or for the cursor to go elsewhere on the page.
+- **Mark as spilled** is for a keypad with no x. It marks the cell where the cursor last was, which is named beside it. It's off while the number of trays, runs or settings differs from when that cell was picked.
+- One tap on **Add a run**, **Set aside**, **Bring back** or **Turn round** saves the catch that's being typed, and then does its job. A run's buttons name it to a screen reader.
+
+### Pasting
+
+- A paste with no tabs is a column if most of its lines are one cell, and a `-` counts as a cell. A column is one run, even if it has a slip. Empty lines at its foot only count if they make up a whole run. **Proved:** Its empty cells keep their places among its values.
+- Otherwise each row is a run. A row of empty cells blanks those cells, unless it's at the foot, and an empty line is passed over. A line such as `12,5` or `100,200` is one cell, except among rows that are separated by commas.
+- **Proved:** A row with a value for every tray is a whole run. So is one with a value for every tray but the wheels', unless the cursor is past the first cell and the row fits from there. Any other row starts at the cursor, and doesn't skip the wheels.
+- **Proved:** Each value lands once, in order, and no other cell changes. A row that fits from the cursor never lands to its left. If any row doesn't fit, nothing is pasted.
+- **Proved:** Every value that lands under a wheel is checked. That the page then warns of a catch there, and not of a 0, is only tested.
+- **Proved:** A block isn't pasted if it looks like runs side by side. That takes two or more columns, exactly one row for every tray or for every tray but the wheels', and no row as long as a whole run.
+- Those rows are counted both with and without any empty ones at the foot. That refusal changes nothing, and no other block gets it.
+
+### Undo and removing
+
+- **Undo** takes back a change to the trays, runs or settings, until you reload, open another test or another tab saves. It doesn't cover the test's name, the width, the way of driving, the target or the stripe limit.
+- A paste, a turn and setting aside are each one step, and so is half a catch that was saved while you were away. What changes nothing, such as a refused turn, leaves no step.
+- In every field, Ctrl+Z does just what **Undo** does, and Ctrl+Shift+Z or Ctrl+Y does what **Redo** does. The exception is a field with unfinished typing or a refused number. There Ctrl+Z takes back all of that typing for good, and the keys for Redo do nothing. The browser's own Undo, in its menus, takes back only unfinished typing.
+- Removing a run, a setting or trays asks nothing. A double click on **Remove setting** or a run's × removes just one. Two separate clicks remove two, and it's the browser that tells which it was.
+- **Proved:** A test is only deleted after a yes in a dialog. This rests on Stet's experimental model of a page. That it's the test which the dialog named is only tested.
+
+### Saving and printing
+
+- Every change is saved as it's made. A new test starts with the open test's trays, wheels, width, way of driving and limits.
+- Each tab has its own test open. If another tab deletes that test, or adds or removes its trays, runs or settings, the page says so and drops the cursor, with anything half typed.
+- **Proved:** A change or a deletion touches one test, and only if that's still saved as the tab knew it. Otherwise nothing changes.
+- A saved test or a file is checked each time it's read. It's refused unless each run has one cell for each tray, only runs that it has are set aside, and it's within the limits on trays, runs and settings. An older one opens with no run set aside, and shows any `-` as a slip.
+- The printed copy has the grid, runs' figures, warnings and marks of the setting that's showing, and none of the runs' buttons. The grid is at 9 points and those others at 7 or more, unless you scale the page down.
+- The grid is printed in bands that fit upright A4, with fewer trays when the figures are longer. A long slip wraps in its cell. **Proved:** The bands have every tray exactly once, from left to right.
+
+## Working on the code
+
+The page is written in Stet, whose pages are experimental. `stet prove` proves the claims, and `stet test` runs the tests, some of them in Chromium. The code is in site/src, and each claim stands with the function that it's about. The longer proofs' lemmas are in site/src/proofs, and proofs/found has the searches that `stet prove` saved.
 
 | Part | Files |
 |-|-|
 | From typed text to a pattern | entry, estimate, run, pattern |
 | From a pattern to a verdict | overlap, evenness, spans, widths, stripes, standings |
 | Checking the runs | agreement, odd, set_aside |
-| What's saved, and how it's edited | layout, sheet, job, library, cursor, paste, example |
-| State | saved, state, keys, typing, test_files |
-| Wording and geometry | words, decimal_fields, plot, bands |
-| Views | app, and the rest |
+| What's saved, where a test is a `Job` | layout, sheet, job, library, example |
+| Pasting | pasted_text, paste |
+| What's open, and how it's changed | saved, state, edits, test_files |
+| Fields and keys | typing, typed_numbers, cursor, keys |
+| Wording and geometry | words, plot, bands |
+| The grid, on the screen and on paper | grid, tray_grid, tray_cell, printed_grid |
+| Other views | app, and the rest |
 
-The page uses Stet's look, icons, tabs, menus, dialog, toasts, tooltips, shortcuts, uploads and undo, and extra/data_table for its four tables of results. The grid of catches is its own markup, because extra/data_table's grid edits a record's fixed fields and never a list, and a run has as many cells as there are trays. It does use that package's clipboard reader. Its printed bands are plain tables, with the same rows. The width slider is the browser's, since widgets/range_slider has two thumbs.
+The tests are filed by subject, and share helpers.tests. Most read figures and drawings back from the page, and compare them with answers that were worked out by hand. These go further.
+
+- model.tests compares the page's CVs, averages, disagreements and odd catches with a slow, plain model, on generated sheets. It does so after a turn too, for all but the averages. Keep its sums, and every spec function, apart from the code that they check.
+- keys.tests compares the undo keys with the buttons in generated sessions, and checks that no key leaves the sheet in a state that it was never in.
+- typing.tests interrupts a catch before every key. Its tabs can't really lose the focus, so it sends the events that Chromium does. A real change of tab, carrying on after a print, and the browser's own Undo were only tried by hand.
+- printing.tests reads the bands back, and measures them at the paper's width. How they fall on the sheets was only looked at.
+- widths.tests checks that the heaviest and longest rows don't overflow. An overflow would stop the calculation, and not give a wrong figure.
+
+The page uses Stet's look, icons, tabs, menus, dialog, toasts, tooltips, shortcuts, uploads and undo, and extra/data_table for its four tables of results. The grid of catches is its own markup, because extra/data_table's grid edits a record's fixed fields, and a run has as many cells as there are trays. It does use that package's clipboard reader, and its printed bands are plain tables. The width slider is the browser's, since widgets/range_slider has two thumbs.

@@ -1,7 +1,24 @@
 import test_tabs { css, open_tab }
-import ./helpers { averages, enter, small_test_at_10m }
+import ./helpers { averages, enter, press_keys, small_test_at_10m }
 
 with test_tabs
+
+test "the worked example in README.md runs as it's shown" {
+  set_time_limit(120s)
+  tab = open_tab("/")
+  tab.click("New test")
+  enter(tab, "Trays", "9")
+  enter(tab, "Spacing, m", "2")
+  tab.click("Run 1, 8 m left")
+  press_keys(tab, "0 enter 2 enter 6 enter 1 0 enter 8 enter 5 enter 1 enter")
+  expect tab.texts(averages) == ["0", "2.0", "6.0", "≈8.0", "10.0", "≈9.0", "8.0", "5.0", "1.0"]
+
+  verdict = css("output, .evenness p, .widths p")
+  tab.type("Pass width", "6")
+  expect tab.texts(verdict) == ["12 m", "22.3%", "Misses the target", "4–6 m"]
+  tab.click("Circling")
+  expect tab.texts(verdict) == ["12 m", "13.1%", "Meets the target", "4–12 m"]
+}
 
 test "alternate tractors face the other way, unless they're circling" {
   tab = open_tab("/")
