@@ -14,7 +14,7 @@ A *run* is one drive past the trays. A *setting* is one adjustment of the machin
 
 1. Press **New test**.
 2. Type `9` in **Trays** and `2` in **Spacing**, pressing Enter after each.
-3. Leave the wheels at 2 m left and 2 m right. Those trays are taken out to let the tractor through. For other trays, you would click the wheel above each.
+3. Leave the wheels at 2 m left and 2 m right. Those trays are taken out to let the tractor through. Clicking the wheel above a tray takes it out, or puts it back.
 4. Click the first cell of run 1. Type the catches in grams, from left to right as the driver sees them, pressing Enter after each: `0 2 6 10 8 5 1`. The page estimates the wheels' trays as ≈8.0 and ≈9.0.
 5. Slide **Pass width** to 12 m. The CV is **22.3%**, which misses the target of 15%. The widths that meet it are **4–6 m**.
 6. This spreader throws to its right, so driving back and forth lays one heavy side on another. Choose **Circling**. The CV falls to **13.1%**, and the widths are **4–12 m**.
@@ -70,7 +70,7 @@ A run is *counted* when it's complete and isn't set aside. A setting's counted r
 - No catch is split, so with trays 2 m apart, "4–20 m" says nothing of 15 m. To score 21 m, space them 0.5, 1 or 1.5 m apart.
 - **Proved:** A setting is the most even just when another has a CV and none shows a lower one, so two can tie.
 - **Proved:** Ground is striped just when it's further from the average than the limit. Every stripe is listed once and whole, with its place as seen from the cab, and its true shade, width and worst deviation.
-- **Proved:** The left : right balance is each side's share of the catch. The row is too short just when an end tray catches over a tenth as much as the fullest.
+- **Proved:** The left : right balance is each side's share of the catch, to the nearest percent. The row is too short just when an end tray catches over a tenth as much as the fullest.
 - A row that's too short is still scored, with a warning that's also in the comparison.
 
 ### Checking the runs against each other
@@ -86,7 +86,7 @@ A run is *counted* when it's complete and isn't set aside. A setting's counted r
 
 Press **Set aside** for a run that went wrong. The page never does that itself.
 
-- **Proved:** Such a run might as well not be there. Taking it out would leave the same counted runs, odd catches and pattern, and all the setting's figures and warnings come from those.
+- **Proved:** Such a run might as well not be there. Taking it out would leave the same counted runs, odd catches and pattern. That the setting's figures and warnings come from those alone is only tested.
 - **Proved:** Setting a run aside, or bringing it back, changes nothing but its mark. The mark stays with its run when another is removed, the trays change, or a cell is typed or pasted. A new run has no mark, and nor has the blank one that replaces an only run.
 - The run keeps its number and its own figures, can be edited, and is one of the 12. If it's incomplete, it's reported only as set aside, though a slip is still marked. The verdict and the comparison say how many runs are set aside.
 
@@ -108,6 +108,8 @@ If you drove back the other way but collected the trays from the same end, that 
 - One tap on **Add a run**, **Set aside**, **Bring back** or **Turn round** saves the catch that's being typed, and then does its job. A run's buttons name it to a screen reader.
 
 ### Pasting
+
+You can paste runs from a spreadsheet or a message. Splitting the text into rows and values is only tested, and so is telling a column from rows.
 
 - A paste with no tabs is a column if most of its lines are one cell, and a `-` counts as a cell. A column is one run, even if it has a slip. Empty lines at its foot only count if they make up a whole run. **Proved:** Its empty cells keep their places among its values.
 - Otherwise each row is a run. A row of empty cells blanks those cells, unless it's at the foot, and an empty line is passed over. A line such as `12,5` or `100,200` is one cell, except among rows that are separated by commas.
